@@ -1,0 +1,16 @@
+# Notes
+
+## Open questions
+- **Is a gap the silence between two bytes, or the time between their arrivals?** SPEC.md speaks of silence and pauses, so it's the silence: the time between two arrivals, less the character time that the second byte spent on the wire. Otherwise a sender's legal pause of one character time would break its frame.
+- **Which checksum?** SPEC.md only says that it has two bytes. Its timing is Modbus RTU's, so this is Modbus's CRC-16, low byte first.
+- **What does a gap of exactly 3.5 character times do?** It doesn't exceed 3.5, so it doesn't end the frame, and it isn't "shorter than 3.5" either. It breaks the frame, as a slightly shorter one does.
+- **Should the limits stop shrinking above 19,200 baud?** Modbus advises fixing them at 750 and 1,750 microseconds there. SPEC.md says to compute them, so they're computed at every rate.
+- **Is there a longest frame?** SPEC.md gives none, so there's none. A line that never goes quiet makes the open frame grow until the caller finishes it.
+
+## Rules that must always hold
+1. A frame ends exactly where the line is silent for more than 3.5 character times, however my bytes were batched.
+2. Every byte that I pass in lands in exactly one frame, and that frame is counted once: as delivered, broken or failed on its checksum.
+3. I'm never handed a frame that had a pause of more than 1.5 character times in it, or whose checksum is wrong.
+4. A frame that was sent properly is never thrown away.
+5. Each of my subscribers gets every good frame once, in arrival order.
+6. A subscriber that fails doesn't stop the others.

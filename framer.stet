@@ -1,0 +1,3 @@
+// Splits a serial line's bytes into frames wherever the line goes quiet.
+
+pub module
