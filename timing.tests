@@ -1,0 +1,34 @@
+expect Line { baud: 9600 }.character_bits() == 10
+expect Line { baud: 9600, parity: :even }.character_bits() == 11
+expect Line { baud: 9600, stop_bits: 2 }.character_bits() == 11
+expect Line { baud: 9600, data_bits: 5 }.character_bits() == 7
+expect Line { baud: 9600, data_bits: 7, parity: :mark, stop_bits: 2 }.character_bits() == 11
+
+fn times(line: Line) -> (Duration, Duration, Duration) {
+  timing = line.timing()
+  (timing.character, timing.longest_pause, timing.frame_gap)
+}
+
+expect times(Line { baud: 9600, parity: :even }) == (1146us, 1718us, 4010us)
+expect times(Line { baud: 10_000 }) == (1000us, 1500us, 3500us)
+expect times(Line { baud: 115_200 }) == (87us, 130us, 303us)
+expect times(Line { baud: 1, parity: :odd, stop_bits: 2 }) == (12s, 18s, 42s)
+expect times(Line { baud: Int.max_value() }) == (1us, 0us, 0us)
+
+test "a silence has to exceed a limit, and not just reach it" {
+  timing = Line { baud: 10_000 }.timing()
+  expect timing.gap(0s, 1ms) == :continues
+  expect timing.gap(0s, 1ms + 1500us) == :continues
+  expect timing.gap(0s, 1ms + 1501us) == :breaks
+  expect timing.gap(0s, 1ms + 3500us) == :breaks
+  expect timing.gap(0s, 1ms + 3501us) == :ends
+}
+
+test "times that tie, go backward or lie far apart" {
+  timing = Line { baud: 9600 }.timing()
+  latest = (1 << 60) * 1us
+  expect timing.gap(5s, 5s) == :continues
+  expect timing.gap(5s, 4s) == :continues
+  expect timing.gap(latest, -latest) == :continues
+  expect timing.gap(-latest, latest) == :ends
+}
