@@ -14,3 +14,6 @@
 4. A frame that was sent properly is never thrown away.
 5. Each of my subscribers gets every good frame once, in arrival order.
 6. A subscriber that fails doesn't stop the others.
+
+## Other rules
+- A frame of fewer than three bytes fails on its checksum. That includes `ff ff`, the checksum of nothing, which is what noise on an idle line looks like.

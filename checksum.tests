@@ -1,0 +1,25 @@
+// The CRC catalog's check value, and a well-known Modbus request.
+expect checksum("123456789") == 0x4b37
+expect with_checksum([0x01, 0x03, 0, 0, 0, 0x0a]) == [0x01, 0x03, 0, 0, 0, 0x0a, 0xc5, 0xcd]
+
+expect is_intact([0x01, 0x03, 0, 0, 0, 0x0a, 0xc5, 0xcd])
+expect not is_intact([0x01, 0x03, 0, 0, 0, 0x0a, 0xcd, 0xc5])
+expect not is_intact([]) and not is_intact([0xff]) and not is_intact([0xff, 0xff])
+
+test "it matches a CRC that goes one bit at a time" (payload: List<u8>) {
+  var register: u16 = 0xffff
+  for byte in payload {
+    register ^= byte
+    for _ in 0..8 {
+      register = if register % 2 == 1 { (register >> 1) ^ 0xa001 } else { register >> 1 }
+    }
+  }
+
+  expect checksum(payload) == register
+}
+
+test "any one damaged byte is caught" (payload: List<u8>, position: u16, noise: u8) {
+  var bytes = with_checksum(payload)
+  bytes[Int(position) % bytes.size] ^= noise
+  expect is_intact(bytes) == (noise == 0 and not payload.is_empty())
+}
