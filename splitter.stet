@@ -1,0 +1,57 @@
+// Cuts a stream of timed bytes into frames. It goes by their times alone, and judges no checksums.
+
+import ./timing { Timing }
+
+// `at` is when the byte's last bit arrived, counted from any moment that the caller likes.
+pub data TimedByte { value: u8, at: Duration }
+
+// A frame as it came off the line, with the arrival times of its first and last bytes.
+internal data RawFrame { bytes: List<u8>, first_at: Duration, last_at: Duration, is_broken: Bool }
+
+// `open` is the frame that the line hasn't gone quiet after yet.
+internal type Splitter { pub readonly timing: Timing, pub readonly open: RawFrame? }
+
+internal fn Splitter.new(timing: Timing) -> Splitter { Splitter { timing, open: none } }
+
+// Takes the next bytes, and returns the frames that a silence before one of them has ended.
+internal fn Splitter.push(edit self, batch: [TimedByte]) -> List<RawFrame> {
+  plain_scan(@timing, edit @open, batch)
+}
+
+// Takes word that nothing else arrived before `now`, and returns the open frame if that ends it.
+internal fn Splitter.quiet_until(edit self, now: Duration) -> List<RawFrame> {
+  if @open is some(frame) and @timing.gap(frame.last_at, now) is :ends { @finish() } else { [] }
+}
+
+// The earliest time at which `quiet_until` would end the open frame.
+internal fn Splitter.deadline(self) -> Duration? {
+  frame = try @open
+  frame.last_at + @timing.character + @timing.frame_gap + 1us
+}
+
+// Ends the stream, and returns the open frame if there is one.
+internal fn Splitter.finish(edit self) -> List<RawFrame> {
+  frame = @open.take() else return []
+  [frame]
+}
+
+fn plain_scan(timing: Timing, edit open: RawFrame?, batch: [TimedByte]) -> List<RawFrame> {
+  var ended = List<RawFrame>()
+  for byte in batch { add_byte(timing, edit ended, edit open, byte) }
+  ended
+}
+
+fn add_byte(timing: Timing, edit ended: List<RawFrame>, edit open: RawFrame?, byte: TimedByte) {
+  if edit open is some(frame) {
+    gap = timing.gap(frame.last_at, byte.at)
+    if gap is not :ends {
+      frame.bytes.push(byte.value)
+      frame.last_at = byte.at
+      if gap is :breaks { frame.is_broken = true }
+      return
+    }
+  }
+
+  if open.take() is some(frame) { ended.push(frame) }
+  open = RawFrame { bytes: [byte.value], first_at: byte.at, last_at: byte.at, is_broken: false }
+}

@@ -1,0 +1,54 @@
+import ./timing { Line }
+
+// A character takes 1 ms, so bytes that arrive over 2.5 ms apart break a frame, and over 4.5 ms
+// apart end it.
+fn new_splitter() -> Splitter { Splitter(Line { baud: 10_000 }.timing()) }
+
+// Bytes numbered from 1 that arrive at these times, in microseconds.
+fn arriving(times: [Int]) -> List<TimedByte> {
+  List.filled_by(times.size, i => TimedByte { value: u8.wrap(i + 1), at: times[i] * 1us })
+}
+
+fn raw(bytes: [u8], first: Int, last: Int, is_broken: Bool = false) -> RawFrame {
+  RawFrame { bytes, first_at: first * 1us, last_at: last * 1us, is_broken }
+}
+
+test "a long silence ends a frame, and the last one stays open" {
+  var splitter = new_splitter()
+  expect splitter.push(arriving([0, 1000, 3500, 8001, 9001])) == [raw([1, 2, 3], 0, 3500)]
+  expect splitter.finish() == [raw([4, 5], 8001, 9001)]
+  expect splitter.finish() == []
+}
+
+test "a pause breaks the whole frame, and not the next" {
+  var splitter = new_splitter()
+  second = 1000 + each(2501, 4500)
+  expect splitter.push(arriving([0, 1000, second, 6000, 20_000]))
+    == [raw([1, 2, 3, 4], 0, 6000, is_broken: true)]
+
+  expect splitter.finish() == [raw([5], 20_000, 20_000)]
+}
+
+test "it doesn't matter where a batch is cut" {
+  stream = arriving([0, 1000, 4000, 9000, 10_000, 20_000])
+  cut = each(0..7)
+  var splitter = new_splitter()
+  frames = splitter.push(stream[..cut]) + splitter.push(stream[cut..])
+  expect frames == [raw([1, 2, 3], 0, 4000, is_broken: true), raw([4, 5], 9000, 10_000)]
+}
+
+test "quiet ends a frame at its deadline, and no sooner" {
+  var splitter = new_splitter()
+  expect splitter.deadline() is none and splitter.quiet_until(1h) == []
+  expect splitter.push(arriving([0, 1000])) == []
+  expect splitter.deadline() == 5501us
+  expect splitter.quiet_until(5500us) == []
+  expect splitter.quiet_until(5501us) == [raw([1, 2], 0, 1000)]
+  expect splitter.deadline() is none
+}
+
+test "a time that ties or goes backward is no silence" {
+  var splitter = new_splitter()
+  expect splitter.push(arriving([9000, 9000, 0, 1000])) == []
+  expect splitter.finish() == [raw([1, 2, 3, 4], 9000, 1000)]
+}
