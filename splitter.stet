@@ -15,7 +15,7 @@ internal fn Splitter.new(timing: Timing) -> Splitter { Splitter { timing, open: 
 
 // Takes the next bytes, and returns the frames that a silence before one of them has ended.
 internal fn Splitter.push(edit self, batch: [TimedByte]) -> List<RawFrame> {
-  plain_scan(@timing, edit @open, batch)
+  scan(@timing, edit @open, batch)
 }
 
 // Takes word that nothing else arrived before `now`, and returns the open frame if that ends it.
@@ -35,6 +35,49 @@ internal fn Splitter.finish(edit self) -> List<RawFrame> {
   [frame]
 }
 
+// Takes a batch one gap-free run at a time, so a frame is only looked at and grown once for each.
+fn scan(timing: Timing, edit open: RawFrame?, batch: [TimedByte]) -> List<RawFrame> {
+  tested claim same as plain_scan
+
+  var ended = List<RawFrame>(), start = 0
+  while start < batch.size {
+    end = run_end(timing, batch, start)
+    add_run(timing, edit ended, edit open, batch[start..end])
+    start = end
+  }
+
+  ended
+}
+
+// Returns where the gap-free run that begins at `start` ends.
+fn run_end(timing: Timing, batch: [TimedByte], start: Size) -> Size {
+  require start < batch.size
+
+  var end = start + 1
+  while end < batch.size and timing.gap(batch[end - 1].at, batch[end].at) is :continues { end += 1 }
+  end
+}
+
+fn add_run(timing: Timing, edit ended: List<RawFrame>, edit open: RawFrame?, run: [TimedByte]) {
+  require not run.is_empty()
+
+  bytes = run.map(byte => byte.value)
+  (first_at, last_at) = (run[0].at, run[run.size - 1].at)
+  if open.take() is some(frame) {
+    gap = timing.gap(frame.last_at, first_at)
+    if gap is not :ends {
+      is_broken = frame.is_broken or gap is :breaks
+      open = RawFrame { bytes: frame.bytes + bytes, first_at: frame.first_at, last_at, is_broken }
+      return
+    }
+
+    ended.push(frame)
+  }
+
+  open = RawFrame { bytes, first_at, last_at, is_broken: false }
+}
+
+// The byte-by-byte framer that `scan` has to agree with. Only claims and tests call it.
 fn plain_scan(timing: Timing, edit open: RawFrame?, batch: [TimedByte]) -> List<RawFrame> {
   var ended = List<RawFrame>()
   for byte in batch { add_byte(timing, edit ended, edit open, byte) }

@@ -52,3 +52,28 @@ test "a time that ties or goes backward is no silence" {
   expect splitter.push(arriving([9000, 9000, 0, 1000])) == []
   expect splitter.finish() == [raw([1, 2, 3, 4], 9000, 1000)]
 }
+
+// How long after the byte before it a byte arrives. Most cases are at the edge of a limit.
+table Spacing    | time: Duration {
+  backward       | -700us
+  back_to_back   | 1000us
+  longest_pause  | 2500us
+  shortest_break | 2501us
+  longest_break  | 4500us
+  shortest_end   | 4501us
+}
+
+test "the batched scan agrees with the byte-by-byte one" (batches: List<List<(u8, Spacing)>>) {
+  timing = new_splitter().timing
+  var open: RawFrame? = none, plain_open: RawFrame? = none, now = 0s
+  for spaced in batches {
+    var batch = List<TimedByte>()
+    for (value, spacing) in spaced {
+      now += spacing.time
+      batch.push(TimedByte { value, at: now })
+    }
+
+    expect scan(timing, edit open, batch) == plain_scan(timing, edit plain_open, batch)
+    expect open == plain_open
+  }
+}
