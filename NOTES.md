@@ -18,3 +18,4 @@
 ## Other rules
 - A frame of fewer than three bytes fails on its checksum. That includes `ff ff`, the checksum of nothing, which is what noise on an idle line looks like.
 - A byte whose time ties with the one before it, or goes backward, has no silence before it. It isn't refused, since real timestamps jitter, and the checksum catches two frames that were joined that way.
+- A frame that's broken counts as broken, whether its checksum is right or wrong. The bytes after the pause belong to it too.
