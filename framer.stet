@@ -1,8 +1,15 @@
-// Splits a serial line's bytes into frames wherever the line goes quiet.
+// Splits a serial line's bytes into frames wherever the line goes quiet, and hands each good frame
+// to every subscriber.
+//
+// Times are Durations since any one moment, such as the start of the program or of a capture.
 
 pub module
 
+import runs
 import ./checksum
+import ./splitter { RawFrame, Splitter }
+import ./subscribers { Subscribers }
+import ./tally
 import ./timing
 
 pub type Line = timing.Line
@@ -11,6 +18,59 @@ pub type DataBits = timing.DataBits
 pub type Parity = timing.Parity
 pub type StopBits = timing.StopBits
 pub type Timing = timing.Timing
+pub type TimedByte = splitter.TimedByte
+pub type Frame = tally.Frame
+pub type Counts = tally.Counts
+pub type SubscriberReport = subscribers.SubscriberReport
+
+// It's unique because a copy would deliver the open frame a second time.
+pub unique type Framer { splitter: Splitter, subscribers: Subscribers, pub readonly counts: Counts }
+
+// Lends `body` a new framer for the line. Its subscribers last until `body` returns.
+pub fn run<R: Owned, E>(line: Line, body: scope fn(edit Framer) -> R fails E) -> R fails E {
+  runs.keeping(() => {
+    var framer = Framer {
+      splitter: Splitter(line.timing()),
+      subscribers: Subscribers(),
+      counts: Counts {},
+    }
+
+    body(edit framer)
+  })
+}
+
+// Has `action` run on each good frame that ends from now on. If it fails or panics, that goes in
+// its report under `name`, and it's still given the next frame.
+pub fn Framer.subscribe<E: Shown>(edit self, name: Str, action: concurrent fn(Frame) fails E) {
+  from action
+
+  @subscribers.add(name, action)
+}
+
+// Takes the next bytes from the line, and delivers the frames that they show to have ended.
+pub fn Framer.push(edit self, batch: [TimedByte]) uses tasks { @deliver(@splitter.push(batch)) }
+
+// Says that every byte that arrived before `now` has been pushed. If the silence since the last one
+// is long enough, its frame is delivered without waiting for the next.
+pub fn Framer.quiet_until(edit self, now: Duration) uses tasks {
+  @deliver(@splitter.quiet_until(now))
+}
+
+// Ends the open frame as if the line had gone quiet. Any later byte starts a new frame.
+pub fn Framer.finish(edit self) uses tasks { @deliver(@splitter.finish()) }
+
+// When to call `quiet_until` if no more bytes come. It's none if no frame is open.
+pub fn Framer.deadline(self) -> Duration? { @splitter.deadline() }
+
+// How many bytes the open frame holds. They're the only ones that aren't in `counts` yet.
+pub fn Framer.open_size(self) -> Size { @splitter.open?.bytes.size else 0 }
+
+// One report for each subscriber, in the order that they subscribed.
+pub fn Framer.reports(self) -> List<SubscriberReport> { @subscribers.reports() }
+
+fn Framer.deliver(edit self, take frames: List<RawFrame>) {
+  @subscribers.deliver(tally.keep_good(edit @counts, frames))
+}
 
 // Returns a payload followed by its checksum, as a sender puts it on the wire.
 pub fn with_checksum(payload: [u8]) -> List<u8> { checksum.with_checksum(payload) }
