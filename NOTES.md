@@ -22,3 +22,4 @@
 - Subscribers run one at a time, in the order that they subscribed, so a slow one delays the rest. One that fails or panics stays subscribed, and that frame isn't offered to it again.
 - A good frame counts as delivered even if it has no subscribers, or if they all fail on it.
 - Frames that have ended are still delivered after the task is canceled. The subscribers' waits then share five more seconds.
+- When the source closes, the open frame ends as if the line had gone quiet.

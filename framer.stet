@@ -74,3 +74,46 @@ fn Framer.deliver(edit self, take frames: List<RawFrame>) {
 
 // Returns a payload followed by its checksum, as a sender puts it on the wire.
 pub fn with_checksum(payload: [u8]) -> List<u8> { checksum.with_checksum(payload) }
+
+// Where `poll` and `listen` get their bytes. A program provides it for its own serial device.
+pub port Source {
+  // Waits for the next bytes. If there's a deadline and none arrive before it, returns `:quiet`
+  // with a time before which every byte has been returned. The deadline is on the bytes' own clock.
+  read(deadline: Duration?) within forever
+    -> bytes(List<TimedByte>) | quiet(Duration) | closed | failed(Text)
+}
+
+// `interrupted` means that the task was canceled, or reached its own deadline.
+pub type ReadError = source_failed(Text) | interrupted
+
+pub ReadError is Shown {
+  fn text(self) -> Text {
+    match self {
+      :source_failed(reason) => "couldn't read the serial line: {reason}"
+      :interrupted => "the wait for the serial line was interrupted"
+    }
+  }
+}
+
+// Reads the Source once, and delivers the frames that have ended. Returns false if the source has
+// closed, which ends the open frame. A failure leaves that frame open, so the caller can go on.
+pub fn Framer.poll(edit self) -> Bool fails ReadError uses Source, tasks {
+  match Source.read(@deadline()) {
+    :bytes(batch) => @push(batch)
+    :quiet(now) => @quiet_until(now)
+    :closed => {
+      @finish()
+      return false
+    }
+    :failed(reason) => fail :source_failed(reason)
+    :malformed => fail :source_failed("its answer was malformed")
+    :timed_out | :canceled => fail :interrupted
+  }
+
+  true
+}
+
+// Delivers frames from the Source until it closes or fails.
+pub fn Framer.listen(edit self) fails ReadError uses Source, tasks {
+  while @poll() {}
+}

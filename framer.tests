@@ -2,7 +2,7 @@ import sim
 import tasks
 
 // A character takes 1 ms on this line.
-const line = Line { baud: 10_000 }
+const test_line = Line { baud: 10_000 }
 
 port Journal {
   note(entry: Text)
@@ -31,7 +31,7 @@ fn sent(payloads: [Str], start: Duration = 0s) -> List<TimedByte> {
 }
 
 test "each frame goes to every subscriber before the next frame does" {
-  run(line, (edit framer) => {
+  run(test_line, (edit framer) => {
     framer.subscribe("log", frame => note("log", frame))
     framer.subscribe("disk", frame => note("disk", frame))
     framer.push(sent(["a", "b", "c"]))
@@ -45,7 +45,7 @@ test "each frame goes to every subscriber before the next frame does" {
 }
 
 test "a subscriber gets the frames that end after it subscribed" {
-  run(line, (edit framer) => {
+  run(test_line, (edit framer) => {
     framer.push(sent(["a", "b"]))
     framer.subscribe("late", frame => note("late", frame))
     framer.finish()
@@ -57,7 +57,7 @@ type Trouble = disk_full
 
 test "a subscriber that fails or panics stops nobody, itself included" {
   sim.allow_panics(1)
-  run(line, (edit framer) => {
+  run(test_line, (edit framer) => {
     framer.subscribe("fails", frame => {
       if frame.payload()[0] == 'a' { fail Trouble.disk_full }
       note("fails", frame)
@@ -77,7 +77,7 @@ test "a subscriber that fails or panics stops nobody, itself included" {
 }
 
 test "frames that have ended are still delivered once the task is canceled" {
-  run(line, (edit framer) => {
+  run(test_line, (edit framer) => {
     framer.subscribe("slow", frame => {
       if tasks.sleep(400ms) is :woke { note("slow", frame) }
     })
@@ -89,7 +89,7 @@ test "frames that have ended are still delivered once the task is canceled" {
 }
 
 test "a subscriber that uses up a canceled task's last seconds doesn't stop the next" {
-  run(line, (edit framer) => {
+  run(test_line, (edit framer) => {
     framer.subscribe("stuck", _ => { _ = tasks.sleep(1h) })
     framer.subscribe("next", frame => note("next", frame))
     tasks.cancel_when(() => framer.push(sent(["a", "b", "c"])), () => { _ = tasks.sleep(100ms) })

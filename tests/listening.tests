@@ -1,0 +1,104 @@
+// These see only what the package's users do.
+
+import framer { Counts, FakeSource, Line, Source, with_checksum }
+import sim
+
+const line = Line { baud: 9600, parity: :even }
+
+port Inbox {
+  add(payload: List<u8>)
+}
+
+shared type Payloads { all: List<List<u8>> = [] }
+
+Payloads is Inbox {
+  fn add(edit self, payload: List<u8>) { @all.push(payload) }
+}
+
+with Source = FakeSource(line), Inbox = Payloads {}
+
+fn listen_to_the_end() -> Counts {
+  framer.run(line, (edit framer) => {
+    framer.subscribe("inbox", frame => Inbox.add(frame.payload()))
+    framer.listen()
+    framer.counts
+  })
+}
+
+table counts_after(pause: Int) -> Counts {
+  0..=1718    => Counts { delivered: 1 }
+  1719..=4010 => Counts { broken: 1 }
+  else        => Counts { bad_checksum: 2 }
+}
+
+test "a pause inside a frame leaves it whole, breaks it or cuts it in two" {
+  pause = each(0, 1718, 1719, 4010, 4011, 1_000_000)
+  bytes = with_checksum("level")
+  Source.send(bytes[..3])
+  Source.pause(pause * 1us)
+  Source.send(bytes[3..])
+  expect listen_to_the_end() == counts_after(pause)
+  expect Inbox.all.size == counts_after(pause).delivered
+}
+
+test "a frame is delivered when the line goes quiet, before the next byte comes" {
+  Source.send_frame("a")
+  Source.pause(1h)
+  Source.send_frame("b")
+  framer.run(line, (edit framer) => {
+    expect framer.poll() and framer.counts.delivered == 0
+    expect framer.poll() and framer.counts.delivered == 1 and framer.open_size() == 0
+    expect framer.poll() and framer.open_size() == 3
+    expect not framer.poll() and framer.counts.delivered == 2
+  })
+}
+
+test "a read that fails leaves the open frame for the next" {
+  bytes = with_checksum("a")
+  Source.send(bytes[..2])
+  Source.fail_read("unplugged")
+  Source.send(bytes[2..])
+  framer.run(line, (edit framer) => {
+    expect framer.listen() fails :source_failed("unplugged")
+    Source.read.answer_next(each(:canceled, :timed_out))
+    expect framer.listen() fails :interrupted
+    Source.read.answer_next(:malformed)
+    expect framer.listen() fails :source_failed(_)
+    framer.listen()
+    expect framer.counts == Counts { delivered: 1 }
+  })
+}
+
+type Fate = sent_well | paused_inside | damaged
+
+test "the frames that were sent well arrive, and no others" (frames: List<(u8, List<u8>, Fate)>) {
+  timing = line.timing()
+  var expected = List<List<u8>>()
+  for (address, rest, fate) in frames {
+    payload = concat([[address], rest])
+    var bytes = with_checksum(payload)
+    cut = 1 + Sim.below(bytes.size - 1)
+    if fate is :sent_well { expected.push(payload) }
+    if fate is :damaged { bytes[cut] ^= 0x10 }
+
+    Source.send(bytes[..cut])
+    Source.pause(
+      if fate is :paused_inside {
+        sim.one_of([timing.longest_pause + 1us, timing.frame_gap])
+      } else {
+        sim.one_of([0s, timing.longest_pause])
+      }
+    )
+
+    Source.send(bytes[cut..])
+    Source.pause(sim.one_of([timing.frame_gap + 1us, 1h]))
+  }
+
+  expect listen_to_the_end() == Counts {
+    delivered: expected.size,
+    broken: frames.count(frame => frame.2 is :paused_inside),
+    bad_checksum: frames.count(frame => frame.2 is :damaged),
+  }
+
+  expect Inbox.all == expected
+}
