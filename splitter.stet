@@ -37,11 +37,26 @@ internal fn Splitter.finish(edit self) -> List<RawFrame> {
 
 // Takes a batch one gap-free run at a time, so a frame is only looked at and grown once for each.
 fn scan(timing: Timing, edit open: RawFrame?, batch: [TimedByte]) -> List<RawFrame> {
-  tested claim same as plain_scan
+  claim same as plain_scan
 
   var ended = List<RawFrame>(), start = 0
   while start < batch.size {
+    invariant ended == plain_scan.after(start).ended and open == plain_scan.after(start).open
+
     end = run_end(timing, batch, start)
+
+    // After a run's first byte, the plain scan only adds to the frame that's open.
+    spec first = plain_scan.after(start + 1).open
+    prove every i in start + 1..end + 1 {
+      plain_scan.after(i).ended == plain_scan.after(start + 1).ended
+        and first is some(before)
+        and plain_scan.after(i).open is some(frame)
+        and frame.bytes == before.bytes + batch[start + 1..i].map(byte => byte.value)
+        and frame.first_at == before.first_at
+        and frame.last_at == batch[i - 1].at
+        and frame.is_broken == before.is_broken
+    }
+
     add_run(timing, edit ended, edit open, batch[start..end])
     start = end
   }
@@ -52,6 +67,8 @@ fn scan(timing: Timing, edit open: RawFrame?, batch: [TimedByte]) -> List<RawFra
 // Returns where the gap-free run that begins at `start` ends.
 fn run_end(timing: Timing, batch: [TimedByte], start: Size) -> Size {
   require start < batch.size
+  claim start < result <= batch.size
+  claim every i in start + 1..result { timing.gap(batch[i - 1].at, batch[i].at) is :continues }
 
   var end = start + 1
   while end < batch.size and timing.gap(batch[end - 1].at, batch[end].at) is :continues { end += 1 }
