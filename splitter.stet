@@ -1,5 +1,6 @@
 // Cuts a stream of timed bytes into frames. It goes by their times alone, and judges no checksums.
 
+import ./framing { carries_on, carries_on_twice, has_no_silence_over, run_carries_on }
 import ./timing { Timing }
 
 // `at` is when the byte's last bit arrived, counted from any moment that the caller likes.
@@ -15,6 +16,9 @@ internal fn Splitter.new(timing: Timing) -> Splitter { Splitter { timing, open: 
 
 // Takes the next bytes, and returns the frames that a silence before one of them has ended.
 internal fn Splitter.push(edit self, batch: [TimedByte]) -> List<RawFrame> {
+  claim carries_on(@timing, old @open, batch, result, @open)
+  claim (@open is none) == (old @open is none and batch.is_empty())
+
   scan(@timing, edit @open, batch)
 }
 
@@ -38,10 +42,14 @@ internal fn Splitter.finish(edit self) -> List<RawFrame> {
 // Takes a batch one gap-free run at a time, so a frame is only looked at and grown once for each.
 fn scan(timing: Timing, edit open: RawFrame?, batch: [TimedByte]) -> List<RawFrame> {
   claim same as plain_scan
+  claim carries_on(timing, old open, batch, result, open)
+  claim (open is none) == (old open is none and batch.is_empty())
 
   var ended = List<RawFrame>(), start = 0
   while start < batch.size {
     invariant ended == plain_scan.after(start).ended and open == plain_scan.after(start).open
+    invariant carries_on(timing, old open, batch[..start], ended, open)
+    invariant (open is none) == (old open is none and start == 0)
 
     end = run_end(timing, batch, start)
 
@@ -57,7 +65,27 @@ fn scan(timing: Timing, edit open: RawFrame?, batch: [TimedByte]) -> List<RawFra
         and frame.is_broken == before.is_broken
     }
 
+    spec (was_ended, was_open) = (ended, open)
     add_run(timing, edit ended, edit open, batch[start..end])
+    proof {
+      spec added = ended[was_ended.size..]
+      prove ended == was_ended + added and batch[..end] == batch[..start] + batch[start..end]
+      if open is some(frame) {
+        run_carries_on(timing, was_open, batch[start..end], added, frame)
+      }
+
+      carries_on_twice(
+        timing,
+        old open,
+        batch[..start],
+        was_ended,
+        was_open,
+        batch[start..end],
+        added,
+        open,
+      )
+    }
+
     start = end
   }
 

@@ -1,0 +1,206 @@
+// What it means to frame a stream correctly, in the terms of SPEC.md. None of this is compiled, and
+// it calls none of the code that it judges.
+
+import ./splitter { RawFrame, TimedByte }
+import ./timing { Timing }
+
+// How long the line was idle between two bytes, in microseconds.
+internal spec fn silence(timing: Timing, earlier: Duration, later: Duration) -> Int {
+  later.micros() - earlier.micros() - timing.character.micros()
+}
+
+// Whether a byte that arrived at `next_at`, after this stream, would have to start a frame.
+internal spec fn is_boundary(timing: Timing, stream: [TimedByte], next_at: Duration) -> Bool {
+  stream.size == 0
+    or silence(timing, stream[stream.size - 1].at, next_at) > timing.frame_gap.micros()
+}
+
+// The frame holds just these bytes, none of which should have started another, and it's broken
+// exactly if there's too long a pause between two of them.
+internal spec fn is_frame_of(timing: Timing, stretch: [TimedByte], frame: RawFrame) -> Bool {
+  stretch.size > 0
+    and frame.bytes == stretch.map(byte => byte.value)
+    and frame.first_at == stretch[0].at
+    and frame.last_at == stretch[stretch.size - 1].at
+    and has_no_silence_over(timing, stretch, timing.frame_gap)
+    and frame.is_broken == not has_no_silence_over(timing, stretch, timing.longest_pause)
+}
+
+internal spec fn has_no_silence_over(
+  timing: Timing,
+  stretch: [TimedByte],
+  limit: Duration,
+) -> Bool {
+  every i in 1..stretch.size {
+    silence(timing, stretch[i - 1].at, stretch[i].at) <= limit.micros()
+  }
+}
+
+// The frames lie end to end over the whole stream, and each one starts at a boundary.
+internal spec fn is_framing(timing: Timing, stream: [TimedByte], frames: [RawFrame]) -> Bool {
+  decreases frames.size
+
+  last = frames.last() else return stream.size == 0
+  start = stream.size - last.bytes.size
+  0 <= start < stream.size
+    and is_frame_of(timing, stream[start..], last)
+    and is_boundary(timing, stream[..start], stream[start].at)
+    and is_framing(timing, stream[..start], frames[..frames.size - 1])
+}
+
+// What a splitter has been given so far, and the frames that it has returned.
+internal spec data History { stream: List<TimedByte> = [], ended: List<RawFrame> = [] }
+
+internal spec fn History.then(self, batch: [TimedByte], ended: [RawFrame]) -> History {
+  History { stream: @stream + batch, ended: @ended + ended }
+}
+
+// The frames that were returned, and then the open one, are the stream's frames.
+internal spec fn History.is_right(self, timing: Timing, open: RawFrame?) -> Bool {
+  is_framing(timing, @stream, if open is some(frame) { @ended + [frame] } else { @ended })
+}
+
+// With no frame open, the next batch has to begin at a boundary.
+internal spec fn History.is_ready(
+  self,
+  timing: Timing,
+  open: RawFrame?,
+  batch: [TimedByte],
+) -> Bool {
+  @is_right(timing, open)
+    and (open is not none or batch.size == 0 or is_boundary(timing, @stream, batch[0].at))
+}
+
+// Whatever came earlier, it's right for `batch` to end these frames, and to turn the open frame
+// from `before` into `after`.
+internal spec fn carries_on(
+  timing: Timing,
+  before: RawFrame?,
+  batch: [TimedByte],
+  ended: [RawFrame],
+  after: RawFrame?,
+) -> Bool {
+  every past: History {
+    if past.is_ready(timing, before, batch) { past.then(batch, ended).is_right(timing, after) }
+  }
+}
+
+// The rest of this file is the lemmas that `scan` uses.
+
+internal proof fn run_starts_frame(
+  timing: Timing,
+  stream: [TimedByte],
+  frames: [RawFrame],
+  run: [TimedByte],
+  frame: RawFrame,
+) {
+  require is_frame_of(timing, run, frame)
+  require is_framing(timing, stream, frames), is_boundary(timing, stream, run[0].at)
+  claim is_framing(timing, stream + run, frames + [frame])
+
+  prove (stream + run)[..stream.size] == stream
+  prove (stream + run)[stream.size..] == run
+  prove (frames + [frame])[..frames.size] == frames
+}
+
+internal proof fn run_joins_frame(
+  timing: Timing,
+  stream: [TimedByte],
+  ended: [RawFrame],
+  before: RawFrame,
+  run: [TimedByte],
+  after: RawFrame,
+) {
+  require is_framing(timing, stream, ended + [before])
+  require run.size > 0, has_no_silence_over(timing, run, timing.longest_pause)
+  require silence(timing, before.last_at, run[0].at) <= timing.frame_gap.micros()
+  require after.bytes == before.bytes + run.map(byte => byte.value)
+  require after.first_at == before.first_at, after.last_at == run[run.size - 1].at
+  require after.is_broken
+    == (before.is_broken
+      or silence(timing, before.last_at, run[0].at) > timing.longest_pause.micros())
+  claim is_framing(timing, stream + run, ended + [after])
+
+  spec start = stream.size - before.bytes.size
+  prove (ended + [before])[..ended.size] == ended
+  prove (ended + [after])[..ended.size] == ended
+  prove is_frame_of(timing, stream[start..], before)
+  prove (stream + run)[..start] == stream[..start]
+  prove (stream + run)[start..] == stream[start..] + run
+  joined_silences(timing, stream[start..], run, timing.frame_gap)
+  joined_silences(timing, stream[start..], run, timing.longest_pause)
+  prove is_frame_of(timing, stream[start..] + run, after)
+}
+
+proof fn joined_silences(timing: Timing, front: [TimedByte], back: [TimedByte], limit: Duration) {
+  require front.size > 0, back.size > 0
+  claim has_no_silence_over(timing, front + back, limit)
+    == (has_no_silence_over(timing, front, limit)
+      and has_no_silence_over(timing, back, limit)
+      and silence(timing, front[front.size - 1].at, back[0].at) <= limit.micros())
+
+  prove every i in 0..front.size { (front + back)[i] == front[i] }
+  prove every i in 0..back.size { (front + back)[front.size + i] == back[i] }
+}
+
+// A gap-free run either joins the open frame, or ends it and starts the next.
+internal proof fn run_carries_on(
+  timing: Timing,
+  before: RawFrame?,
+  run: [TimedByte],
+  ended: [RawFrame],
+  after: RawFrame,
+) {
+  require run.size > 0, has_no_silence_over(timing, run, timing.longest_pause)
+  require after.last_at == run[run.size - 1].at
+  require if before is some(frame)
+      and silence(timing, frame.last_at, run[0].at) <= timing.frame_gap.micros() {
+    ended.size == 0
+      and after.bytes == frame.bytes + run.map(byte => byte.value)
+      and after.first_at == frame.first_at
+      and after.is_broken
+        == (frame.is_broken
+          or silence(timing, frame.last_at, run[0].at) > timing.longest_pause.micros())
+  } else {
+    is_frame_of(timing, run, after)
+      and if before is some(frame) { ended == [frame] } else { ended.size == 0 }
+  }
+
+  claim carries_on(timing, before, run, ended, after)
+
+  prove every past: History {
+    if past.is_ready(timing, before, run) { past.then(run, ended).is_right(timing, after) }
+  } by {
+    if before is some(frame) and ended.size == 0 {
+      run_joins_frame(timing, past.stream, past.ended, frame, run, after)
+    } else {
+      run_starts_frame(timing, past.stream, past.ended + ended, run, after)
+    }
+  }
+}
+
+internal proof fn carries_on_twice(
+  timing: Timing,
+  before: RawFrame?,
+  front: [TimedByte],
+  front_ended: [RawFrame],
+  middle: RawFrame?,
+  back: [TimedByte],
+  back_ended: [RawFrame],
+  after: RawFrame?,
+) {
+  require carries_on(timing, before, front, front_ended, middle),
+    carries_on(timing, middle, back, back_ended, after)
+  require middle is not none or front.size == 0 and before is none
+  claim carries_on(timing, before, front + back, front_ended + back_ended, after)
+
+  prove every past: History {
+    if past.is_ready(timing, before, front + back) {
+      past.then(front + back, front_ended + back_ended).is_right(timing, after)
+    }
+  } by {
+    prove past.is_ready(timing, before, front)
+    prove past.then(front, front_ended).is_ready(timing, middle, back)
+    prove past.then(front, front_ended).then(back, back_ended).is_right(timing, after)
+  }
+}
