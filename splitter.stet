@@ -1,6 +1,6 @@
 // Cuts a stream of timed bytes into frames. It goes by their times alone, and judges no checksums.
 
-import ./framing { carries_on, carries_on_twice, has_no_silence_over, run_carries_on }
+import ./framing { carries_on, carries_on_twice, has_no_silence_over, run_carries_on, silence }
 import ./timing { Timing }
 
 // `at` is when the byte's last bit arrived, counted from any moment that the caller likes.
@@ -24,6 +24,13 @@ internal fn Splitter.push(edit self, batch: [TimedByte]) -> List<RawFrame> {
 
 // Takes word that nothing else arrived before `now`, and returns the open frame if that ends it.
 internal fn Splitter.quiet_until(edit self, now: Duration) -> List<RawFrame> {
+  claim if old @open is some(frame)
+      and silence(@timing, frame.last_at, now) > @timing.frame_gap.micros() {
+    result == [frame] and @open is none
+  } else {
+    result.is_empty() and @open == old @open
+  }
+
   if @open is some(frame) and @timing.gap(frame.last_at, now) is :ends { @finish() } else { [] }
 }
 

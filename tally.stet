@@ -21,6 +21,17 @@ pub data Counts { delivered: Int = 0, broken: Int = 0, bad_checksum: Int = 0 }
 
 // Counts each frame, and returns the good ones in order.
 internal fn keep_good(edit counts: Counts, take frames: List<RawFrame>) -> List<Frame> {
+  spec whole = (old frames).filter(frame => not frame.is_broken)
+
+  claim result.map(frame => frame.as_raw()) == whole.filter(frame => is_intact(frame.bytes))
+  claim counts.delivered == old counts.delivered + result.size
+  claim counts.broken == old counts.broken + (old frames).count(frame => frame.is_broken)
+  claim counts.bad_checksum
+    == old counts.bad_checksum + whole.count(frame => not is_intact(frame.bytes))
+
+  // No frame goes uncounted, or is counted twice.
+  claim counts.total() == (old counts).total() + (old frames).size
+
   var good = List<Frame>()
   for frame in take frames {
     if frame.is_broken {
@@ -34,4 +45,10 @@ internal fn keep_good(edit counts: Counts, take frames: List<RawFrame>) -> List<
   }
 
   good
+}
+
+spec fn Counts.total(self) -> Int { @delivered + @broken + @bad_checksum }
+
+spec fn Frame.as_raw(self) -> RawFrame {
+  RawFrame { bytes: @bytes, first_at: @first_at, last_at: @last_at, is_broken: false }
 }

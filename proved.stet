@@ -1,0 +1,76 @@
+// Laws that span several calls. This file is only here for its proofs.
+
+import ./framing { History, is_boundary, is_framing }
+import ./splitter { RawFrame, Splitter, TimedByte }
+import ./timing { Line }
+
+internal type Step = push(List<TimedByte>) | quiet_until(Duration)
+
+// However a stream is batched, and whenever the caller reports quiet, the frames lie end to end
+// over all of its bytes, and are cut at its long silences and nowhere else.
+internal fn split_whole_stream(line: Line, steps: [Step]) -> List<RawFrame> {
+  proved require every i in 0..steps.size {
+    if steps[i] is :quiet_until(now) { stays_quiet_until(steps, i + 1, now) }
+  }
+
+  claim is_framing(line.timing(), stream_of(steps), result)
+
+  timing = line.timing()
+  var splitter = Splitter(timing), frames = List<RawFrame>()
+  spec var quiet = 0s
+  for at, step in steps {
+    spec past = History { stream: stream_of(steps[..at]), ended: frames }
+
+    invariant splitter.timing == timing and past.is_right(timing, splitter.open)
+    invariant if splitter.open is none and past.stream.size > 0 {
+      is_boundary(timing, past.stream, quiet) and stays_quiet_until(steps, at, quiet)
+    }
+
+    prove steps[..at + 1][..at] == steps[..at]
+    match step {
+      :push(batch) => {
+        spec before = History { stream: stream_of(steps[..at]), ended: frames }
+        prove before.is_ready(timing, splitter.open, batch)
+        ended = splitter.push(batch)
+        prove before.then(batch, ended).is_right(timing, splitter.open)
+        frames += ended
+      }
+      :quiet_until(now) => {
+        spec quiet = if splitter.open is none { quiet } else { now }
+        frames += splitter.quiet_until(now)
+      }
+    }
+  }
+
+  frames + splitter.finish()
+}
+
+spec fn stream_of(steps: [Step]) -> [TimedByte] {
+  last = steps.last() else return []
+  stream_of(steps[..steps.size - 1]) + if last is :push(batch) { batch } else { [] }
+}
+
+// The report of quiet was true: no batch from this step on begins before `now`.
+spec fn stays_quiet_until(steps: [Step], from: Int, now: Duration) -> Bool {
+  every i in max(from, 0)..steps.size {
+    if steps[i] is :push(batch) and batch.size > 0 { batch[0].at >= now }
+  }
+}
+
+// These two are about the true silence, with nothing rounded. Times are multiplied by the baud
+// rate.
+spec fn true_silence(line: Line, earlier: Duration, later: Duration) -> Int {
+  (later.micros() - earlier.micros()) * line.baud - 1_000_000 * line.character_bits()
+}
+
+// Rounding never costs a sender a frame that it kept within the limits.
+pub proof fn a_legal_pause_does_no_harm(line: Line, earlier: Duration, later: Duration) {
+  require true_silence(line, earlier, later) <= 1_500_000 * line.character_bits()
+  claim line.timing().gap(earlier, later) is :continues
+}
+
+// Two frames are never joined if the silence between them is a whole microsecond over the limit.
+pub proof fn a_long_silence_ends_a_frame(line: Line, earlier: Duration, later: Duration) {
+  require true_silence(line, earlier, later) >= 3_500_000 * line.character_bits() + line.baud
+  claim line.timing().gap(earlier, later) is :ends
+}
