@@ -34,10 +34,17 @@ internal fn Splitter.quiet_until(edit self, now: Duration) -> List<RawFrame> {
   if @open is some(frame) and @timing.gap(frame.last_at, now) is :ends { @finish() } else { [] }
 }
 
-// The earliest time at which `quiet_until` would end the open frame.
+// The earliest time at which `quiet_until` would end the open frame, if a Duration can hold it.
 internal fn Splitter.deadline(self) -> Duration? {
+  claim every now: Duration {
+    (result is some(deadline) and now >= deadline)
+      == (@open is some(frame)
+        and silence(@timing, frame.last_at, now) > @timing.frame_gap.micros())
+  }
+
   frame = try @open
-  frame.last_at + @timing.character + @timing.frame_gap + 1us
+  wait = @timing.character + @timing.frame_gap + 1us
+  Duration.checked_from_micros(frame.last_at.micros() + wait.micros())
 }
 
 // Ends the stream, and returns the open frame if there is one.

@@ -69,6 +69,12 @@ test "a read that fails leaves the open frame for the next" {
   })
 }
 
+test "listening ends even if a frame comes at the last time that a Duration can hold" {
+  Source.pause(forever)
+  Source.send_frame("a")
+  expect listen_to_the_end() == Counts { delivered: 1 }
+}
+
 type Fate = sent_well | paused_inside | damaged
 
 test "the frames that were sent well arrive, and no others" (frames: List<(u8, List<u8>, Fate)>) {
