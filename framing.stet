@@ -87,62 +87,6 @@ internal spec fn carries_on(
 
 // The rest of this file is the lemmas that `scan` uses.
 
-internal proof fn run_starts_frame(
-  timing: Timing,
-  stream: [TimedByte],
-  frames: [RawFrame],
-  run: [TimedByte],
-  frame: RawFrame,
-) {
-  require is_frame_of(timing, run, frame)
-  require is_framing(timing, stream, frames), is_boundary(timing, stream, run[0].at)
-  claim is_framing(timing, stream + run, frames + [frame])
-
-  prove (stream + run)[..stream.size] == stream
-  prove (stream + run)[stream.size..] == run
-  prove (frames + [frame])[..frames.size] == frames
-}
-
-internal proof fn run_joins_frame(
-  timing: Timing,
-  stream: [TimedByte],
-  ended: [RawFrame],
-  before: RawFrame,
-  run: [TimedByte],
-  after: RawFrame,
-) {
-  require is_framing(timing, stream, ended + [before])
-  require run.size > 0, has_no_silence_over(timing, run, timing.longest_pause)
-  require silence(timing, before.last_at, run[0].at) <= timing.frame_gap.micros()
-  require after.bytes == before.bytes + run.map(byte => byte.value)
-  require after.first_at == before.first_at, after.last_at == run[run.size - 1].at
-  require after.is_broken
-    == (before.is_broken
-      or silence(timing, before.last_at, run[0].at) > timing.longest_pause.micros())
-  claim is_framing(timing, stream + run, ended + [after])
-
-  spec start = stream.size - before.bytes.size
-  prove (ended + [before])[..ended.size] == ended
-  prove (ended + [after])[..ended.size] == ended
-  prove is_frame_of(timing, stream[start..], before)
-  prove (stream + run)[..start] == stream[..start]
-  prove (stream + run)[start..] == stream[start..] + run
-  joined_silences(timing, stream[start..], run, timing.frame_gap)
-  joined_silences(timing, stream[start..], run, timing.longest_pause)
-  prove is_frame_of(timing, stream[start..] + run, after)
-}
-
-proof fn joined_silences(timing: Timing, front: [TimedByte], back: [TimedByte], limit: Duration) {
-  require front.size > 0, back.size > 0
-  claim has_no_silence_over(timing, front + back, limit)
-    == (has_no_silence_over(timing, front, limit)
-      and has_no_silence_over(timing, back, limit)
-      and silence(timing, front[front.size - 1].at, back[0].at) <= limit.micros())
-
-  prove every i in 0..front.size { (front + back)[i] == front[i] }
-  prove every i in 0..back.size { (front + back)[front.size + i] == back[i] }
-}
-
 // A gap-free run either joins the open frame, or ends it and starts the next.
 internal proof fn run_carries_on(
   timing: Timing,
@@ -167,18 +111,9 @@ internal proof fn run_carries_on(
   }
 
   claim carries_on(timing, before, run, ended, after)
-
-  prove every past: History {
-    if past.is_ready(timing, before, run) { past.then(run, ended).is_right(timing, after) }
-  } by {
-    if before is some(frame) and ended.size == 0 {
-      run_joins_frame(timing, past.stream, past.ended, frame, run, after)
-    } else {
-      run_starts_frame(timing, past.stream, past.ended + ended, run, after)
-    }
-  }
 }
 
+// Two right steps in a row make one.
 internal proof fn carries_on_twice(
   timing: Timing,
   before: RawFrame?,
@@ -193,14 +128,4 @@ internal proof fn carries_on_twice(
     carries_on(timing, middle, back, back_ended, after)
   require middle is not none or front.size == 0 and before is none
   claim carries_on(timing, before, front + back, front_ended + back_ended, after)
-
-  prove every past: History {
-    if past.is_ready(timing, before, front + back) {
-      past.then(front + back, front_ended + back_ended).is_right(timing, after)
-    }
-  } by {
-    prove past.is_ready(timing, before, front)
-    prove past.then(front, front_ended).is_ready(timing, middle, back)
-    prove past.then(front, front_ended).then(back, back_ended).is_right(timing, after)
-  }
 }

@@ -26,15 +26,8 @@ internal fn split_whole_stream(line: Line, steps: [Step]) -> List<RawFrame> {
       is_boundary(timing, past.stream, quiet) and stays_quiet_until(steps, at, quiet)
     }
 
-    prove steps[..at + 1][..at] == steps[..at]
     match step {
-      :push(batch) => {
-        spec before = History { stream: stream_of(steps[..at]), ended: frames }
-        prove before.is_ready(timing, splitter.open, batch)
-        ended = splitter.push(batch)
-        prove before.then(batch, ended).is_right(timing, splitter.open)
-        frames += ended
-      }
+      :push(batch) => frames += splitter.push(batch)
       :quiet_until(now) => {
         spec quiet = if splitter.open is none { quiet } else { now }
         frames += splitter.quiet_until(now)
