@@ -1,5 +1,7 @@
 // How long a character takes on a serial line, and what a silence between two bytes means.
 
+import ./framing
+
 pub type Baud = Int where it >= 1
 pub type DataBits = Int where 5 <= it <= 8
 pub type StopBits = Int where 1 <= it <= 2
@@ -15,6 +17,14 @@ pub data Line {
 
 // The bits that one byte takes on the wire, including its start bit.
 pub fn Line.character_bits(self) -> Int {
+  // Mark and space parity check nothing, but their bit is still sent.
+  spec parity_bits = match @parity {
+    :no_parity => 0
+    :even | :odd | :mark | :space => 1
+  }
+
+  claim result == 1 + @data_bits + parity_bits + @stop_bits
+
   1 + @data_bits + Int(@parity is not :no_parity) + @stop_bits
 }
 
@@ -53,6 +63,11 @@ internal type Gap = continues | breaks | ends
 
 // Judges the silence between two bytes, from the times at which their last bits arrived.
 internal fn Timing.gap(self, earlier: Duration, later: Duration) -> Gap {
+  spec idle = framing.silence(self, earlier, later)
+
+  claim (result is :ends) == (idle > @frame_gap.micros())
+  claim (result is :continues) == (idle <= @longest_pause.micros())
+
   silence = later.micros() - earlier.micros() - @character.micros()
   if silence > @frame_gap.micros() {
     :ends

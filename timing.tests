@@ -4,12 +4,19 @@ expect Line { baud: 9600, stop_bits: 2 }.character_bits() == 11
 expect Line { baud: 9600, data_bits: 5 }.character_bits() == 7
 expect Line { baud: 9600, data_bits: 7, parity: :mark, stop_bits: 2 }.character_bits() == 11
 
+test "every kind of parity takes one bit, in every format" {
+  plain = Line { baud: 9600, data_bits: each(5..9), stop_bits: each(1, 2) }
+  parity = each(Parity.even, :odd, :mark, :space)
+  expect Line { ..plain, parity }.character_bits() == plain.character_bits() + 1
+}
+
 fn times(line: Line) -> (Duration, Duration, Duration) {
   timing = line.timing()
   (timing.character, timing.longest_pause, timing.frame_gap)
 }
 
 expect times(Line { baud: 9600, parity: :even }) == (1146us, 1718us, 4010us)
+expect times(Line { baud: 9600, parity: :space }) == (1146us, 1718us, 4010us)
 expect times(Line { baud: 10_000 }) == (1000us, 1500us, 3500us)
 expect times(Line { baud: 115_200 }) == (87us, 130us, 303us)
 expect times(Line { baud: 1, parity: :odd, stop_bits: 2 }) == (12s, 18s, 42s)
