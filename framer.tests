@@ -53,7 +53,35 @@ test "a subscriber gets the frames that end after it subscribed" {
   })
 }
 
-type Trouble = disk_full
+test "a finish in the middle of a stream cuts it there, and loses no byte" {
+  run(test_line, (edit framer) => {
+    framer.subscribe("log", frame => note("log", frame))
+    framer.push(sent(["a"]))
+    framer.finish()
+    framer.push(sent(["b"], start: 3ms))  // There's no silence before it.
+    expect Journal.entries == ["log:a"] and framer.open_size() == 3
+
+    framer.finish()
+    framer.finish()
+    expect Journal.entries == ["log:a", "log:b"] and framer.counts == Counts { delivered: 2 }
+  })
+}
+
+test "a byte from before a report of quiet starts a frame, if that report ended one" {
+  run(test_line, (edit framer) => {
+    bytes = sent(["abc"])
+    framer.push(bytes[..1])
+    framer.quiet_until(4ms)
+    framer.push(bytes[1..3])
+    expect framer.counts == Counts {} and framer.open_size() == 3
+
+    framer.quiet_until(1h)
+    framer.push(bytes[3..])
+    expect framer.counts == Counts { bad_checksum: 1 } and framer.open_size() == 2
+  })
+}
+
+type Trouble = disk_full | disk_missing
 
 test "a subscriber that fails or panics stops nobody, itself included" {
   sim.allow_panics(1)
@@ -73,6 +101,36 @@ test "a subscriber that fails or panics stops nobody, itself included" {
       SubscriberReport { name: "panics", handled: 1, failed: 1, last_failure: "the work panicked" },
       SubscriberReport { name: "works", handled: 2 },
     ]
+  })
+}
+
+test "a subscriber that keeps failing or panicking is still offered every frame" {
+  sim.allow_panics(50)
+  run(test_line, (edit framer) => {
+    framer.subscribe("fails", frame => {
+      if frame.payload().size == 1 { fail Trouble.disk_full }
+      note("fails", frame)
+    })
+
+    framer.subscribe("panics", frame => Journal.note("panics:{Char(frame.payload()[1])}"))
+    framer.push(sent(List.filled(50, "a") + ["bc"]))
+    framer.finish()
+    expect Journal.entries == ["fails:bc", "panics:c"]
+    expect framer.reports().map(report => (report.handled, report.failed)) == [(1, 50), (1, 50)]
+  })
+}
+
+test "a report has the last failure, even after a success" {
+  run(test_line, (edit framer) => {
+    framer.subscribe("disk", frame => {
+      if frame.payload()[0] == 'a' { fail Trouble.disk_full }
+      if frame.payload()[0] == 'b' { fail Trouble.disk_missing }
+    })
+
+    framer.push(sent(["a", "b", "c"]))
+    framer.finish()
+    expect framer.reports()
+      == [SubscriberReport { name: "disk", handled: 1, failed: 2, last_failure: "disk_missing" }]
   })
 }
 
