@@ -1,6 +1,6 @@
 // These see only what the package's users do.
 
-import framer { Counts, FakeSource, Line, Source, with_checksum }
+import framer { Counts, FakeSource, Line, ReadError, Source, with_checksum }
 import sim
 
 const line = Line { baud: 9600, parity: :even }
@@ -67,6 +67,27 @@ test "a read that fails leaves the open frame for the next" {
     framer.listen()
     expect framer.counts == Counts { delivered: 1 }
   })
+}
+
+test "an early report of quiet, or an empty batch, leaves the frame open" {
+  bytes = with_checksum("a")
+  Source.send(bytes[..2])
+  Source.send(bytes[2..])
+  framer.run(line, (edit framer) => {
+    expect framer.poll()
+    deadline = framer.deadline() else panic("a frame is open")
+    Source.read.answer_next(each(:quiet(deadline - 1us), :bytes([])))
+    expect framer.poll() and framer.open_size() == 2
+    expect Source.read.calls.map(call => call.args.deadline) == [none, deadline]
+
+    framer.listen()
+    expect framer.counts == Counts { delivered: 1 }
+  })
+}
+
+test "a read error says what went wrong" {
+  expect "{ReadError.source_failed("unplugged")}" == "couldn't read the serial line: unplugged"
+  expect "{ReadError.interrupted}" == "the wait for the serial line was interrupted"
 }
 
 test "listening ends even if a frame comes at the last time that a Duration can hold" {
