@@ -4,12 +4,17 @@ import crc
 
 const modbus = crc.Crc.of(0xa001)
 
-fn checksum(payload: [u8]) -> u16 { u16.wrap(modbus.update_raw(0xffff, payload)) }
+fn checksum(payload: [u8]) -> u16 {
+  claim result == modbus_crc(payload)
+
+  proof is_std_crc(payload)
+  u16.wrap(modbus.update_raw(0xffff, payload))
+}
 
 // Returns a payload followed by its checksum, as a sender puts it on the wire.
 pub fn with_checksum(payload: [u8]) -> List<u8> {
   claim result.size == payload.size + 2 and result[..payload.size] == payload
-  claim is_intact(result) == not payload.is_empty()
+  claim ends_in_its_crc(result) == not payload.is_empty()
 
   var bytes = copy payload
   bytes.put_le16(checksum(payload))
@@ -19,5 +24,88 @@ pub fn with_checksum(payload: [u8]) -> List<u8> {
 // Whether a frame is a payload followed by its checksum. The payload can't be empty, because its
 // checksum would be ff ff, which is what two spikes of noise on an idle line look like.
 pub fn is_intact(bytes: [u8]) -> Bool {
+  claim result == ends_in_its_crc(bytes)
+
   bytes.size > 2 and bytes.le16(bytes.size - 2) == checksum(bytes[..bytes.size - 2])
+}
+
+// The rest of this file is for proofs. It defines the CRC a bit at a time, as Modbus does.
+
+internal spec fn ends_in_its_crc(bytes: [u8]) -> Bool {
+  size = bytes.size - 2
+  size > 0 and bytes[size] + 256 * bytes[size + 1] == modbus_crc(bytes[..size])
+}
+
+spec fn modbus_crc(bytes: [u8]) -> u32 {
+  claim result <= 0xffff
+
+  last = bytes.last() else return 0xffff
+  add_byte(modbus_crc(bytes[..bytes.size - 1]), last)
+}
+
+spec fn add_byte(register: u32, byte: u8) -> u32 {
+  claim if register <= 0xffff { result <= 0xffff }
+
+  shift(shift(shift(shift(shift(shift(shift(shift(register ^ u32(byte)))))))))
+}
+
+spec fn shift(register: u32) -> u32 {
+  if (register & 1) == 1 { (register >> 1) ^ 0xa001 } else { register >> 1 }
+}
+
+proof fn is_std_crc(bytes: [u8]) {
+  claim modbus_crc(bytes) == crc.Crc.register_after(0xffff, 0xa001, bytes, bytes.size)
+
+  if bytes.last() is some(last) {
+    front = bytes[..bytes.size - 1]
+    is_std_crc(front)
+    crc.register_after_prefix(0xffff, 0xa001, bytes, front.size, front.size)
+    is_std_step(modbus_crc(front), last)
+  }
+}
+
+proof fn is_std_step(register: u32, byte: u8) {
+  claim add_byte(register, byte) == crc.Crc.shift_bits(register ^ u32(byte), 0xa001, 8) by {
+    unfold crc.Crc.shift_bits(register ^ u32(byte), 0xa001, 8) 9
+  }
+}
+
+// Damage to any one byte of a good frame is caught, wherever it is.
+pub proof fn a_damaged_byte_is_caught(bytes: [u8], at: Int, byte: u8) {
+  require ends_in_its_crc(bytes), 0 <= at < bytes.size, byte != bytes[at]
+  claim not ends_in_its_crc(bytes.with_item_at(at, byte))
+
+  size = bytes.size - 2
+  if at < size {
+    damage_changes_the_crc(bytes[..size], at, byte)
+    prove bytes.with_item_at(at, byte)[..size] == bytes[..size].with_item_at(at, byte)
+  } else {
+    prove bytes.with_item_at(at, byte)[..size] == bytes[..size]
+  }
+}
+
+proof fn damage_changes_the_crc(bytes: [u8], at: Int, byte: u8) {
+  require 0 <= at < bytes.size, byte != bytes[at]
+  claim modbus_crc(bytes.with_item_at(at, byte)) != modbus_crc(bytes)
+
+  front = bytes[..bytes.size - 1]
+  damaged = bytes.with_item_at(at, byte)
+  if at < front.size {
+    damage_changes_the_crc(front, at, byte)
+    prove damaged[..front.size] == front.with_item_at(at, byte)
+  } else {
+    prove damaged[..front.size] == front
+  }
+
+  a_step_keeps_a_difference(
+    modbus_crc(front),
+    bytes[front.size],
+    modbus_crc(damaged[..front.size]),
+    damaged[front.size],
+  )
+}
+
+proof fn a_step_keeps_a_difference(a: u32, x: u8, b: u32, y: u8) {
+  require a <= 0xffff, b <= 0xffff, (a == b) != (x == y)
+  claim add_byte(a, x) != add_byte(b, y) by bits
 }
