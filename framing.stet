@@ -36,39 +36,51 @@ internal spec fn has_no_silence_over(
   }
 }
 
-// The frames lie end to end over the whole stream, and each one starts at a boundary.
-internal spec fn is_framing(timing: Timing, stream: [TimedByte], frames: [RawFrame]) -> Bool {
+// The frames lie end to end over the whole stream. Each one starts at a boundary or a cut, and has
+// no cut inside it. A cut is a position at which the caller has said that a frame is over.
+internal spec fn is_framing(
+  timing: Timing,
+  stream: [TimedByte],
+  cuts: [Int],
+  frames: [RawFrame],
+) -> Bool {
   decreases frames.size
 
   last = frames.last() else return stream.size == 0
   start = stream.size - last.bytes.size
   0 <= start < stream.size
     and is_frame_of(timing, stream[start..], last)
-    and is_boundary(timing, stream[..start], stream[start].at)
-    and is_framing(timing, stream[..start], frames[..frames.size - 1])
+    and (is_boundary(timing, stream[..start], stream[start].at) or cuts.has(start))
+    and (every cut in cuts { not (start < cut < stream.size) })
+    and is_framing(timing, stream[..start], cuts, frames[..frames.size - 1])
 }
 
 // What a splitter has been given so far, and the frames that it has returned.
-internal spec data History { stream: List<TimedByte> = [], ended: List<RawFrame> = [] }
+internal spec data History {
+  stream: List<TimedByte> = [],
+  cuts: List<Int> = [],
+  ended: List<RawFrame> = [],
+}
 
 internal spec fn History.then(self, batch: [TimedByte], ended: [RawFrame]) -> History {
-  History { stream: @stream + batch, ended: @ended + ended }
+  History { stream: @stream + batch, cuts: @cuts, ended: @ended + ended }
 }
 
-// The frames that were returned, and then the open one, are the stream's frames.
+// The history after a cut at the end of the stream, which ends these frames.
+internal spec fn History.then_cut(self, ended: [RawFrame]) -> History {
+  History { stream: @stream, cuts: @cuts + [@stream.size], ended: @ended + ended }
+}
+
+// The frames that were returned, and then the open one, are the stream's frames. One is open unless
+// the stream is empty or ends at a cut.
 internal spec fn History.is_right(self, timing: Timing, open: RawFrame?) -> Bool {
-  is_framing(timing, @stream, if open is some(frame) { @ended + [frame] } else { @ended })
+  is_framing(timing, @stream, @cuts, @ended + as_list(open))
+    and (open is none) == (@stream.size == 0 or @cuts.has(@stream.size))
+    and every cut in @cuts { cut <= @stream.size }
 }
 
-// With no frame open, the next batch has to begin at a boundary.
-internal spec fn History.is_ready(
-  self,
-  timing: Timing,
-  open: RawFrame?,
-  batch: [TimedByte],
-) -> Bool {
-  @is_right(timing, open)
-    and (open is not none or batch.size == 0 or is_boundary(timing, @stream, batch[0].at))
+internal spec fn as_list(open: RawFrame?) -> [RawFrame] {
+  if open is some(frame) { [frame] } else { [] }
 }
 
 // Whatever came earlier, it's right for `batch` to end these frames, and to turn the open frame
@@ -81,11 +93,11 @@ internal spec fn carries_on(
   after: RawFrame?,
 ) -> Bool {
   every past: History {
-    if past.is_ready(timing, before, batch) { past.then(batch, ended).is_right(timing, after) }
+    if past.is_right(timing, before) { past.then(batch, ended).is_right(timing, after) }
   }
 }
 
-// The rest of this file is the lemmas that `scan` uses.
+// The rest of this file is the lemmas that the splitter uses.
 
 // A gap-free run either joins the open frame, or ends it and starts the next.
 internal proof fn run_carries_on(
@@ -126,6 +138,22 @@ internal proof fn carries_on_twice(
 ) {
   require carries_on(timing, before, front, front_ended, middle),
     carries_on(timing, middle, back, back_ended, after)
-  require middle is not none or front.size == 0 and before is none
   claim carries_on(timing, before, front + back, front_ended + back_ended, after)
+}
+
+// A cut at the end of the stream, or beyond it, changes none of its frames.
+internal proof fn a_later_cut_changes_nothing(
+  timing: Timing,
+  stream: [TimedByte],
+  cuts: [Int],
+  frames: [RawFrame],
+  cut: Int,
+) {
+  require is_framing(timing, stream, cuts, frames), cut >= stream.size
+  claim is_framing(timing, stream, cuts + [cut], frames)
+
+  if frames.last() is some(last) {
+    start = stream.size - last.bytes.size
+    a_later_cut_changes_nothing(timing, stream[..start], cuts, frames[..frames.size - 1], cut)
+  }
 }

@@ -1,8 +1,8 @@
 // Laws that span several calls. This file is only here for its proofs.
 
-import ./framing { History, is_boundary, is_framing }
+import ./framing { is_boundary, is_framing, silence }
 import ./splitter { RawFrame, Splitter, TimedByte }
-import ./timing { Line }
+import ./timing { Line, Timing }
 
 internal type Step = push(List<TimedByte>) | quiet_until(Duration)
 
@@ -13,15 +13,18 @@ internal fn split_whole_stream(line: Line, steps: [Step]) -> List<RawFrame> {
     if steps[i] is :quiet_until(now) { stays_quiet_until(steps, i + 1, now) }
   }
 
-  claim is_framing(line.timing(), stream_of(steps), result)
+  claim is_framing(line.timing(), stream_of(steps), [], result)
 
   timing = line.timing()
   var splitter = Splitter(timing), frames = List<RawFrame>()
   spec var quiet = 0s
   for at, step in steps {
-    spec past = History { stream: stream_of(steps[..at]), ended: frames }
+    spec past = splitter.history
 
-    invariant splitter.timing == timing and past.is_right(timing, splitter.open)
+    invariant splitter.timing == timing
+      and past.stream == stream_of(steps[..at])
+      and past.ended == frames
+    invariant cuts_are_at_boundaries(timing, past.stream, past.cuts)
     invariant if splitter.open is none and past.stream.size > 0 {
       is_boundary(timing, past.stream, quiet) and stays_quiet_until(steps, at, quiet)
     }
@@ -35,7 +38,32 @@ internal fn split_whole_stream(line: Line, steps: [Step]) -> List<RawFrame> {
     }
   }
 
-  frames + splitter.finish()
+  frames += splitter.finish()
+  proof such_cuts_change_nothing(timing, splitter.history.stream, splitter.history.cuts, frames)
+  frames
+}
+
+spec fn cuts_are_at_boundaries(timing: Timing, stream: [TimedByte], cuts: [Int]) -> Bool {
+  every cut in cuts {
+    if 0 < cut < stream.size {
+      silence(timing, stream[cut - 1].at, stream[cut].at) > timing.frame_gap.micros()
+    }
+  }
+}
+
+proof fn such_cuts_change_nothing(
+  timing: Timing,
+  stream: [TimedByte],
+  cuts: [Int],
+  frames: [RawFrame],
+) {
+  require is_framing(timing, stream, cuts, frames), cuts_are_at_boundaries(timing, stream, cuts)
+  claim is_framing(timing, stream, [], frames)
+
+  if frames.last() is some(last) {
+    start = stream.size - last.bytes.size
+    such_cuts_change_nothing(timing, stream[..start], cuts, frames[..frames.size - 1])
+  }
 }
 
 spec fn stream_of(steps: [Step]) -> [TimedByte] {

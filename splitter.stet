@@ -1,6 +1,9 @@
 // Cuts a stream of timed bytes into frames. It goes by their times alone, and judges no checksums.
 
-import ./framing { carries_on, carries_on_twice, has_no_silence_over, run_carries_on, silence }
+import ./framing {
+  History, a_later_cut_changes_nothing, as_list, carries_on, carries_on_twice, has_no_silence_over,
+  run_carries_on, silence,
+}
 import ./timing { Timing }
 
 // `at` is when the byte's last bit arrived, counted from any moment that the caller likes.
@@ -10,25 +13,35 @@ pub data TimedByte { value: u8, at: Duration }
 internal data RawFrame { bytes: List<u8>, first_at: Duration, last_at: Duration, is_broken: Bool }
 
 // `open` is the frame that the line hasn't gone quiet after yet.
-internal type Splitter { pub readonly timing: Timing, pub readonly open: RawFrame? }
+internal type Splitter {
+  pub readonly timing: Timing,
+  pub readonly open: RawFrame?,
+  pub readonly history: ProofOnly<History>,
+}
+  claim @history.is_right(@timing, @open)
 
-internal fn Splitter.new(timing: Timing) -> Splitter { Splitter { timing, open: none } }
+internal fn Splitter.new(timing: Timing) -> Splitter {
+  claim result.timing == timing and result.history == History {}
+
+  Splitter { timing, open: none, history: proof_only(History {}) }
+}
 
 // Takes the next bytes, and returns the frames that a silence before one of them has ended.
 internal fn Splitter.push(edit self, batch: [TimedByte]) -> List<RawFrame> {
-  claim carries_on(@timing, old @open, batch, result, @open)
-  claim (@open is none) == (old @open is none and batch.is_empty())
+  claim @history == (old @history).then(batch, result)
 
-  scan(@timing, edit @open, batch)
+  ended = scan(@timing, edit @open, batch)
+  @history = proof_only(@history.then(batch, ended))
+  ended
 }
 
 // Takes word that nothing else arrived before `now`, and returns the open frame if that ends it.
 internal fn Splitter.quiet_until(edit self, now: Duration) -> List<RawFrame> {
   claim if old @open is some(frame)
       and silence(@timing, frame.last_at, now) > @timing.frame_gap.micros() {
-    result == [frame] and @open is none
+    result == [frame] and @open is none and @history == (old @history).then_cut(result)
   } else {
-    result.is_empty() and @open == old @open
+    result.is_empty() and @open == old @open and @history == old @history
   }
 
   if @open is some(frame) and @timing.gap(frame.last_at, now) is :ends { @finish() } else { [] }
@@ -47,8 +60,20 @@ internal fn Splitter.deadline(self) -> Duration? {
   Duration.checked_from_micros(frame.last_at.micros() + wait.micros())
 }
 
-// Ends the stream, and returns the open frame if there is one.
+// Cuts the stream here, and returns the open frame if there is one.
 internal fn Splitter.finish(edit self) -> List<RawFrame> {
+  claim result == as_list(old @open) and @open is none
+  claim @history == (old @history).then_cut(result)
+
+  spec past = @history
+  proof a_later_cut_changes_nothing(
+    @timing,
+    past.stream,
+    past.cuts,
+    past.ended + as_list(@open),
+    past.stream.size,
+  )
+  @history = proof_only(past.then_cut(as_list(@open)))
   frame = @open.take() else return []
   [frame]
 }
@@ -57,13 +82,11 @@ internal fn Splitter.finish(edit self) -> List<RawFrame> {
 fn scan(timing: Timing, edit open: RawFrame?, batch: [TimedByte]) -> List<RawFrame> {
   claim same as plain_scan
   claim carries_on(timing, old open, batch, result, open)
-  claim (open is none) == (old open is none and batch.is_empty())
 
   var ended = List<RawFrame>(), start = 0
   while start < batch.size {
     invariant ended == plain_scan.after(start).ended and open == plain_scan.after(start).open
     invariant carries_on(timing, old open, batch[..start], ended, open)
-    invariant (open is none) == (old open is none and start == 0)
 
     end = run_end(timing, batch, start)
 
