@@ -7,6 +7,7 @@ pub module
 
 import runs
 import ./checksum
+import ./framing { History, as_list, frames_hold_every_byte, is_boundary, is_count_of }
 import ./splitter { RawFrame, Splitter }
 import ./subscribers { Subscribers }
 import ./tally
@@ -25,16 +26,35 @@ pub type SubscriberReport = subscribers.SubscriberReport
 
 // It's unique because a copy would deliver the open frame a second time.
 pub unique type Framer { splitter: Splitter, subscribers: Subscribers, pub readonly counts: Counts }
+  // The Splitter claims that these frames, and then the open one, are those of all that was pushed.
+  claim is_count_of(@counts, @splitter.history.ended)
+
+  // No call changes the line, or takes back a byte or a frame.
+  claim every method {
+    @timing() == (old self).timing()
+      and (old self).history().stream.is_prefix_of(@history().stream)
+      and (old self).history().ended.is_prefix_of(@history().ended)
+  }
+
+// What the framer has been given, and the frames that have ended. Only proofs can read it.
+internal spec fn Framer.history(self) -> History { @splitter.history }
+
+internal spec fn Framer.timing(self) -> Timing { @splitter.timing }
+
+internal spec fn Framer.open(self) -> RawFrame? { @splitter.open }
+
+internal fn Framer.new(line: Line) -> Framer {
+  claim result.timing() == line.timing() and result.history() == History {}
+
+  Framer { splitter: Splitter(line.timing()), subscribers: Subscribers(), counts: Counts {} }
+}
 
 // Lends `body` a new framer for the line. Its subscribers last until `body` returns.
 pub fn run<R: Owned, E>(line: Line, body: scope fn(edit Framer) -> R fails E) -> R fails E {
-  runs.keeping(() => {
-    var framer = Framer {
-      splitter: Splitter(line.timing()),
-      subscribers: Subscribers(),
-      counts: Counts {},
-    }
+  claim Framer.new(line) called
 
+  runs.keeping(() => {
+    var framer = Framer(line)
     body(edit framer)
   })
 }
@@ -43,37 +63,79 @@ pub fn run<R: Owned, E>(line: Line, body: scope fn(edit Framer) -> R fails E) ->
 // its report under `name`, and it's still given the next frame.
 pub fn Framer.subscribe<E: Shown>(edit self, name: Str, action: concurrent fn(Frame) fails E) {
   from action
+  claim @history() == (old self).history()
 
   @subscribers.add(name, action)
 }
 
 // Takes the next bytes from the line, and delivers the frames that they show to have ended.
-pub fn Framer.push(edit self, batch: [TimedByte]) uses tasks { @deliver(@splitter.push(batch)) }
+pub fn Framer.push(edit self, batch: [TimedByte]) uses tasks {
+  claim @history().stream == (old self).history().stream + batch
+  claim @history().cuts == (old self).history().cuts
+
+  deliver(@splitter.push(batch), edit @counts, edit @subscribers)
+}
 
 // Says that every byte that arrived before `now` has been pushed. If the silence since the last one
 // is long enough, its frame is delivered without waiting for the next.
 pub fn Framer.quiet_until(edit self, now: Duration) uses tasks {
-  @deliver(@splitter.quiet_until(now))
+  spec past = (old self).history()
+
+  claim @history()
+    == if (old self).open() is some(frame) and is_boundary(@timing(), past.stream, now) {
+      past.then_cut([frame])
+    } else {
+      past
+    }
+
+  deliver(@splitter.quiet_until(now), edit @counts, edit @subscribers)
 }
 
 // Ends the open frame as if the line had gone quiet. Any later byte starts a new frame.
-pub fn Framer.finish(edit self) uses tasks { @deliver(@splitter.finish()) }
+pub fn Framer.finish(edit self) uses tasks {
+  claim @history() == (old self).history().then_cut(as_list((old self).open()))
+
+  deliver(@splitter.finish(), edit @counts, edit @subscribers)
+}
 
 // When to call `quiet_until` if no more bytes come. It's none if no frame is open.
-pub fn Framer.deadline(self) -> Duration? { @splitter.deadline() }
+pub fn Framer.deadline(self) -> Duration? {
+  claim every now: Duration {
+    (result is some(deadline) and now >= deadline)
+      == (@open() is not none and is_boundary(@timing(), @history().stream, now))
+  }
+
+  @splitter.deadline()
+}
 
 // How many bytes the open frame holds. They're the only ones that aren't in `counts` yet.
-pub fn Framer.open_size(self) -> Size { @splitter.open?.bytes.size else 0 }
+pub fn Framer.open_size(self) -> Size {
+  claim result == @history().stream.size - @history().ended.sum(frame => frame.bytes.size)
+
+  proof frames_hold_every_byte(
+    @timing(),
+    @history().stream,
+    @history().cuts,
+    @history().ended + as_list(@open()),
+  )
+  @splitter.open?.bytes.size else 0
+}
 
 // One report for each subscriber, in the order that they subscribed.
 pub fn Framer.reports(self) -> List<SubscriberReport> { @subscribers.reports() }
 
-fn Framer.deliver(edit self, take frames: List<RawFrame>) {
-  @subscribers.deliver(tally.keep_good(edit @counts, frames))
+// This isn't a method, since the Framer's claims don't hold again until it has run.
+fn deliver(take frames: List<RawFrame>, edit counts: Counts, edit subscribers: Subscribers) {
+  subscribers.deliver(tally.keep_good(edit counts, frames))
 }
 
 // Returns a payload followed by its checksum, as a sender puts it on the wire.
-pub fn with_checksum(payload: [u8]) -> List<u8> { checksum.with_checksum(payload) }
+pub fn with_checksum(payload: [u8]) -> List<u8> {
+  claim result.size == payload.size + 2 and result[..payload.size] == payload
+  claim checksum.ends_in_its_crc(result) == not payload.is_empty()
+
+  checksum.with_checksum(payload)
+}
 
 // Where `poll` and `listen` get their bytes. A program provides it for its own serial device.
 pub port Source {

@@ -1,7 +1,9 @@
 // What it means to frame a stream correctly, in the terms of SPEC.md. None of this is compiled, and
 // it calls none of the code that it judges.
 
+import ./checksum { ends_in_its_crc }
 import ./splitter { RawFrame, TimedByte }
+import ./tally { Counts }
 import ./timing { Timing }
 
 // How long the line was idle between two bytes, in microseconds.
@@ -55,6 +57,18 @@ internal spec fn is_framing(
     and is_framing(timing, stream[..start], cuts, frames[..frames.size - 1])
 }
 
+internal spec fn is_good(frame: RawFrame) -> Bool {
+  not frame.is_broken and ends_in_its_crc(frame.bytes)
+}
+
+// Each of the frames is counted once, under what became of it.
+internal spec fn is_count_of(counts: Counts, frames: [RawFrame]) -> Bool {
+  counts.delivered == frames.count(is_good)
+    and counts.broken == frames.count(frame => frame.is_broken)
+    and counts.bad_checksum
+      == frames.count(frame => not frame.is_broken and not ends_in_its_crc(frame.bytes))
+}
+
 // What a splitter has been given so far, and the frames that it has returned.
 internal spec data History {
   stream: List<TimedByte> = [],
@@ -97,7 +111,7 @@ internal spec fn carries_on(
   }
 }
 
-// The rest of this file is the lemmas that the splitter uses.
+// The rest of this file is lemmas.
 
 // A gap-free run either joins the open frame, or ends it and starts the next.
 internal proof fn run_carries_on(
@@ -155,5 +169,21 @@ internal proof fn a_later_cut_changes_nothing(
   if frames.last() is some(last) {
     start = stream.size - last.bytes.size
     a_later_cut_changes_nothing(timing, stream[..start], cuts, frames[..frames.size - 1], cut)
+  }
+}
+
+internal proof fn frames_hold_every_byte(
+  timing: Timing,
+  stream: [TimedByte],
+  cuts: [Int],
+  frames: [RawFrame],
+) {
+  require is_framing(timing, stream, cuts, frames)
+  claim frames.flat_map(frame => frame.bytes) == stream.map(byte => byte.value)
+  claim frames.sum(frame => frame.bytes.size) == stream.size
+
+  if frames.last() is some(last) {
+    start = stream.size - last.bytes.size
+    frames_hold_every_byte(timing, stream[..start], cuts, frames[..frames.size - 1])
   }
 }

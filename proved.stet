@@ -1,46 +1,57 @@
 // Laws that span several calls. This file is only here for its proofs.
 
-import ./framing { is_boundary, is_framing, silence }
-import ./splitter { RawFrame, Splitter, TimedByte }
+import ./framer { Framer }
+import ./framing { History, as_list, frames_hold_every_byte, is_boundary, is_framing, silence }
+import ./splitter { RawFrame, TimedByte }
 import ./timing { Line, Timing }
+
+// Whatever calls were made, and with whatever times, the bytes that were pushed are those of the
+// counted frames and then of the open one, in order.
+pub proof fn no_byte_is_lost(bus: Framer) {
+  spec past = bus.history()
+  spec frames = past.ended + as_list(bus.open())
+
+  claim frames.flat_map(frame => frame.bytes) == past.stream.map(byte => byte.value)
+  claim bus.counts.total() == past.ended.size
+
+  frames_hold_every_byte(bus.timing(), past.stream, past.cuts, frames)
+}
 
 internal type Step = push(List<TimedByte>) | quiet_until(Duration)
 
-// However a stream is batched, and whenever the caller reports quiet, the frames lie end to end
-// over all of its bytes, and are cut at its long silences and nowhere else.
-internal fn split_whole_stream(line: Line, steps: [Step]) -> List<RawFrame> {
+// However a stream is batched, and whenever the caller truly reports quiet, a new framer cuts it at
+// its long silences and nowhere else.
+internal fn split_whole_stream(edit bus: Framer, steps: [Step]) {
+  proved require bus.history() == History {}
   proved require every i in 0..steps.size {
     if steps[i] is :quiet_until(now) { stays_quiet_until(steps, i + 1, now) }
   }
 
-  claim is_framing(line.timing(), stream_of(steps), [], result)
+  claim is_framing((old bus).timing(), stream_of(steps), [], bus.history().ended)
 
-  timing = line.timing()
-  var splitter = Splitter(timing), frames = List<RawFrame>()
+  spec timing = bus.timing()
   spec var quiet = 0s
   for at, step in steps {
-    spec past = splitter.history
+    spec past = bus.history()
 
-    invariant splitter.timing == timing
-      and past.stream == stream_of(steps[..at])
-      and past.ended == frames
+    invariant bus.timing() == timing and past.stream == stream_of(steps[..at])
     invariant cuts_are_at_boundaries(timing, past.stream, past.cuts)
-    invariant if splitter.open is none and past.stream.size > 0 {
+    invariant if bus.open() is none and past.stream.size > 0 {
       is_boundary(timing, past.stream, quiet) and stays_quiet_until(steps, at, quiet)
     }
 
     match step {
-      :push(batch) => frames += splitter.push(batch)
+      :push(batch) => bus.push(batch)
       :quiet_until(now) => {
-        spec quiet = if splitter.open is none { quiet } else { now }
-        frames += splitter.quiet_until(now)
+        spec quiet = if bus.open() is none { quiet } else { now }
+        bus.quiet_until(now)
       }
     }
   }
 
-  frames += splitter.finish()
-  proof such_cuts_change_nothing(timing, splitter.history.stream, splitter.history.cuts, frames)
-  frames
+  bus.finish()
+  spec whole = bus.history()
+  proof such_cuts_change_nothing(timing, whole.stream, whole.cuts, whole.ended)
 }
 
 spec fn cuts_are_at_boundaries(timing: Timing, stream: [TimedByte], cuts: [Int]) -> Bool {

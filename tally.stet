@@ -1,6 +1,7 @@
 // Sorts frames into the good, the broken and those that fail on their checksum, and counts them.
 
-import ./checksum { is_intact }
+import ./checksum { ends_in_its_crc, is_intact }
+import ./framing { is_good }
 import ./splitter { RawFrame }
 
 // A good frame, with the arrival times of its first and last bytes.
@@ -21,13 +22,12 @@ pub data Counts { delivered: Int = 0, broken: Int = 0, bad_checksum: Int = 0 }
 
 // Counts each frame, and returns the good ones in order.
 internal fn keep_good(edit counts: Counts, take frames: List<RawFrame>) -> List<Frame> {
-  spec whole = (old frames).filter(frame => not frame.is_broken)
-
-  claim result.map(frame => frame.as_raw()) == whole.filter(frame => is_intact(frame.bytes))
+  claim result.map(frame => frame.as_raw()) == (old frames).filter(is_good)
   claim counts.delivered == old counts.delivered + result.size
   claim counts.broken == old counts.broken + (old frames).count(frame => frame.is_broken)
   claim counts.bad_checksum
-    == old counts.bad_checksum + whole.count(frame => not is_intact(frame.bytes))
+    == old counts.bad_checksum
+      + (old frames).count(frame => not frame.is_broken and not ends_in_its_crc(frame.bytes))
 
   // No frame goes uncounted, or is counted twice.
   claim counts.total() == (old counts).total() + (old frames).size
@@ -47,7 +47,7 @@ internal fn keep_good(edit counts: Counts, take frames: List<RawFrame>) -> List<
   good
 }
 
-spec fn Counts.total(self) -> Int { @delivered + @broken + @bad_checksum }
+internal spec fn Counts.total(self) -> Int { @delivered + @broken + @bad_checksum }
 
 spec fn Frame.as_raw(self) -> RawFrame {
   RawFrame { bytes: @bytes, first_at: @first_at, last_at: @last_at, is_broken: false }
