@@ -7,9 +7,9 @@ pub module
 
 import runs
 import ./checksum
-import ./framing { History, as_list, frames_hold_every_byte, is_boundary, is_count_of }
+import ./framing { History, as_list, frames_hold_every_byte, is_boundary, is_count_of, is_good }
 import ./splitter { RawFrame, Splitter }
-import ./subscribers { Subscribers }
+import ./subscribers { Offers, Subscribers }
 import ./tally
 import ./timing
 
@@ -26,14 +26,19 @@ pub type SubscriberReport = subscribers.SubscriberReport
 
 // It's unique because a copy would deliver the open frame a second time.
 pub unique type Framer { splitter: Splitter, subscribers: Subscribers, pub readonly counts: Counts }
-  // The Splitter claims that these frames, and then the open one, are those of all that was pushed.
+  // Each frame that has ended is counted. Splitter's claim ties those frames to the pushed bytes.
   claim is_count_of(@counts, @splitter.history.ended)
 
-  // No call changes the line, or takes back a byte or a frame.
+  // Just the good ones are delivered. The claim on Subscribers says who is offered each of those.
+  claim @subscribers.delivered.map(frame => frame.as_raw())
+    == @splitter.history.ended.filter(is_good)
+
+  // No call changes the line, takes back a byte or a frame, or drops a subscriber.
   claim every method {
     @timing() == (old self).timing()
       and (old self).history().stream.is_prefix_of(@history().stream)
       and (old self).history().ended.is_prefix_of(@history().ended)
+      and @subscribers.keeps(old @subscribers)
   }
 
 // What the framer has been given, and the frames that have ended. Only proofs can read it.
@@ -43,6 +48,8 @@ internal spec fn Framer.timing(self) -> Timing { @splitter.timing }
 
 internal spec fn Framer.open(self) -> RawFrame? { @splitter.open }
 
+internal spec fn Framer.offers(self) -> [Offers] { @subscribers.all.map(each => each.offers) }
+
 internal fn Framer.new(line: Line) -> Framer {
   claim result.timing() == line.timing() and result.history() == History {}
 
@@ -51,8 +58,6 @@ internal fn Framer.new(line: Line) -> Framer {
 
 // Lends `body` a new framer for the line. Its subscribers last until `body` returns.
 pub fn run<R: Owned, E>(line: Line, body: scope fn(edit Framer) -> R fails E) -> R fails E {
-  claim Framer.new(line) called
-
   runs.keeping(() => {
     var framer = Framer(line)
     body(edit framer)
@@ -63,7 +68,7 @@ pub fn run<R: Owned, E>(line: Line, body: scope fn(edit Framer) -> R fails E) ->
 // its report under `name`, and it's still given the next frame.
 pub fn Framer.subscribe<E: Shown>(edit self, name: Str, action: concurrent fn(Frame) fails E) {
   from action
-  claim @history() == (old self).history()
+  claim @history() == (old self).history() and @subscribers.has_added(old @subscribers, name)
 
   @subscribers.add(name, action)
 }
@@ -122,7 +127,14 @@ pub fn Framer.open_size(self) -> Size {
 }
 
 // One report for each subscriber, in the order that they subscribed.
-pub fn Framer.reports(self) -> List<SubscriberReport> { @subscribers.reports() }
+pub fn Framer.reports(self) -> List<SubscriberReport> {
+  claim result.size == @subscribers.all.size
+  claim every i, each in @subscribers.all {
+    result[i].name == each.report.name and each.offers.are_reported_by(result[i])
+  }
+
+  @subscribers.reports()
+}
 
 // This isn't a method, since the Framer's claims don't hold again until it has run.
 fn deliver(take frames: List<RawFrame>, edit counts: Counts, edit subscribers: Subscribers) {

@@ -1,7 +1,11 @@
 // Laws that span several calls. This file is only here for its proofs.
 
+import ./checksum { ends_in_its_crc }
 import ./framer { Framer }
-import ./framing { History, as_list, frames_hold_every_byte, is_boundary, is_framing, silence }
+import ./framing {
+  History, as_list, frames_hold_every_byte, has_no_silence_over, is_boundary, is_frame_of,
+  is_framing, is_good, silence,
+}
 import ./splitter { RawFrame, TimedByte }
 import ./timing { Line, Timing }
 
@@ -15,6 +19,112 @@ pub proof fn no_byte_is_lost(bus: Framer) {
   claim bus.counts.total() == past.ended.size
 
   frames_hold_every_byte(bus.timing(), past.stream, past.cuts, frames)
+}
+
+// Each subscriber has been offered the good frames that ended after it subscribed, each once and in
+// order, however often it or any other has failed.
+pub proof fn every_subscriber_gets_every_good_frame(bus: Framer) {
+  spec good = bus.history().ended.filter(is_good)
+
+  claim every offers in bus.offers() {
+    0 <= offers.missed <= good.size
+      and offers.frames.map(frame => frame.as_raw()) == good[offers.missed..]
+  }
+}
+
+// A frame that was sent properly is never thrown away. These bytes have no long pause in them and
+// end in their CRC, the line was silent on both sides of them, and the caller didn't cut them up.
+pub proof fn a_frame_that_was_sent_properly_is_delivered(bus: Framer, start: Int, end: Int) {
+  spec (timing, past) = (bus.timing(), bus.history())
+  spec sent = past.stream[start..end]
+
+  require stands_alone(timing, past.stream, past.cuts, start, end)
+  require end < past.stream.size or bus.open() is none
+  require has_no_silence_over(timing, sent, timing.longest_pause)
+  require ends_in_its_crc(sent.map(byte => byte.value))
+
+  claim any frame in past.ended.filter(is_good) { is_frame_of(timing, sent, frame) }
+
+  frames = past.ended + as_list(bus.open())
+  at = position_of_frame(past.stream.size, frames, end)
+  such_a_stretch_is_a_frame(timing, past.stream, past.cuts, frames, start, end)
+  prove is_good(past.ended[at])
+}
+
+// There's a long silence or a cut on each side of these bytes, and neither among them.
+spec fn stands_alone(
+  timing: Timing,
+  stream: [TimedByte],
+  cuts: [Int],
+  start: Int,
+  end: Int,
+) -> Bool {
+  0 <= start < end <= stream.size
+    and (is_boundary(timing, stream[..start], stream[start].at) or cuts.has(start))
+    and (end == stream.size or is_boundary(timing, stream[..end], stream[end].at) or cuts.has(end))
+    and has_no_silence_over(timing, stream[start..end], timing.frame_gap)
+    and every cut in cuts { not (start < cut < end) }
+}
+
+// Which of the frames of a stream of this size holds the byte before `end`.
+spec fn position_of_frame(size: Int, frames: [RawFrame], end: Int) -> Int {
+  decreases frames.size
+
+  last = frames.last() else return 0
+  start = size - last.bytes.size
+  if end > start {
+    frames.size - 1
+  } else {
+    position_of_frame(start, frames[..frames.size - 1], end)
+  }
+}
+
+proof fn such_a_stretch_is_a_frame(
+  timing: Timing,
+  stream: [TimedByte],
+  cuts: [Int],
+  frames: [RawFrame],
+  start: Int,
+  end: Int,
+) {
+  spec at = position_of_frame(stream.size, frames, end)
+
+  require is_framing(timing, stream, cuts, frames), stands_alone(timing, stream, cuts, start, end)
+
+  claim 0 <= at < frames.size
+    and is_frame_of(timing, stream[start..end], frames[at])
+    and (at == frames.size - 1) == (end == stream.size)
+
+  last_start = stream.size - frames[frames.size - 1].bytes.size
+  if end <= last_start {
+    such_a_stretch_is_a_frame(
+      timing,
+      stream[..last_start],
+      cuts,
+      frames[..frames.size - 1],
+      start,
+      end,
+    )
+    prove stream[..last_start][start..end] == stream[start..end]
+  } else {
+    prove if end < stream.size {
+      stream[last_start..][end - last_start] == stream[end]
+        and stream[last_start..][end - last_start - 1] == stream[end - 1]
+    }
+
+    prove end == stream.size
+    prove if start > last_start {
+      stream[last_start..][start - last_start] == stream[start]
+        and stream[last_start..][start - last_start - 1] == stream[start - 1]
+    }
+
+    prove if start < last_start {
+      stream[start..end][last_start - start] == stream[last_start]
+        and stream[start..end][last_start - start - 1] == stream[last_start - 1]
+    }
+
+    prove start == last_start
+  }
 }
 
 internal type Step = push(List<TimedByte>) | quiet_until(Duration)

@@ -15,7 +15,11 @@ pub type Frame {
 pub Frame is Equal
 
 // The frame without its checksum. It has at least one byte.
-pub fn Frame.payload(self) -> [u8] { @bytes[..@bytes.size - 2] }
+pub fn Frame.payload(self) -> [u8] {
+  claim result + @bytes[@bytes.size - 2..] == @bytes
+
+  @bytes[..@bytes.size - 2]
+}
 
 // How many frames have come to each end. Each frame is counted once.
 pub data Counts { delivered: Int = 0, broken: Int = 0, bad_checksum: Int = 0 }
@@ -49,6 +53,6 @@ internal fn keep_good(edit counts: Counts, take frames: List<RawFrame>) -> List<
 
 internal spec fn Counts.total(self) -> Int { @delivered + @broken + @bad_checksum }
 
-spec fn Frame.as_raw(self) -> RawFrame {
+internal spec fn Frame.as_raw(self) -> RawFrame {
   RawFrame { bytes: @bytes, first_at: @first_at, last_at: @last_at, is_broken: false }
 }
