@@ -1,6 +1,6 @@
 // These see only what the package's users do.
 
-import framer { Counts, FakeSource, Line, ReadError, Source, with_checksum }
+import framer { Counts, FakeSource, Line, Parity, ReadError, Source, with_checksum }
 import sim
 
 const line = Line { baud: 9600, parity: :even }
@@ -39,6 +39,22 @@ test "a pause inside a frame leaves it whole, breaks it or cuts it in two" {
   Source.send(bytes[3..])
   expect listen_to_the_end() == counts_after(pause)
   expect Inbox.all.size == counts_after(pause).delivered
+}
+
+test "the framer and the fake go by the whole of a line's format" {
+  (data_bits, stop_bits) = (each(5..9), each(1, 2))
+  parity = each(Parity.all)
+
+  // A bit takes 100 microseconds.
+  format = Line { baud: 10_000, data_bits, parity, stop_bits }
+  bits = 1 + data_bits + Int(parity != :no_parity) + stop_bits
+  var source = FakeSource(format)
+  source.send([1, 2])
+  with Source = edit source {
+    framer.run(format, (edit framer) => {
+      expect framer.poll() and framer.deadline() == bits * (2 * 100us + 100us + 350us) + 1us
+    })
+  }
 }
 
 test "a frame is delivered when the line goes quiet, before the next byte comes" {
