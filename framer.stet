@@ -50,6 +50,14 @@ internal spec fn Framer.open(self) -> RawFrame? { @splitter.open }
 
 internal spec fn Framer.offers(self) -> [Offers] { @subscribers.all.map(each => each.offers) }
 
+spec fn Framer.history_after_quiet(self, now: Duration) -> History {
+  if @open() is some(frame) and is_boundary(@timing(), @history().stream, now) {
+    @history().then_cut([frame])
+  } else {
+    @history()
+  }
+}
+
 internal fn Framer.new(line: Line) -> Framer {
   claim result.timing() == line.timing() and result.history() == History {}
 
@@ -84,14 +92,7 @@ pub fn Framer.push(edit self, batch: [TimedByte]) uses tasks {
 // Says that every byte that arrived before `now` has been pushed. If the silence since the last one
 // is long enough, its frame is delivered without waiting for the next.
 pub fn Framer.quiet_until(edit self, now: Duration) uses tasks {
-  spec past = (old self).history()
-
-  claim @history()
-    == if (old self).open() is some(frame) and is_boundary(@timing(), past.stream, now) {
-      past.then_cut([frame])
-    } else {
-      past
-    }
+  claim @history() == (old self).history_after_quiet(now)
 
   deliver(@splitter.quiet_until(now), edit @counts, edit @subscribers)
 }
@@ -172,6 +173,23 @@ pub ReadError is Shown {
 // Reads the Source once, and delivers the frames that have ended. Returns false if the source has
 // closed, which ends the open frame. A failure leaves that frame open, so the caller can go on.
 pub fn Framer.poll(edit self) -> Bool fails ReadError uses Source, tasks {
+  spec past = (old self).history()
+
+  // The exception is for a subscriber that reads a Source of its own.
+  claim Source.read.calls.size == 1 except [self]
+  claim before Source.read(deadline) { deadline == (old self).deadline() } except [self]
+  claim every Source.read returned answer {
+    match answer {
+      :bytes(batch) => succeeds
+        and result
+        and @history().stream == past.stream + batch
+        and @history().cuts == past.cuts
+      :quiet(now) => succeeds and result and @history() == (old self).history_after_quiet(now)
+      :closed => succeeds and not result and @history().stream == past.stream and @open() is none
+      else => fails and @history() == past
+    }
+  } except [self]
+
   match Source.read(@deadline()) {
     :bytes(batch) => @push(batch)
     :quiet(now) => @quiet_until(now)
@@ -189,5 +207,17 @@ pub fn Framer.poll(edit self) -> Bool fails ReadError uses Source, tasks {
 
 // Delivers frames from the Source until it closes or fails.
 pub fn Framer.listen(edit self) fails ReadError uses Source, tasks {
-  while @poll() {}
+  claim @history().stream == (old self).history().stream + bytes_read(Source.read.calls) except [
+    self,
+  ]
+  claim if succeeds { last Source.read returned :closed and @open() is none } except [self]
+  claim before Framer.finish { last Source.read returned :closed } except [self]
+
+  while @poll() {
+    invariant @history().stream == (old self).history().stream + bytes_read(Source.read.calls)
+  }
+}
+
+spec fn bytes_read(reads: [CallOf<Source.read>]) -> [TimedByte] {
+  reads.flat_map(call => if call.result is some(:bytes(batch)) { batch } else { [] })
 }
