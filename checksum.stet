@@ -65,9 +65,7 @@ proof fn is_std_crc(bytes: [u8]) {
 }
 
 proof fn is_std_step(register: u32, byte: u8) {
-  claim add_byte(register, byte) == crc.Crc.shift_bits(register ^ u32(byte), 0xa001, 8) by {
-    unfold crc.Crc.shift_bits(register ^ u32(byte), 0xa001, 8) 9
-  }
+  claim add_byte(register, byte) == crc.Crc.shift_bits(register ^ u32(byte), 0xa001, 8)
 }
 
 // Damage to any one byte of a good frame is caught, wherever it is.
@@ -76,12 +74,7 @@ pub proof fn a_damaged_byte_is_caught(bytes: [u8], at: Int, byte: u8) {
   claim not ends_in_its_crc(bytes.with_item_at(at, byte))
 
   size = bytes.size - 2
-  if at < size {
-    damage_changes_the_crc(bytes[..size], at, byte)
-    prove bytes.with_item_at(at, byte)[..size] == bytes[..size].with_item_at(at, byte)
-  } else {
-    prove bytes.with_item_at(at, byte)[..size] == bytes[..size]
-  }
+  if at < size { damage_changes_the_crc(bytes[..size], at, byte) }
 }
 
 proof fn damage_changes_the_crc(bytes: [u8], at: Int, byte: u8) {
@@ -90,12 +83,7 @@ proof fn damage_changes_the_crc(bytes: [u8], at: Int, byte: u8) {
 
   front = bytes[..bytes.size - 1]
   damaged = bytes.with_item_at(at, byte)
-  if at < front.size {
-    damage_changes_the_crc(front, at, byte)
-    prove damaged[..front.size] == front.with_item_at(at, byte)
-  } else {
-    prove damaged[..front.size] == front
-  }
+  if at < front.size { damage_changes_the_crc(front, at, byte) }
 
   a_step_keeps_a_difference(
     modbus_crc(front),

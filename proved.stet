@@ -46,9 +46,7 @@ pub proof fn a_frame_that_was_sent_properly_is_delivered(bus: Framer, start: Int
   claim any frame in past.ended.filter(is_good) { is_frame_of(timing, sent, frame) }
 
   frames = past.ended + as_list(bus.open())
-  at = position_of_frame(past.stream.size, frames, end)
   such_a_stretch_is_a_frame(timing, past.stream, past.cuts, frames, start, end)
-  prove is_good(past.ended[at])
 }
 
 // There's a long silence or a cut on each side of these bytes, and neither among them.
@@ -95,6 +93,8 @@ proof fn such_a_stretch_is_a_frame(
     and is_frame_of(timing, stream[start..end], frames[at])
     and (at == frames.size - 1) == (end == stream.size)
 
+  // If the stretch reaches into the last frame then it's that frame, since neither can have an end
+  // inside the other.
   last_start = stream.size - frames[frames.size - 1].bytes.size
   if end <= last_start {
     such_a_stretch_is_a_frame(
@@ -105,25 +105,6 @@ proof fn such_a_stretch_is_a_frame(
       start,
       end,
     )
-    prove stream[..last_start][start..end] == stream[start..end]
-  } else {
-    prove if end < stream.size {
-      stream[last_start..][end - last_start] == stream[end]
-        and stream[last_start..][end - last_start - 1] == stream[end - 1]
-    }
-
-    prove end == stream.size
-    prove if start > last_start {
-      stream[last_start..][start - last_start] == stream[start]
-        and stream[last_start..][start - last_start - 1] == stream[start - 1]
-    }
-
-    prove if start < last_start {
-      stream[start..end][last_start - start] == stream[last_start]
-        and stream[start..end][last_start - start - 1] == stream[last_start - 1]
-    }
-
-    prove start == last_start
   }
 }
 

@@ -82,18 +82,8 @@ internal fn Subscribers.deliver(edit self, frames: [Frame]) {
   claim @delivered == old @delivered + frames
   claim @all.size == (old @all).size and @keeps(old self)
 
-  for n, frame in frames {
-    invariant @all.size == (old @all).size
-    invariant every i, each in @all { each.has_had((old @all)[i], frames[..n]) }
-
-    for at, edit subscriber in @all {
-      invariant @all.size == (old @all).size
-      invariant every i, each in @all {
-        each.has_had((old @all)[i], frames[..if i < at { n + 1 } else { n }])
-      }
-
-      subscriber.offer(frame)
-    }
+  for frame in frames {
+    for edit subscriber in @all { subscriber.offer(frame) }
   }
 
   @delivered = proof_only(@delivered + frames)
