@@ -18,8 +18,9 @@
 ## Other rules
 - A frame of fewer than three bytes fails on its checksum. That includes `ff ff`, the checksum of nothing, which is what noise on an idle line looks like.
 - A byte whose time ties with the one before it, or goes backward, has no silence before it. It isn't refused, since real timestamps jitter, and the checksum catches two frames that were joined that way.
+- A frame that `finish` or `quiet_until` has ended stays ended. The next byte starts a new frame, even if no silence came before it, or its time shows that the report of quiet was false.
 - A frame that's broken counts as broken, whether its checksum is right or wrong. The bytes after the pause belong to it too.
-- Subscribers run one at a time, in the order that they subscribed, so a slow one delays the rest. One that fails or panics stays subscribed, and that frame isn't offered to it again.
+- Subscribers run one at a time, in the order that they subscribed, so a slow one delays the rest. One that fails or panics stays subscribed, and that frame isn't offered to it again. Its last failure stays in its report after it next succeeds.
 - A good frame counts as delivered even if it has no subscribers, or if they all fail on it.
 - Frames that have ended are still delivered after the task is canceled. The subscribers' waits then share five more seconds.
 - When the source closes, the open frame ends as if the line had gone quiet.

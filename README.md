@@ -66,15 +66,31 @@ test "an instrument that stalls loses one frame" with Source = FakeSource(line) 
 ```
 
 ## What's proved
-- The two limits are 1.5 and 3.5 character times, in whole microseconds. Rounding never breaks or ends a frame at a pause that was within the first, and never joins two frames across a silence that's a microsecond or more over the second.
-- However the bytes are batched, each lands in exactly one frame, in order. Frames are cut at the silences over 3.5 character times and nowhere else, and a frame is broken exactly when it has a pause over 1.5. That's for a stream with one `finish`, at its end, and no byte whose time is before an earlier `quiet_until`.
-- `quiet_until` ends the open frame from its `deadline()` on, and no sooner.
-- Each frame is counted once. The ones that are kept for delivery are exactly those that aren't broken and pass the checksum test, in arrival order. Any payload of a byte or more passes that test after `with_checksum`.
+These are about the `Framer` that you call, after any calls in any order, with any times. The claims are in framer.stet and proved.stet, and framing.stet defines their terms.
+
+- **The limits.** A character has a start bit, its data bits, a bit for any kind of parity, and its stop bits. The two limits are 1.5 and 3.5 character times, in whole microseconds. Rounding never takes a silence that's within a limit to be over it, and never overlooks one that's over by a microsecond or more.
+- **No byte is lost.** Each byte that you push is in exactly one counted frame or in the open one, in order, and `open_size()` is the number in the open one. That includes a `finish` in the middle of a stream, and a byte whose time is before an earlier `quiet_until`.
+- **Where frames end.** However the bytes are batched, frames are cut at each silence over 3.5 character times, at each `finish`, at each `quiet_until` from the `deadline()` on, and nowhere else. If you only `finish` at the end, and each `quiet_until` is true, that's just at those silences. A frame is broken exactly when it has a pause over 1.5.
+- **The counts.** Each frame that has ended is counted once: as broken, or else as failing its checksum, or else as delivered. One that was sent properly, between two long silences, is delivered once it has ended, unless your own call cut it up.
+- **The checksum** is Modbus's CRC-16, as checksum.stet defines it a bit at a time. Any payload of a byte or more passes after `with_checksum`, and damage to any one byte of a good frame fails.
+- **Delivery.** Each subscriber is offered exactly the good frames that ended after it subscribed, each once and in order, however often it or any other has failed. Its report counts each offer as handled or failed, and has the last failure.
+- **Reading a `Source`.** `poll` and `listen` push every byte that they read, in order, and only call `finish` when it closes. `poll` reads once, with the current `deadline()`, and a failed read leaves the open frame and the counts as they were.
 - The scan that takes a gap-free run at a time gives the same frames as a byte-by-byte framer.
 
-## What's only tested
-- That the checksum is Modbus's and catches a damaged byte, and the number of bits in a character.
-- Delivery: each subscriber gets each kept frame once and in order, whichever of them fail or panic.
-- The `Framer` methods that join the proved parts together, `listen`, `poll` and the fake.
+### Where the proofs stop
+- They're about calls that return or fail. They don't say that a call ends, so a subscriber that never returns holds up all the rest.
+- An offer is one isolated call of the stored action, which either gives the action's answer or is stopped and counts as a failure. That the call does start, even in a canceled task, is only tested.
+- They take std's claims as given, including those on its CRC tables. They're proved with this package's own subscribers and sources, so to rely on one in a proof of yours, put a claim on your function that makes the calls.
+- They take the bytes' times as true. The package hasn't been tried on real hardware.
 
-The ranges of a `Line`'s numbers are checked as the program runs, where the compiler can't prove them.
+## What's only tested
+- That `run` makes its framer for your `Line`, and that `subscribe` stores your action and keeps its failure's message.
+- That a panic ends only one call of one action, and that frames are still delivered after a cancel or a deadline.
+- That subscribers take their turns in the order that they subscribed, each frame before the next.
+- That checksum.stet's definition gives Modbus's published values.
+- Which `ReadError` a failed read gives, and the fake.
+- Speed: test/large_captures.stet runs a million frames, and one of 64 MB, through the built package.
+
+tests/model.tests also compares a `Framer` with a slow model of SPEC.md, over generated calls.
+
+The ranges of a `Line`'s numbers, and the counts' overflow, are checked as the program runs, where the compiler can't prove them.
