@@ -145,3 +145,20 @@ test "the frames that were sent well arrive, and no others" (frames: List<(u8, L
 
   expect Inbox.all == expected
 }
+
+test "the last frame is delivered when run ends, though nobody called finish" {
+  Source.send_frame("a")
+  framer.run(line, (edit framer) => {
+    framer.subscribe("inbox", frame => Inbox.add(frame.payload()))
+    expect framer.poll() and Inbox.all.is_empty()
+  })
+
+  expect Inbox.all.map(payload => payload.utf8_lossy()) == ["a"]
+}
+
+test "the last frame is delivered when a failed read ends run" {
+  Source.send_frame("a")
+  Source.fail_read("unplugged")
+  expect listen_to_the_end() fails :source_failed("unplugged")
+  expect Inbox.all.map(payload => payload.utf8_lossy()) == ["a"]
+}
