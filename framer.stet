@@ -24,8 +24,13 @@ pub type Frame = tally.Frame
 pub type Counts = tally.Counts
 pub type SubscriberReport = subscribers.SubscriberReport
 
-// It's unique because a copy would deliver the open frame a second time.
-pub unique type Framer { splitter: Splitter, subscribers: Subscribers, pub readonly counts: Counts }
+// It's unique because a copy would deliver the open frame a second time. Dropping one would lose
+// that frame, so only `retire` can.
+pub unique type Framer {
+  splitter: Splitter,
+  subscribers: Subscribers,
+  pub readonly counts: Counts,
+} must finish
   // Each frame that has ended is counted. Splitter's claim ties those frames to the pushed bytes.
   claim is_count_of(@counts, @splitter.history.ended)
 
@@ -64,11 +69,24 @@ internal fn Framer.new(line: Line) -> Framer {
   Framer { splitter: Splitter(line.timing()), subscribers: Subscribers(), counts: Counts {} }
 }
 
+// Gives up a framer, once every byte that it was given is in a counted frame.
+fn Framer.retire(take self) {
+  proved require @open_size() == 0
+
+  Framer { .. } = take self
+}
+
 // Lends `body` a new framer for the line. Its subscribers last until `body` returns.
 pub fn run<R: Owned, E>(line: Line, body: scope fn(edit Framer) -> R fails E) -> R fails E {
   runs.keeping(() => {
     var framer = Framer(line)
-    body(edit framer)
+    answer = body(edit framer) catch failure {
+      framer.retire()
+      fail failure
+    }
+
+    framer.retire()
+    answer
   })
 }
 

@@ -1,8 +1,9 @@
 // Makes the same calls on a Framer and on a slow model of SPEC.md, and compares all that a user can
 // see after each one. The model takes its limits from the numbers below, and not from the package.
 
-import framer { Counts, Framer, Line, SubscriberReport, TimedByte, with_checksum }
+import framer { Counts, Frame, Framer, Line, SubscriberReport, TimedByte, with_checksum }
 import sim
+import tasks
 
 // A character takes 1 ms, so bytes that arrive over 2.5 ms apart break a frame, and over 4.5 ms
 // apart end it.
@@ -42,6 +43,11 @@ type Model {
   offers: List<Offer> = [],
 }
 
+fn Model.subscribe(edit self, temper: Temper) {
+  @tempers.push(temper)
+  @reports.push(SubscriberReport { name: temper.name })
+}
+
 fn Model.quiet_until(edit self, now: Duration) {
   if @open.last()?.at is some(last_at) and now - last_at > 4500us { @finish() }
 }
@@ -75,19 +81,21 @@ fn Model.finish(edit self) {
   }
 }
 
+fn note(subscriber: Int, frame: Frame) {
+  Journal.note(Offer {
+    subscriber,
+    bytes: frame.bytes,
+    first_at: frame.first_at,
+    last_at: frame.last_at,
+  })
+}
+
 fn subscribe(edit bus: Framer, edit model: Model, temper: Temper) {
   // Two subscribers may share a name.
   subscriber = model.tempers.size
-  model.tempers.push(temper)
-  model.reports.push(SubscriberReport { name: temper.name })
+  model.subscribe(temper)
   bus.subscribe(temper.name, frame => {
-    Journal.note(Offer {
-      subscriber,
-      bytes: frame.bytes,
-      first_at: frame.first_at,
-      last_at: frame.last_at,
-    })
-
+    note(subscriber, frame)
     if temper.refuses(frame.bytes[0]) { fail Refused { at: frame.first_at } }
   })
 }
@@ -181,4 +189,29 @@ test "it agrees on a long run, in which subscribers fail hundreds of times" {
   }
 
   expect compare_with_model(steps + [:finish]) == Counts { delivered: 600 }
+}
+
+type Ending = returned | failed | timed_out
+
+test "however run is left, the frames that were sent well have arrived" (
+  addresses: List<u8>,
+  ending: Ending,
+) {
+  var model = Model {}, wire = Wire {}
+  for address in addresses { wire.send(:shortest_end, with_checksum([address])) }
+
+  // The caller may stop partway through a frame.
+  pushed = wire.waiting[..Sim.below(wire.waiting.size + 1)]
+  model.subscribe(:works)
+  for byte in pushed { model.push(byte) }
+  model.finish()
+
+  tasks.limit_waits(1m, () => framer.run(line, (edit bus) => {
+    bus.subscribe("works", frame => note(0, frame))
+    bus.push(pushed)
+    if ending is :timed_out { _ = tasks.sleep(1h) }
+    if ending is :failed { fail Refused { at: 0s } }
+  })) catch _ {}
+
+  expect Journal.all == model.offers
 }
