@@ -23,6 +23,6 @@
 - Subscribers run one at a time, in the order that they subscribed, so a slow one delays the rest. One that fails or panics stays subscribed, and that frame isn't offered to it again. Its last failure stays in its report after it next succeeds.
 - A good frame counts as delivered even if it has no subscribers, or if they all fail on it.
 - Frames that have ended are still delivered after the task is canceled. The subscribers' waits then share five more seconds.
-- When the source closes, the open frame ends as if the line had gone quiet.
+- When the source closes, or `run`'s body returns or fails, the open frame ends as if the line had gone quiet.
 - The character time is rounded up to a whole microsecond, and the two limits are rounded down.
 - A character has a start bit, 5 to 8 data bits, an optional parity bit, and 1 or 2 stop bits.

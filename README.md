@@ -27,7 +27,7 @@ A byte's time is when its last bit arrived, as a Duration since any one moment, 
 
 | Call | What it does |
 |-|-|
-| `framer.run(line, body)` | Lends `body` a framer. A `Line` has `baud`, `data_bits`, `parity` and `stop_bits`, and is 8N1 by default. |
+| `framer.run(line, body)` | Lends `body` a framer, and calls `finish()` when `body` returns or fails. To see that last frame in `counts` and `reports()`, call `finish()` yourself first. A `Line` has `baud`, `data_bits`, `parity` and `stop_bits`, and is 8N1 by default. |
 | `subscribe(name, action)` | Runs `action` on each good frame. It may use ports, wait, fail or panic. A frame has `payload()`, `bytes`, `first_at` and `last_at`. |
 | `push(batch)` | Takes any number of timed bytes. The last frame stays open, since more of it may come. |
 | `quiet_until(now)` | Says that every byte that arrived before `now` has been pushed, which may end the open frame. `deadline()` says when to call it. |
@@ -69,7 +69,7 @@ test "an instrument that stalls loses one frame" with Source = FakeSource(line) 
 These are about the `Framer` that you call, after any calls in any order, with any times. The claims are in framer.stet and proved.stet, and framing.stet defines their terms.
 
 - **The limits.** A character has a start bit, its data bits, a bit for any kind of parity, and its stop bits. The two limits are 1.5 and 3.5 character times, in whole microseconds. Rounding never takes a silence that's within a limit to be over it, and never overlooks one that's over by a microsecond or more.
-- **No byte is lost.** Each byte that you push is in exactly one counted frame or in the open one, in order, and `open_size()` is the number in the open one. That includes a `finish` in the middle of a stream, and a byte whose time is before an earlier `quiet_until`.
+- **No byte is lost.** Each byte that you push is in exactly one counted frame or in the open one, in order, and `open_size()` is the number in the open one. That includes a `finish` in the middle of a stream, and a byte whose time is before an earlier `quiet_until`. When `run` returns or fails, no byte is left in an open frame.
 - **Where frames end.** However the bytes are batched, frames are cut at each silence over 3.5 character times, at each `finish`, at each `quiet_until` from the `deadline()` on, and nowhere else. If you only `finish` at the end, and each `quiet_until` is true, that's just at those silences. A frame is broken exactly when it has a pause over 1.5.
 - **The counts.** Each frame that has ended is counted once: as broken, or else as failing its checksum, or else as delivered. One that was sent properly, between two long silences, is delivered once it has ended, unless your own call cut it up.
 - **The checksum** is Modbus's CRC-16, as checksum.stet defines it a bit at a time. Any payload of a byte or more passes after `with_checksum`, and damage to any one byte of a good frame fails.

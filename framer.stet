@@ -76,15 +76,19 @@ fn Framer.retire(take self) {
   Framer { .. } = take self
 }
 
-// Lends `body` a new framer for the line. Its subscribers last until `body` returns.
-pub fn run<R: Owned, E>(line: Line, body: scope fn(edit Framer) -> R fails E) -> R fails E {
+// Lends `body` a new framer for the line. When `body` returns or fails, the open frame ends as it
+// does at `finish`, and the subscribers get it if it's good.
+pub fn run<R: Owned, E>(line: Line, body: scope fn(edit Framer) -> R fails E) -> R fails E
+    uses tasks {
   runs.keeping(() => {
     var framer = Framer(line)
     answer = body(edit framer) catch failure {
+      framer.finish()
       framer.retire()
       fail failure
     }
 
+    framer.finish()
     framer.retire()
     answer
   })
