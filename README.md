@@ -74,7 +74,7 @@ These are about the `Framer` that you call, after any calls in any order, with a
 - **The counts.** Each frame that has ended is counted once: as broken, or else as failing its checksum, or else as delivered. One that was sent properly, between two long silences, is delivered once it has ended, unless your own call cut it up.
 - **The checksum** is Modbus's CRC-16, as checksum.stet defines it a bit at a time. Any payload of a byte or more passes after `with_checksum`, and damage to any one byte of a good frame fails.
 - **Delivery.** Each subscriber is offered exactly the good frames that ended after it subscribed, each once and in order, however often it or any other has failed. Its report counts each offer as handled or failed, and has the last failure.
-- **Reading a `Source`.** `poll` and `listen` push every byte that they read, in order, and only call `finish` when it closes. `poll` reads once, with the current `deadline()`, and a failed read leaves the open frame and the counts as they were.
+- **Reading a `Source`.** `poll` and `listen` push every byte that they read, in order. They only call `finish` when it closes and `quiet_until` when it reports quiet, and only fail when a read does. `poll` reads once, with the current `deadline()`, and a failed read leaves the open frame and the counts as they were.
 - The scan that takes a gap-free run at a time gives the same frames as a byte-by-byte framer.
 
 ### Where the proofs stop

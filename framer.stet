@@ -233,7 +233,13 @@ pub fn Framer.listen(edit self) fails ReadError uses Source, tasks {
     self,
   ]
   claim if succeeds { last Source.read returned :closed and @open() is none } except [self]
+  claim if fails {
+    last Source.read returned :failed(_) | :malformed | :timed_out | :canceled
+  } except [self]
+
+  // It ends a frame only on the source's word.
   claim before Framer.finish { last Source.read returned :closed } except [self]
+  claim before Framer.quiet_until(_, now) { last Source.read returned :quiet(now) } except [self]
 
   while @poll() {
     invariant @history().stream == (old self).history().stream + bytes_read(Source.read.calls)

@@ -101,6 +101,21 @@ test "an early report of quiet, or an empty batch, leaves the frame open" {
   })
 }
 
+test "listening carries on with a long frame, a byte at a time, after a read has failed" {
+  payload = List.filled_by(600, i => u8.wrap(i))
+  for i, byte in with_checksum(payload) {
+    if i == 300 { Source.fail_read("overrun") }
+    Source.send([byte])
+  }
+
+  framer.run(line, (edit framer) => {
+    framer.subscribe("inbox", frame => Inbox.add(frame.payload()))
+    expect framer.listen() fails :source_failed("overrun")
+    framer.listen()
+    expect framer.counts == Counts { delivered: 1 } and Inbox.all == [payload]
+  })
+}
+
 test "a read error says what went wrong" {
   expect "{ReadError.source_failed("unplugged")}" == "couldn't read the serial line: unplugged"
   expect "{ReadError.interrupted}" == "the wait for the serial line was interrupted"
