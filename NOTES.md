@@ -6,6 +6,7 @@
 - **What does a gap of exactly 3.5 character times do?** It doesn't exceed 3.5, so it doesn't end the frame, and it isn't "shorter than 3.5" either. It breaks the frame, as a slightly shorter one does.
 - **Should the limits stop shrinking above 19,200 baud?** Modbus advises fixing them at 750 and 1,750 microseconds there. SPEC.md says to compute them, so they're computed at every rate.
 - **Is there a longest frame?** SPEC.md gives none, so there's none. A line that never goes quiet makes the open frame grow until the caller finishes it.
+- **Should a subscriber that's stuck count as one that failed?** SPEC.md gives no time limit, so there's none, and it holds up the others and the reading of the line. After a cancel it also uses up the five seconds that they all share, so a later one that writes to disk fails on every frame that's left. The alternative is a time limit for each action, which would cut off slow ones that work.
 
 ## Rules that must always hold
 1. A frame ends exactly where the line is silent for more than 3.5 character times, however my bytes were batched.

@@ -38,12 +38,18 @@ A byte's time is when its last bit arrived, as a Duration since any one moment, 
 | `line.timing()` | The character time and the two limits, in whole microseconds. |
 | `framer.with_checksum(payload)` | A frame as a sender would put it on the wire. |
 
-Actions count as tasks, so they can't edit your local variables. To keep state, have them call a port whose provider is a `shared type`. A frame has no size limit, so if your line might never go quiet, call `finish()` when `open_size()` gets too large.
+Actions count as tasks, so they can't edit your local variables. Keep their state in std's `shared_state`. A panic in a `shared type`'s `edit self` method ends the whole program, even if a subscriber called it.
+
+Subscribers take turns, so put a time limit on any wait that could last, with `tasks.limit_waits`. After your task is canceled they share five more seconds, and then their waits and file writes fail. If one has to save every frame, do its work inside `tasks.uncanceled`.
+
+A frame has no size limit, so if your line might never go quiet, call `finish()` when `open_size()` gets too large.
 
 demo/main.stet replays a noisy capture. Run it with `stet run demo/main.stet`.
 
 ## A live line, and your tests
-The package opens no device. Provide its `Source` port for yours: `read(deadline)` returns `:bytes(batch)`, `:quiet(now)` if the deadline passes first, `:closed` or `:failed(reason)`. In a .tests file, `FakeSource` does that with the silences that you choose, and `fail_read(reason)` makes a read fail.
+The package opens no device. Provide its `Source` port for yours: `read(deadline)` returns `:bytes(batch)`, `:quiet(now)` if the deadline passes first, `:closed` or `:failed(reason)`. Nothing calls `read` while a subscriber runs, so take each byte's time as it arrives, and not as it's read. To look at `reports()` or `open_size()` on a line that stays open, write `while bus.poll() { … }` in place of `listen`.
+
+In a .tests file, `FakeSource` does that with the silences that you choose, and `fail_read(reason)` makes a read fail.
 
 ```stet
 import field/framer { Counts, FakeSource, Line, Source }
@@ -85,7 +91,7 @@ These are about the `Framer` that you call, after any calls in any order, with a
 
 ## What's only tested
 - That `run` makes its framer for your `Line`, and that `subscribe` stores your action and keeps its failure's message.
-- That a panic ends only one call of one action, and that frames are still delivered after a cancel or a deadline.
+- That a panic ends only one call of one action, unless it's in a `shared type`'s edit, and that frames are still offered after a cancel or a deadline.
 - That subscribers take their turns in the order that they subscribed, each frame before the next.
 - That checksum.stet's definition gives Modbus's published values.
 - Which `ReadError` a failed read gives, and the fake.

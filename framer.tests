@@ -1,3 +1,4 @@
+import shared_state { SharedState }
 import sim
 import tasks
 
@@ -118,6 +119,26 @@ test "a subscriber that keeps failing or panicking is still offered every frame"
     expect Journal.entries == ["fails:bc", "panics:c"]
     expect framer.reports().map(report => (report.handled, report.failed)) == [(1, 50), (1, 50)]
   })
+}
+
+shared port Total = SharedState<Int>
+
+test "a subscriber that panics in a change to shared_state loses only that change" {
+  sim.allow_panics(1)
+  with Total = shared_state.new(0) {
+    run(test_line, (edit framer) => {
+      framer.subscribe("total", frame => shared_state.change(Total, (total, _) => {
+        total += 1000
+        total += frame.payload()[1]
+      }))
+
+      framer.subscribe("next", frame => note("next", frame))
+      framer.push(sent(["a", "bc"]))
+    })
+
+    expect shared_state.read(Total, total => total) == 1000 + 'c'
+    expect Journal.entries == ["next:a", "next:bc"]
+  }
 }
 
 test "a report has the last failure, even after a success" {

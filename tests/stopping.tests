@@ -1,6 +1,6 @@
 // What happens to frames when tasks overlap, are canceled or run out of time.
 
-import framer { Counts, Line, TimedByte, with_checksum }
+import framer { Counts, Frame, Line, TimedByte, with_checksum }
 import sim
 import tasks
 
@@ -70,4 +70,23 @@ test "a canceled unit of work still delivers a long backlog" {
   )
 
   expect counts == Counts { delivered: 1500 } and got("late") == numbers(1500)
+}
+
+fn save(name: Str, frame: Frame) {
+  if tasks.sleep(10ms) is not :woke { fail NoAnswer {} }
+  Inbox.add(name, frame.payload()[0])
+}
+
+test "once a canceled task's last seconds are gone, a subscriber can only wait in uncanceled" {
+  reports = tasks.limit_waits(100ms, () => framer.run(line, (edit bus) => {
+    bus.subscribe("stuck", _ => { _ = tasks.sleep(1h) })
+    bus.subscribe("plain", frame => save("plain", frame))
+    bus.subscribe("own time", frame => tasks.uncanceled(1s, () => save("own time", frame)))
+    bus.push(numbered_frames(3))
+    bus.finish()
+    bus.reports()
+  }))
+
+  expect got("plain") == [] and reports[1].failed == 3
+  expect got("own time") == numbers(3)
 }
