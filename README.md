@@ -27,7 +27,7 @@ A byte's time is when its last bit arrived, as a Duration since any one moment, 
 
 | Call | What it does |
 |-|-|
-| `framer.run(line, body)` | Lends `body` a framer, and calls `finish()` when `body` returns or fails. To see that last frame in `counts` and `reports()`, call `finish()` yourself first. A `Line` has `baud`, `data_bits`, `parity` and `stop_bits`, and is 8N1 by default. |
+| `framer.run(line, body)` | Lends `body` a framer, and calls `finish()` when `body` returns or fails. To see that last frame in `counts` and `reports()`, call `finish()` yourself first. A `Line` has `baud`, `data_bits`, `parity` and `stop_bits`, and is 8N1 by default. The checksum needs all 8 data bits. |
 | `subscribe(name, action)` | Runs `action` on each good frame. It may use ports, wait, fail or panic. A frame has `payload()`, `bytes`, `first_at` and `last_at`. |
 | `push(batch)` | Takes any number of timed bytes. The last frame stays open, since more of it may come. |
 | `quiet_until(now)` | Says that every byte that arrived before `now` has been pushed, which may end the open frame. `deadline()` says when to call it. |

@@ -6,6 +6,9 @@ expect is_intact([0x01, 0x03, 0, 0, 0, 0x0a, 0xc5, 0xcd])
 expect not is_intact([0x01, 0x03, 0, 0, 0, 0x0a, 0xcd, 0xc5])
 expect not is_intact([]) and not is_intact([0xff]) and not is_intact([0xff, 0xff])
 
+// Modbus's CRC can't tell that zeros have been added to a good frame.
+expect is_intact([0x01, 0x03, 0, 0, 0, 0x0a, 0xc5, 0xcd, 0])
+
 test "it matches a CRC that goes one bit at a time" (payload: List<u8>) {
   var register: u16 = 0xffff
   for byte in payload {

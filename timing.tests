@@ -31,6 +31,15 @@ test "a silence has to exceed a limit, and not just reach it" {
   expect timing.gap(0s, 1ms + 3501us) == :ends
 }
 
+test "a silence that's over a limit by less than a microsecond may count as within it" {
+  // These silences are 12,500.7 microseconds against a limit of 12,500, and 911.6 against 911.5.
+  expect Line { baud: 1200 }.timing().gap(0s, 20_834us) == :continues
+  expect Line { baud: 38_400 }.timing().gap(0s, 1172us) == :breaks
+
+  expect Line { baud: 1200 }.timing().gap(0s, 20_835us) == :breaks
+  expect Line { baud: 38_400 }.timing().gap(0s, 1173us) == :ends
+}
+
 test "times that tie, go backward or lie far apart" {
   timing = Line { baud: 9600 }.timing()
   latest = (1 << 60) * 1us
