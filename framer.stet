@@ -111,6 +111,15 @@ pub fn Framer.push(edit self, batch: [TimedByte]) uses tasks {
   deliver(@splitter.push(batch), edit @counts, edit @subscribers)
 }
 
+// Takes one read from a device. Each of its bytes takes the time at which it was handed over.
+pub fn Framer.push_read(edit self, bytes: [u8], at: Duration) uses tasks {
+  claim @history().stream
+    == (old self).history().stream + bytes.map(value => TimedByte { value, at })
+  claim @history().cuts == (old self).history().cuts
+
+  @push(bytes.map(value => TimedByte { value, at }))
+}
+
 // Says that every byte that arrived before `now` has been pushed. If the silence since the last one
 // is long enough, its frame is delivered without waiting for the next.
 pub fn Framer.quiet_until(edit self, now: Duration) uses tasks {
