@@ -18,6 +18,7 @@ pub type Baud = timing.Baud
 pub type DataBits = timing.DataBits
 pub type Parity = timing.Parity
 pub type StopBits = timing.StopBits
+pub type Latency = timing.Latency
 pub type Timing = timing.Timing
 pub type TimedByte = splitter.TimedByte
 pub type Frame = tally.Frame

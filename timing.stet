@@ -6,6 +6,7 @@ pub type Baud = Int where it >= 1
 pub type DataBits = Int where 5 <= it <= 8
 pub type StopBits = Int where 1 <= it <= 2
 pub type Parity = no_parity | even | odd | mark | space
+pub type Latency = Duration where 0s <= it <= 1s
 
 // A serial line's speed and character format. The defaults are 8N1.
 pub data Line {
@@ -13,6 +14,7 @@ pub data Line {
   data_bits: DataBits = 8,
   parity: Parity = :no_parity,
   stop_bits: StopBits = 1,
+  latency: Latency = 0s,  // The longest that the device holds any byte before it hands it over.
 }
 
 // The bits that one byte takes on the wire, including its start bit.
@@ -28,33 +30,37 @@ pub fn Line.character_bits(self) -> Int {
   1 + @data_bits + Int(@parity is not :no_parity) + @stop_bits
 }
 
-// A line's times, in whole microseconds.
+// A line's times, in whole microseconds. Both limits include the latency.
 pub type Timing {
   pub readonly character: Duration,      // One character on the wire.
   pub readonly longest_pause: Duration,  // A longer silence than this breaks a frame.
   pub readonly frame_gap: Duration,      // A longer silence than this ends a frame.
+  pub readonly latency: Latency,
 }
-  claim 0s < @character <= 1m and 0s <= @longest_pause <= @frame_gap <= 1m
+  claim 0s < @character <= 1m and @latency <= @longest_pause <= @frame_gap <= 1m
 
 pub fn Line.timing(self) -> Timing {
   // Both sides are multiplied by the baud rate, so these compare with the exact times.
   spec exact = 1_000_000 * @character_bits()
 
+  claim result.latency == @latency
   claim (result.character.micros() - 1) * @baud < exact <= result.character.micros() * @baud
   claim every silence: Int {
-    (silence > result.longest_pause.micros()) == (2 * silence * @baud > 3 * exact)
+    (silence + @latency.micros() > result.longest_pause.micros())
+      == (2 * silence * @baud > 3 * exact)
   }
 
   claim every silence: Int {
-    (silence > result.frame_gap.micros()) == (2 * silence * @baud > 7 * exact)
+    (silence + @latency.micros() > result.frame_gap.micros()) == (2 * silence * @baud > 7 * exact)
   }
 
   // The character is rounded up, so that a silence is never taken for longer than it was.
   bits = @character_bits()
   Timing {
     character: (1_000_000 * bits).ceil_div(@baud) * 1us,
-    longest_pause: (1_500_000 * bits / @baud) * 1us,
-    frame_gap: (3_500_000 * bits / @baud) * 1us,
+    longest_pause: (1_500_000 * bits / @baud) * 1us + @latency,
+    frame_gap: (3_500_000 * bits / @baud) * 1us + @latency,
+    latency: @latency,
   }
 }
 

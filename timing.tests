@@ -21,6 +21,13 @@ expect times(Line { baud: 10_000 }) == (1000us, 1500us, 3500us)
 expect times(Line { baud: 115_200 }) == (87us, 130us, 303us)
 expect times(Line { baud: 1, parity: :odd, stop_bits: 2 }) == (12s, 18s, 42s)
 expect times(Line { baud: Int.max_value() }) == (1us, 0us, 0us)
+expect times(Line { baud: 9600, parity: :even, latency: 16ms }) == (1146us, 17_718us, 20_010us)
+expect times(Line { baud: 1, parity: :odd, stop_bits: 2, latency: 1s }) == (12s, 19s, 43s)
+
+test "a latency is from zero to one second" {
+  expect Latency.of(each(0s, 1us, 1s)) is not none
+  expect Latency.of(each(-1us, 1s + 1us, forever)) is none
+}
 
 test "a silence has to exceed a limit, and not just reach it" {
   timing = Line { baud: 10_000 }.timing()

@@ -1,9 +1,9 @@
 // Reads from an adapter that holds bytes back, and hands several over at once.
 
-import framer { Counts, Framer, Line }
+import framer { Counts, Framer, Latency, Line }
 
 // A character takes 1,146 microseconds, the pause limit is 1,718 and the frame gap is 4,010.
-const line = Line { baud: 9600, parity: :even }
+const line = Line { baud: 9600, parity: :even, latency: 16ms }
 
 // Good frames.
 const p: List<u8> = [0x11, 0x03, 0x00, 0x00, 0x00, 0x01, 0x86, 0x9a]
@@ -30,8 +30,8 @@ fn subscribe(edit bus: Framer) {
 }
 
 // Passes in each read at its time in microseconds, and then finishes.
-fn counts_after(reads: [(List<u8>, Int)]) -> Counts {
-  framer.run(line, (edit bus) => {
+fn counts_after(reads: [([u8], Int)], latency: Latency = line.latency) -> Counts {
+  framer.run(Line { ..line, latency }, (edit bus) => {
     subscribe(edit bus)
     for (bytes, at) in reads { bus.push_read(bytes, at * 1us) }
     bus.finish()
@@ -51,10 +51,33 @@ test "an empty read changes nothing, however late it is" {
 
     bus.push_read(p, 0s)
     bus.push_read([], each(1ms, 1h))
-    expect bus.open_size() == 8 and bus.deadline() == 5157us and bus.counts == Counts {}
+    expect bus.open_size() == 8 and bus.deadline() == 21_157us and bus.counts == Counts {}
   })
 }
 
 test "with no latency, a frame that falls in two late reads is lost" {
-  expect counts_after([(p[..3], 16_000), (p[3..], 32_000)]) == Counts { bad_checksum: 2 }
+  reads = [(p[..3], 16_000), (p[3..], 32_000)]
+  expect counts_after(reads, latency: 0s) == Counts { bad_checksum: 2 }
+}
+
+test "the deadline comes later by the latency" {
+  framer.run(line, (edit bus) => {
+    subscribe(edit bus)
+    bus.push_read(p[..3], 16_000us)
+    bus.push_read(p[3..], 32_000us)
+    expect bus.deadline() == 53_157us
+
+    bus.quiet_until(53_156us)
+    expect bus.open_size() == 8 and bus.counts == Counts {}
+
+    bus.quiet_until(53_157us)
+    expect bus.counts == Counts { delivered: 1 } and Inbox.all == [(p, 16_000, 32_000)]
+  })
+}
+
+test "the pause limit and the frame gap each grow by the latency" {
+  expect counts_after([(p[..3], 0), (p[3..], 18_864)]) == Counts { delivered: 1 }
+  expect counts_after([(p[..3], 0), (p[3..], each(18_865, 21_156))]) == Counts { broken: 1 }
+  expect counts_after([(p[..3], 0), (p[3..], 21_157)]) == Counts { bad_checksum: 2 }
+  expect Inbox.all == [(p, 0, 18_864)]
 }
