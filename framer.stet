@@ -1,14 +1,17 @@
 // Splits a serial line's bytes into frames wherever the line goes quiet, and hands each good frame
 // to every subscriber.
 //
+// The bytes between two silences over the frame gap are a stretch. That's one frame, unless the
+// device's latency has hidden the silences between several.
+//
 // Times are Durations since any one moment, such as the start of the program or of a capture.
 
 pub module
 
 import runs
 import ./checksum
-import ./framing { History, as_list, frames_hold_every_byte, is_boundary, is_count_of, is_good }
-import ./splitter { RawFrame, Splitter }
+import ./framing { History, as_list, stretches_hold_every_byte, is_boundary, is_count_of, is_good }
+import ./splitter { Splitter, Stretch }
 import ./subscribers { Offers, Subscribers }
 import ./tally
 import ./timing
@@ -25,8 +28,8 @@ pub type Frame = tally.Frame
 pub type Counts = tally.Counts
 pub type SubscriberReport = subscribers.SubscriberReport
 
-// It's unique because a copy would deliver the open frame a second time. Dropping one would lose
-// that frame, so only `retire` can.
+// It's unique because a copy would deliver the open stretch a second time. Dropping one would lose
+// that stretch, so only `retire` can.
 pub unique type Framer {
   splitter: Splitter,
   subscribers: Subscribers,
@@ -47,18 +50,18 @@ pub unique type Framer {
       and @subscribers.keeps(old @subscribers)
   }
 
-// What the framer has been given, and the frames that have ended. Only proofs can read it.
+// What the framer has been given, and the stretches that have ended. Only proofs can read it.
 internal spec fn Framer.history(self) -> History { @splitter.history }
 
 internal spec fn Framer.timing(self) -> Timing { @splitter.timing }
 
-internal spec fn Framer.open(self) -> RawFrame? { @splitter.open }
+internal spec fn Framer.open(self) -> Stretch? { @splitter.open }
 
 internal spec fn Framer.offers(self) -> [Offers] { @subscribers.all.map(each => each.offers) }
 
 spec fn Framer.history_after_quiet(self, now: Duration) -> History {
-  if @open() is some(frame) and is_boundary(@timing(), @history().stream, now) {
-    @history().then_cut([frame])
+  if @open() is some(stretch) and is_boundary(@timing(), @history().stream, now) {
+    @history().then_cut([stretch])
   } else {
     @history()
   }
@@ -77,8 +80,8 @@ fn Framer.retire(take self) {
   Framer { .. } = take self
 }
 
-// Lends `body` a new framer for the line. When `body` returns or fails, the open frame ends as it
-// does at `finish`, and the subscribers get it if it's good.
+// Lends `body` a new framer for the line. When `body` returns or fails, the open stretch ends as it
+// does at `finish`, and the subscribers get its good frames.
 pub fn run<R: Owned, E>(line: Line, body: scope fn(edit Framer) -> R fails E) -> R fails E
     uses tasks {
   runs.keeping(() => {
@@ -122,21 +125,21 @@ pub fn Framer.push_read(edit self, bytes: [u8], at: Duration) uses tasks {
 }
 
 // Says that every byte that arrived before `now` has been pushed. If the silence since the last one
-// is long enough, its frame is delivered without waiting for the next.
+// is long enough, its stretch ends without waiting for the next.
 pub fn Framer.quiet_until(edit self, now: Duration) uses tasks {
   claim @history() == (old self).history_after_quiet(now)
 
   deliver(@splitter.quiet_until(now), edit @counts, edit @subscribers)
 }
 
-// Ends the open frame as if the line had gone quiet. Any later byte starts a new frame.
+// Ends the open stretch as if the line had gone quiet. Any later byte starts a new one.
 pub fn Framer.finish(edit self) uses tasks {
   claim @history() == (old self).history().then_cut(as_list((old self).open()))
 
   deliver(@splitter.finish(), edit @counts, edit @subscribers)
 }
 
-// When to call `quiet_until` if no more bytes come. It's none if no frame is open.
+// When to call `quiet_until` if no more bytes come. It's none if no stretch is open.
 pub fn Framer.deadline(self) -> Duration? {
   claim every now: Duration {
     (result is some(deadline) and now >= deadline)
@@ -146,11 +149,11 @@ pub fn Framer.deadline(self) -> Duration? {
   @splitter.deadline()
 }
 
-// How many bytes the open frame holds. They're the only ones that aren't in `counts` yet.
+// How many bytes the open stretch holds. They're the only ones that aren't in `counts` yet.
 pub fn Framer.open_size(self) -> Size {
-  claim result == @history().stream.size - @history().ended.sum(frame => frame.bytes.size)
+  claim result == @history().stream.size - @history().ended.sum(stretch => stretch.bytes.size)
 
-  proof frames_hold_every_byte(
+  proof stretches_hold_every_byte(
     @timing(),
     @history().stream,
     @history().cuts,
@@ -170,8 +173,8 @@ pub fn Framer.reports(self) -> List<SubscriberReport> {
 }
 
 // This isn't a method, since the Framer's claims don't hold again until it has run.
-fn deliver(take frames: List<RawFrame>, edit counts: Counts, edit subscribers: Subscribers) {
-  subscribers.deliver(tally.keep_good(edit counts, frames))
+fn deliver(take stretches: List<Stretch>, edit counts: Counts, edit subscribers: Subscribers) {
+  subscribers.deliver(tally.keep_good(edit counts, stretches))
 }
 
 // Returns a payload followed by its checksum, as a sender puts it on the wire.
@@ -203,7 +206,7 @@ pub ReadError is Shown {
 }
 
 // Reads the Source once, and delivers the frames that have ended. Returns false if the source has
-// closed, which ends the open frame. A failure leaves that frame open, so the caller can go on.
+// closed, which ends the open stretch. A failure leaves it open, so the caller can go on.
 pub fn Framer.poll(edit self) -> Bool fails ReadError uses Source, tasks {
   spec past = (old self).history()
 
@@ -247,7 +250,7 @@ pub fn Framer.listen(edit self) fails ReadError uses Source, tasks {
     last Source.read returned :failed(_) | :malformed | :timed_out | :canceled
   } except [self]
 
-  // It ends a frame only on the source's word.
+  // It ends a stretch only on the source's word.
   claim before Framer.finish { last Source.read returned :closed } except [self]
   claim before Framer.quiet_until(_, now) { last Source.read returned :quiet(now) } except [self]
 

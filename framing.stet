@@ -2,7 +2,7 @@
 // it calls none of the code that it judges.
 
 import ./checksum { ends_in_its_crc }
-import ./splitter { RawFrame, TimedByte }
+import ./splitter { Stretch, TimedByte }
 import ./tally { Counts }
 import ./timing { Timing }
 
@@ -11,100 +11,96 @@ internal spec fn silence(timing: Timing, earlier: Duration, later: Duration) -> 
   later.micros() - earlier.micros() - timing.character.micros()
 }
 
-// Whether a byte that arrived at `next_at`, after this stream, would have to start a frame.
+// Whether a byte that arrived at `next_at`, after this stream, would have to start a stretch.
 internal spec fn is_boundary(timing: Timing, stream: [TimedByte], next_at: Duration) -> Bool {
   stream.size == 0
     or silence(timing, stream[stream.size - 1].at, next_at) > timing.frame_gap.micros()
 }
 
-// The frame holds just these bytes, none of which should have started another, and it's broken
+// The stretch holds just these bytes, none of which should have started another, and it's broken
 // exactly if there's too long a pause between two of them.
-internal spec fn is_frame_of(timing: Timing, stretch: [TimedByte], frame: RawFrame) -> Bool {
-  stretch.size > 0
-    and frame.bytes == stretch.map(byte => byte.value)
-    and frame.first_at == stretch[0].at
-    and frame.last_at == stretch[stretch.size - 1].at
-    and has_no_silence_over(timing, stretch, timing.frame_gap)
-    and frame.is_broken == not has_no_silence_over(timing, stretch, timing.longest_pause)
+internal spec fn is_stretch_of(timing: Timing, timed: [TimedByte], stretch: Stretch) -> Bool {
+  timed.size > 0
+    and stretch.bytes == timed.map(byte => byte.value)
+    and stretch.first_at == timed[0].at
+    and stretch.last_at == timed[timed.size - 1].at
+    and has_no_silence_over(timing, timed, timing.frame_gap)
+    and stretch.is_broken == not has_no_silence_over(timing, timed, timing.longest_pause)
 }
 
-internal spec fn has_no_silence_over(
-  timing: Timing,
-  stretch: [TimedByte],
-  limit: Duration,
-) -> Bool {
-  every i in 1..stretch.size {
-    silence(timing, stretch[i - 1].at, stretch[i].at) <= limit.micros()
+internal spec fn has_no_silence_over(timing: Timing, timed: [TimedByte], limit: Duration) -> Bool {
+  every i in 1..timed.size {
+    silence(timing, timed[i - 1].at, timed[i].at) <= limit.micros()
   }
 }
 
-// The frames lie end to end over the whole stream. Each one starts at a boundary or a cut, and has
-// no cut inside it. A cut is a position at which the caller has said that a frame is over.
-internal spec fn is_framing(
+// The stretches lie end to end over the whole stream. Each one starts at a boundary or a cut, and
+// has no cut inside it. A cut is a position at which the caller has said that a stretch is over.
+internal spec fn is_splitting(
   timing: Timing,
   stream: [TimedByte],
   cuts: [Int],
-  frames: [RawFrame],
+  stretches: [Stretch],
 ) -> Bool {
-  decreases frames.size
+  decreases stretches.size
 
-  last = frames.last() else return stream.size == 0
+  last = stretches.last() else return stream.size == 0
   start = stream.size - last.bytes.size
   0 <= start < stream.size
-    and is_frame_of(timing, stream[start..], last)
+    and is_stretch_of(timing, stream[start..], last)
     and (is_boundary(timing, stream[..start], stream[start].at) or cuts.has(start))
     and (every cut in cuts { not (start < cut < stream.size) })
-    and is_framing(timing, stream[..start], cuts, frames[..frames.size - 1])
+    and is_splitting(timing, stream[..start], cuts, stretches[..stretches.size - 1])
 }
 
-internal spec fn is_good(frame: RawFrame) -> Bool {
+internal spec fn is_good(frame: Stretch) -> Bool {
   not frame.is_broken and ends_in_its_crc(frame.bytes)
 }
 
 // Each of the frames is counted once, under what became of it.
-internal spec fn is_count_of(counts: Counts, frames: [RawFrame]) -> Bool {
+internal spec fn is_count_of(counts: Counts, frames: [Stretch]) -> Bool {
   counts.delivered == frames.count(is_good)
     and counts.broken == frames.count(frame => frame.is_broken)
     and counts.bad_checksum
       == frames.count(frame => not frame.is_broken and not ends_in_its_crc(frame.bytes))
 }
 
-// What a splitter has been given so far, and the frames that it has returned.
+// What a splitter has been given so far, and the stretches that it has returned.
 internal spec data History {
   stream: List<TimedByte> = [],
   cuts: List<Int> = [],
-  ended: List<RawFrame> = [],
+  ended: List<Stretch> = [],
 }
 
-internal spec fn History.then(self, batch: [TimedByte], ended: [RawFrame]) -> History {
+internal spec fn History.then(self, batch: [TimedByte], ended: [Stretch]) -> History {
   History { stream: @stream + batch, cuts: @cuts, ended: @ended + ended }
 }
 
-// The history after a cut at the end of the stream, which ends these frames.
-internal spec fn History.then_cut(self, ended: [RawFrame]) -> History {
+// The history after a cut at the end of the stream, which ends these stretches.
+internal spec fn History.then_cut(self, ended: [Stretch]) -> History {
   History { stream: @stream, cuts: @cuts + [@stream.size], ended: @ended + ended }
 }
 
-// The frames that were returned, and then the open one, are the stream's frames. One is open unless
-// the stream is empty or ends at a cut.
-internal spec fn History.is_right(self, timing: Timing, open: RawFrame?) -> Bool {
-  is_framing(timing, @stream, @cuts, @ended + as_list(open))
+// The stretches that were returned, and then the open one, are the stream's stretches. One is open
+// unless the stream is empty or ends at a cut.
+internal spec fn History.is_right(self, timing: Timing, open: Stretch?) -> Bool {
+  is_splitting(timing, @stream, @cuts, @ended + as_list(open))
     and (open is none) == (@stream.size == 0 or @cuts.has(@stream.size))
     and every cut in @cuts { cut <= @stream.size }
 }
 
-internal spec fn as_list(open: RawFrame?) -> [RawFrame] {
-  if open is some(frame) { [frame] } else { [] }
+internal spec fn as_list(open: Stretch?) -> [Stretch] {
+  if open is some(stretch) { [stretch] } else { [] }
 }
 
-// Whatever came earlier, it's right for `batch` to end these frames, and to turn the open frame
-// from `before` into `after`.
+// Whatever came earlier, it's right for `batch` to end these stretches, and to turn the open
+// stretch from `before` into `after`.
 internal spec fn carries_on(
   timing: Timing,
-  before: RawFrame?,
+  before: Stretch?,
   batch: [TimedByte],
-  ended: [RawFrame],
-  after: RawFrame?,
+  ended: [Stretch],
+  after: Stretch?,
 ) -> Bool {
   every past: History {
     if past.is_right(timing, before) { past.then(batch, ended).is_right(timing, after) }
@@ -113,27 +109,27 @@ internal spec fn carries_on(
 
 // The rest of this file is lemmas.
 
-// A gap-free run either joins the open frame, or ends it and starts the next.
+// A gap-free run either joins the open stretch, or ends it and starts the next.
 internal proof fn run_carries_on(
   timing: Timing,
-  before: RawFrame?,
+  before: Stretch?,
   run: [TimedByte],
-  ended: [RawFrame],
-  after: RawFrame,
+  ended: [Stretch],
+  after: Stretch,
 ) {
   require run.size > 0, has_no_silence_over(timing, run, timing.longest_pause)
   require after.last_at == run[run.size - 1].at
-  require if before is some(frame)
-      and silence(timing, frame.last_at, run[0].at) <= timing.frame_gap.micros() {
+  require if before is some(stretch)
+      and silence(timing, stretch.last_at, run[0].at) <= timing.frame_gap.micros() {
     ended.size == 0
-      and after.bytes == frame.bytes + run.map(byte => byte.value)
-      and after.first_at == frame.first_at
+      and after.bytes == stretch.bytes + run.map(byte => byte.value)
+      and after.first_at == stretch.first_at
       and after.is_broken
-        == (frame.is_broken
-          or silence(timing, frame.last_at, run[0].at) > timing.longest_pause.micros())
+        == (stretch.is_broken
+          or silence(timing, stretch.last_at, run[0].at) > timing.longest_pause.micros())
   } else {
-    is_frame_of(timing, run, after)
-      and if before is some(frame) { ended == [frame] } else { ended.size == 0 }
+    is_stretch_of(timing, run, after)
+      and if before is some(stretch) { ended == [stretch] } else { ended.size == 0 }
   }
 
   claim carries_on(timing, before, run, ended, after)
@@ -142,48 +138,48 @@ internal proof fn run_carries_on(
 // Two right steps in a row make one.
 internal proof fn carries_on_twice(
   timing: Timing,
-  before: RawFrame?,
+  before: Stretch?,
   front: [TimedByte],
-  front_ended: [RawFrame],
-  middle: RawFrame?,
+  front_ended: [Stretch],
+  middle: Stretch?,
   back: [TimedByte],
-  back_ended: [RawFrame],
-  after: RawFrame?,
+  back_ended: [Stretch],
+  after: Stretch?,
 ) {
   require carries_on(timing, before, front, front_ended, middle),
     carries_on(timing, middle, back, back_ended, after)
   claim carries_on(timing, before, front + back, front_ended + back_ended, after)
 }
 
-// A cut at the end of the stream, or beyond it, changes none of its frames.
+// A cut at the end of the stream, or beyond it, changes none of its stretches.
 internal proof fn a_later_cut_changes_nothing(
   timing: Timing,
   stream: [TimedByte],
   cuts: [Int],
-  frames: [RawFrame],
+  stretches: [Stretch],
   cut: Int,
 ) {
-  require is_framing(timing, stream, cuts, frames), cut >= stream.size
-  claim is_framing(timing, stream, cuts + [cut], frames)
+  require is_splitting(timing, stream, cuts, stretches), cut >= stream.size
+  claim is_splitting(timing, stream, cuts + [cut], stretches)
 
-  if frames.last() is some(last) {
+  if stretches.last() is some(last) {
     start = stream.size - last.bytes.size
-    a_later_cut_changes_nothing(timing, stream[..start], cuts, frames[..frames.size - 1], cut)
+    a_later_cut_changes_nothing(timing, stream[..start], cuts, stretches[..stretches.size - 1], cut)
   }
 }
 
-internal proof fn frames_hold_every_byte(
+internal proof fn stretches_hold_every_byte(
   timing: Timing,
   stream: [TimedByte],
   cuts: [Int],
-  frames: [RawFrame],
+  stretches: [Stretch],
 ) {
-  require is_framing(timing, stream, cuts, frames)
-  claim frames.flat_map(frame => frame.bytes) == stream.map(byte => byte.value)
-  claim frames.sum(frame => frame.bytes.size) == stream.size
+  require is_splitting(timing, stream, cuts, stretches)
+  claim stretches.flat_map(stretch => stretch.bytes) == stream.map(byte => byte.value)
+  claim stretches.sum(stretch => stretch.bytes.size) == stream.size
 
-  if frames.last() is some(last) {
+  if stretches.last() is some(last) {
     start = stream.size - last.bytes.size
-    frames_hold_every_byte(timing, stream[..start], cuts, frames[..frames.size - 1])
+    stretches_hold_every_byte(timing, stream[..start], cuts, stretches[..stretches.size - 1])
   }
 }

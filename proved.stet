@@ -3,10 +3,10 @@
 import ./checksum { ends_in_its_crc }
 import ./framer { Framer }
 import ./framing {
-  History, as_list, frames_hold_every_byte, has_no_silence_over, is_boundary, is_frame_of,
-  is_framing, is_good, silence,
+  History, as_list, stretches_hold_every_byte, has_no_silence_over, is_boundary, is_stretch_of,
+  is_splitting, is_good, silence,
 }
-import ./splitter { RawFrame, TimedByte }
+import ./splitter { Stretch, TimedByte }
 import ./timing { Line, Timing }
 
 // Whatever calls were made, and with whatever times, the bytes that were pushed are those of the
@@ -18,7 +18,7 @@ pub proof fn no_byte_is_lost(bus: Framer) {
   claim frames.flat_map(frame => frame.bytes) == past.stream.map(byte => byte.value)
   claim bus.counts.total() == past.ended.size
 
-  frames_hold_every_byte(bus.timing(), past.stream, past.cuts, frames)
+  stretches_hold_every_byte(bus.timing(), past.stream, past.cuts, frames)
 }
 
 // Each subscriber has been offered the good frames that ended after it subscribed, each once and in
@@ -43,10 +43,10 @@ pub proof fn a_frame_that_was_sent_properly_is_delivered(bus: Framer, start: Int
   require has_no_silence_over(timing, sent, timing.longest_pause)
   require ends_in_its_crc(sent.map(byte => byte.value))
 
-  claim any frame in past.ended.filter(is_good) { is_frame_of(timing, sent, frame) }
+  claim any frame in past.ended.filter(is_good) { is_stretch_of(timing, sent, frame) }
 
   frames = past.ended + as_list(bus.open())
-  such_a_stretch_is_a_frame(timing, past.stream, past.cuts, frames, start, end)
+  such_bytes_are_a_stretch(timing, past.stream, past.cuts, frames, start, end)
 }
 
 // There's a long silence or a cut on each side of these bytes, and neither among them.
@@ -64,44 +64,45 @@ spec fn stands_alone(
     and every cut in cuts { not (start < cut < end) }
 }
 
-// Which of the frames of a stream of this size holds the byte before `end`.
-spec fn position_of_frame(size: Int, frames: [RawFrame], end: Int) -> Int {
-  decreases frames.size
+// Which of the stretches of a stream of this size holds the byte before `end`.
+spec fn position_of_stretch(size: Int, stretches: [Stretch], end: Int) -> Int {
+  decreases stretches.size
 
-  last = frames.last() else return 0
+  last = stretches.last() else return 0
   start = size - last.bytes.size
   if end > start {
-    frames.size - 1
+    stretches.size - 1
   } else {
-    position_of_frame(start, frames[..frames.size - 1], end)
+    position_of_stretch(start, stretches[..stretches.size - 1], end)
   }
 }
 
-proof fn such_a_stretch_is_a_frame(
+proof fn such_bytes_are_a_stretch(
   timing: Timing,
   stream: [TimedByte],
   cuts: [Int],
-  frames: [RawFrame],
+  stretches: [Stretch],
   start: Int,
   end: Int,
 ) {
-  spec at = position_of_frame(stream.size, frames, end)
+  spec at = position_of_stretch(stream.size, stretches, end)
 
-  require is_framing(timing, stream, cuts, frames), stands_alone(timing, stream, cuts, start, end)
+  require is_splitting(timing, stream, cuts, stretches),
+    stands_alone(timing, stream, cuts, start, end)
 
-  claim 0 <= at < frames.size
-    and is_frame_of(timing, stream[start..end], frames[at])
-    and (at == frames.size - 1) == (end == stream.size)
+  claim 0 <= at < stretches.size
+    and is_stretch_of(timing, stream[start..end], stretches[at])
+    and (at == stretches.size - 1) == (end == stream.size)
 
-  // If the stretch reaches into the last frame then it's that frame, since neither can have an end
+  // If they reach into the last stretch then they're that stretch, since neither can have an end
   // inside the other.
-  last_start = stream.size - frames[frames.size - 1].bytes.size
+  last_start = stream.size - stretches[stretches.size - 1].bytes.size
   if end <= last_start {
-    such_a_stretch_is_a_frame(
+    such_bytes_are_a_stretch(
       timing,
       stream[..last_start],
       cuts,
-      frames[..frames.size - 1],
+      stretches[..stretches.size - 1],
       start,
       end,
     )
@@ -118,7 +119,7 @@ internal fn split_whole_stream(edit bus: Framer, steps: [Step]) {
     if steps[i] is :quiet_until(now) { stays_quiet_until(steps, i + 1, now) }
   }
 
-  claim is_framing((old bus).timing(), stream_of(steps), [], bus.history().ended)
+  claim is_splitting((old bus).timing(), stream_of(steps), [], bus.history().ended)
 
   spec timing = bus.timing()
   spec var quiet = 0s
@@ -157,14 +158,15 @@ proof fn such_cuts_change_nothing(
   timing: Timing,
   stream: [TimedByte],
   cuts: [Int],
-  frames: [RawFrame],
+  stretches: [Stretch],
 ) {
-  require is_framing(timing, stream, cuts, frames), cuts_are_at_boundaries(timing, stream, cuts)
-  claim is_framing(timing, stream, [], frames)
+  require is_splitting(timing, stream, cuts, stretches),
+    cuts_are_at_boundaries(timing, stream, cuts)
+  claim is_splitting(timing, stream, [], stretches)
 
-  if frames.last() is some(last) {
+  if stretches.last() is some(last) {
     start = stream.size - last.bytes.size
-    such_cuts_change_nothing(timing, stream[..start], cuts, frames[..frames.size - 1])
+    such_cuts_change_nothing(timing, stream[..start], cuts, stretches[..stretches.size - 1])
   }
 }
 

@@ -1,6 +1,6 @@
 import ./timing { Line }
 
-// A character takes 1 ms, so bytes that arrive over 2.5 ms apart break a frame, and over 4.5 ms
+// A character takes 1 ms, so bytes that arrive over 2.5 ms apart break a stretch, and over 4.5 ms
 // apart end it.
 fn new_splitter() -> Splitter { Splitter(Line { baud: 10_000 }.timing()) }
 
@@ -9,18 +9,18 @@ fn arriving(times: [Int]) -> List<TimedByte> {
   List.filled_by(times.size, i => TimedByte { value: u8.wrap(i + 1), at: times[i] * 1us })
 }
 
-fn raw(bytes: [u8], first: Int, last: Int, is_broken: Bool = false) -> RawFrame {
-  RawFrame { bytes, first_at: first * 1us, last_at: last * 1us, is_broken }
+fn raw(bytes: [u8], first: Int, last: Int, is_broken: Bool = false) -> Stretch {
+  Stretch { bytes, first_at: first * 1us, last_at: last * 1us, is_broken }
 }
 
-test "a long silence ends a frame, and the last one stays open" {
+test "a long silence ends a stretch, and the last one stays open" {
   var splitter = new_splitter()
   expect splitter.push(arriving([0, 1000, 3500, 8001, 9001])) == [raw([1, 2, 3], 0, 3500)]
   expect splitter.finish() == [raw([4, 5], 8001, 9001)]
   expect splitter.finish() == []
 }
 
-test "a pause breaks the whole frame, and not the next" {
+test "a pause breaks the whole stretch, and not the next" {
   var splitter = new_splitter()
   second = 1000 + each(2501, 4500)
   expect splitter.push(arriving([0, 1000, second, 6000, 20_000]))
@@ -33,11 +33,11 @@ test "it doesn't matter where a batch is cut" {
   stream = arriving([0, 1000, 4000, 9000, 10_000, 20_000])
   cut = each(0..7)
   var splitter = new_splitter()
-  frames = splitter.push(stream[..cut]) + splitter.push(stream[cut..])
-  expect frames == [raw([1, 2, 3], 0, 4000, is_broken: true), raw([4, 5], 9000, 10_000)]
+  stretches = splitter.push(stream[..cut]) + splitter.push(stream[cut..])
+  expect stretches == [raw([1, 2, 3], 0, 4000, is_broken: true), raw([4, 5], 9000, 10_000)]
 }
 
-test "quiet ends a frame at its deadline, and no sooner" {
+test "quiet ends a stretch at its deadline, and no sooner" {
   var splitter = new_splitter()
   expect splitter.deadline() is none and splitter.quiet_until(1h) == []
   expect splitter.push(arriving([0, 1000])) == []
@@ -65,7 +65,7 @@ table Spacing    | time: Duration {
 
 test "the batched scan agrees with the byte-by-byte one" (batches: List<List<(u8, Spacing)>>) {
   timing = new_splitter().timing
-  var open: RawFrame? = none, plain_open: RawFrame? = none, now = 0s
+  var open: Stretch? = none, plain_open: Stretch? = none, now = 0s
   for spaced in batches {
     var batch = List<TimedByte>()
     for (value, spacing) in spaced {

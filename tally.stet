@@ -2,7 +2,7 @@
 
 import ./checksum { ends_in_its_crc, is_intact }
 import ./framing { is_good }
-import ./splitter { RawFrame }
+import ./splitter { Stretch }
 
 // A good frame, with the arrival times of its first and last bytes.
 pub type Frame {
@@ -25,7 +25,7 @@ pub fn Frame.payload(self) -> [u8] {
 pub data Counts { delivered: Int = 0, broken: Int = 0, bad_checksum: Int = 0 }
 
 // Counts each frame, and returns the good ones in order.
-internal fn keep_good(edit counts: Counts, take frames: List<RawFrame>) -> List<Frame> {
+internal fn keep_good(edit counts: Counts, take frames: List<Stretch>) -> List<Frame> {
   claim result.map(frame => frame.as_raw()) == (old frames).filter(is_good)
   claim counts.delivered == old counts.delivered + result.size
   claim counts.broken == old counts.broken + (old frames).count(frame => frame.is_broken)
@@ -53,6 +53,6 @@ internal fn keep_good(edit counts: Counts, take frames: List<RawFrame>) -> List<
 
 internal spec fn Counts.total(self) -> Int { @delivered + @broken + @bad_checksum }
 
-internal spec fn Frame.as_raw(self) -> RawFrame {
-  RawFrame { bytes: @bytes, first_at: @first_at, last_at: @last_at, is_broken: false }
+internal spec fn Frame.as_raw(self) -> Stretch {
+  Stretch { bytes: @bytes, first_at: @first_at, last_at: @last_at, is_broken: false }
 }

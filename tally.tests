@@ -1,7 +1,7 @@
 import ./checksum { with_checksum }
 
-fn raw(bytes: [u8], is_broken: Bool = false) -> RawFrame {
-  RawFrame { bytes, first_at: 1s, last_at: 2s, is_broken }
+fn raw(bytes: [u8], is_broken: Bool = false) -> Stretch {
+  Stretch { bytes, first_at: 1s, last_at: 2s, is_broken }
 }
 
 test "good frames are kept in order, and the rest are only counted" {

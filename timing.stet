@@ -34,7 +34,7 @@ pub fn Line.character_bits(self) -> Int {
 pub type Timing {
   pub readonly character: Duration,      // One character on the wire.
   pub readonly longest_pause: Duration,  // A longer silence than this breaks a frame.
-  pub readonly frame_gap: Duration,      // A longer silence than this ends a frame.
+  pub readonly frame_gap: Duration,      // A longer silence than this ends a stretch.
   pub readonly latency: Latency,
 }
   claim 0s < @character <= 1m and @latency <= @longest_pause <= @frame_gap <= 1m
@@ -64,7 +64,7 @@ pub fn Line.timing(self) -> Timing {
   }
 }
 
-// What a silence does to the frame before it.
+// What a silence does to the stretch before it.
 internal type Gap = continues | breaks | ends
 
 // Judges the silence between two bytes, from the times at which their last bits arrived.
