@@ -29,6 +29,19 @@ pub fn is_intact(bytes: [u8]) -> Bool {
   bytes.size > 2 and bytes.le16(bytes.size - 2) == checksum(bytes[..bytes.size - 2])
 }
 
+// Returns each size at which a prefix of the bytes is intact, smallest first, in one pass.
+pub fn intact_sizes(bytes: [u8]) -> List<Size> {
+  var sizes = List<Size>(), register: u32 = 0xffff
+  for at in 0..bytes.size {
+    register = modbus.update_raw(register, bytes[at..at + 1])
+
+    // The CRC of a payload followed by its checksum is zero.
+    if register == 0 and at >= 2 { sizes.push(at + 1) }
+  }
+
+  sizes
+}
+
 // The rest of this file is for proofs. It defines the CRC a bit at a time, as Modbus does.
 
 internal spec fn ends_in_its_crc(bytes: [u8]) -> Bool {

@@ -26,3 +26,11 @@ test "any one damaged byte is caught" (payload: List<u8>, position: u16, noise: 
   bytes[Int(position) % bytes.size] ^= noise
   expect is_intact(bytes) == (noise == 0 and not payload.is_empty())
 }
+
+expect intact_sizes([0xff, 0xff]) == []
+
+test "one pass finds every intact prefix" (payload: List<u8>, rest: List<u8>) {
+  bytes = with_checksum(payload) + rest
+  sizes = List.filled_by(bytes.size + 1, size => size)
+  expect intact_sizes(bytes) == sizes.filter(size => is_intact(bytes[..size]))
+}

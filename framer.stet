@@ -10,7 +10,10 @@ pub module
 
 import runs
 import ./checksum
-import ./framing { History, as_list, stretches_hold_every_byte, is_boundary, is_count_of, is_good }
+import ./framing {
+  History, RawFrame, as_list, frames_in, stretches_hold_every_byte, is_boundary, is_count_of,
+  is_good,
+}
 import ./splitter { Splitter, Stretch }
 import ./subscribers { Offers, Subscribers }
 import ./tally
@@ -35,12 +38,13 @@ pub unique type Framer {
   subscribers: Subscribers,
   pub readonly counts: Counts,
 } must finish
-  // Each frame that has ended is counted. Splitter's claim ties those frames to the pushed bytes.
-  claim is_count_of(@counts, @splitter.history.ended)
+  // Each frame that has ended is counted. Splitter's claim ties their stretches to the pushed
+  // bytes.
+  claim is_count_of(@counts, frames_in(@splitter.timing, @splitter.history.ended))
 
   // Just the good ones are delivered. The claim on Subscribers says who is offered each of those.
   claim @subscribers.delivered.map(frame => frame.as_raw())
-    == @splitter.history.ended.filter(is_good)
+    == frames_in(@splitter.timing, @splitter.history.ended).filter(is_good)
 
   // No call changes the line, takes back a byte or a frame, or drops a subscriber.
   claim every method {
@@ -54,6 +58,9 @@ pub unique type Framer {
 internal spec fn Framer.history(self) -> History { @splitter.history }
 
 internal spec fn Framer.timing(self) -> Timing { @splitter.timing }
+
+// The frames of the stretches that have ended.
+internal spec fn Framer.frames(self) -> [RawFrame] { frames_in(@timing(), @history().ended) }
 
 internal spec fn Framer.open(self) -> Stretch? { @splitter.open }
 
@@ -112,7 +119,7 @@ pub fn Framer.push(edit self, batch: [TimedByte]) uses tasks {
   claim @history().stream == (old self).history().stream + batch
   claim @history().cuts == (old self).history().cuts
 
-  deliver(@splitter.push(batch), edit @counts, edit @subscribers)
+  deliver(@splitter.timing, @splitter.push(batch), edit @counts, edit @subscribers)
 }
 
 // Takes one read from a device. Each of its bytes takes the time at which it was handed over.
@@ -129,14 +136,14 @@ pub fn Framer.push_read(edit self, bytes: [u8], at: Duration) uses tasks {
 pub fn Framer.quiet_until(edit self, now: Duration) uses tasks {
   claim @history() == (old self).history_after_quiet(now)
 
-  deliver(@splitter.quiet_until(now), edit @counts, edit @subscribers)
+  deliver(@splitter.timing, @splitter.quiet_until(now), edit @counts, edit @subscribers)
 }
 
 // Ends the open stretch as if the line had gone quiet. Any later byte starts a new one.
 pub fn Framer.finish(edit self) uses tasks {
   claim @history() == (old self).history().then_cut(as_list((old self).open()))
 
-  deliver(@splitter.finish(), edit @counts, edit @subscribers)
+  deliver(@splitter.timing, @splitter.finish(), edit @counts, edit @subscribers)
 }
 
 // When to call `quiet_until` if no more bytes come. It's none if no stretch is open.
@@ -173,8 +180,13 @@ pub fn Framer.reports(self) -> List<SubscriberReport> {
 }
 
 // This isn't a method, since the Framer's claims don't hold again until it has run.
-fn deliver(take stretches: List<Stretch>, edit counts: Counts, edit subscribers: Subscribers) {
-  subscribers.deliver(tally.keep_good(edit counts, stretches))
+fn deliver(
+  timing: Timing,
+  take stretches: List<Stretch>,
+  edit counts: Counts,
+  edit subscribers: Subscribers,
+) {
+  subscribers.deliver(tally.keep_good(timing, edit counts, stretches))
 }
 
 // Returns a payload followed by its checksum, as a sender puts it on the wire.

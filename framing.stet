@@ -26,6 +26,12 @@ internal spec fn is_stretch_of(timing: Timing, timed: [TimedByte], stretch: Stre
     and stretch.last_at == timed[timed.size - 1].at
     and has_no_silence_over(timing, timed, timing.frame_gap)
     and stretch.is_broken == not has_no_silence_over(timing, timed, timing.longest_pause)
+    and stretch.timed == kept(timing, timed)
+}
+
+// What a stretch keeps of its bytes' own times.
+internal spec fn kept(timing: Timing, timed: [TimedByte]) -> [TimedByte] {
+  if timing.latency > 0s { timed } else { [] }
 }
 
 internal spec fn has_no_silence_over(timing: Timing, timed: [TimedByte], limit: Duration) -> Bool {
@@ -53,12 +59,98 @@ internal spec fn is_splitting(
     and is_splitting(timing, stream[..start], cuts, stretches[..stretches.size - 1])
 }
 
-internal spec fn is_good(frame: Stretch) -> Bool {
+// A frame as it came off the line, good or not.
+internal spec data RawFrame {
+  bytes: List<u8>,
+  first_at: Duration,
+  last_at: Duration,
+  is_broken: Bool,
+}
+
+internal spec fn is_good(frame: RawFrame) -> Bool {
   not frame.is_broken and ends_in_its_crc(frame.bytes)
 }
 
+// The silence before the byte at this position, plus the latency, exceeds the line's own frame gap.
+internal spec fn is_doubtful(timing: Timing, timed: [TimedByte], at: Int) -> Bool {
+  own_frame_gap = timing.frame_gap.micros() - timing.latency.micros()
+  0 < at < timed.size
+    and silence(timing, timed[at - 1].at, timed[at].at) + timing.latency.micros() > own_frame_gap
+}
+
+// These bytes of a stretch are a good frame of at most 256, which begins where a cut is allowed.
+internal spec fn is_piece(timing: Timing, timed: [TimedByte], start: Int, end: Int) -> Bool {
+  0 <= start < end <= min(timed.size, start + 256)
+    and (start == 0 or is_doubtful(timing, timed, start))
+    and has_no_silence_over(timing, timed[start..end], timing.longest_pause)
+    and ends_in_its_crc(timed[start..end].map(byte => byte.value))
+}
+
+// How many ways there are to cut the bytes before `end` into pieces, if the last piece has to start
+// before `limit`.
+internal spec fn way_count(timing: Timing, timed: [TimedByte], end: Int, limit: Int) -> Int {
+  decreases limit
+  claim result >= 0
+
+  if end <= 0 { return 1 }
+  if limit <= 0 { return 0 }
+  start = limit - 1
+  way_count(timing, timed, end, start)
+    + if is_piece(timing, timed, start, end) { way_count(timing, timed, start, start) } else { 0 }
+}
+
+// One of those ways, if there are any.
+internal spec fn some_way(
+  timing: Timing,
+  timed: [TimedByte],
+  end: Int,
+  limit: Int,
+) -> [List<TimedByte>] {
+  decreases limit
+
+  if end <= 0 or limit <= 0 { return [] }
+  start = limit - 1
+  if is_piece(timing, timed, start, end) and way_count(timing, timed, start, start) > 0 {
+    some_way(timing, timed, start, start) + [timed[start..end]]
+  } else {
+    some_way(timing, timed, end, start)
+  }
+}
+
+internal spec fn piece_as_frame(piece: [TimedByte]) -> RawFrame {
+  RawFrame {
+    bytes: piece.map(byte => byte.value),
+    first_at: piece.first()?.at else 0s,
+    last_at: piece.last()?.at else 0s,
+    is_broken: false,
+  }
+}
+
+internal spec fn stretch_as_frame(stretch: Stretch) -> RawFrame {
+  RawFrame {
+    bytes: stretch.bytes,
+    first_at: stretch.first_at,
+    last_at: stretch.last_at,
+    is_broken: stretch.is_broken,
+  }
+}
+
+// A stretch is one frame, unless that's no good and there's exactly one way to cut it into pieces.
+internal spec fn frames_of(timing: Timing, stretch: Stretch) -> [RawFrame] {
+  (whole, size) = (stretch_as_frame(stretch), stretch.timed.size)
+  if not is_good(whole) and size > 0 and way_count(timing, stretch.timed, size, size) == 1 {
+    some_way(timing, stretch.timed, size, size).map(piece_as_frame)
+  } else {
+    [whole]
+  }
+}
+
+internal spec fn frames_in(timing: Timing, stretches: [Stretch]) -> [RawFrame] {
+  stretches.flat_map(stretch => frames_of(timing, stretch))
+}
+
 // Each of the frames is counted once, under what became of it.
-internal spec fn is_count_of(counts: Counts, frames: [Stretch]) -> Bool {
+internal spec fn is_count_of(counts: Counts, frames: [RawFrame]) -> Bool {
   counts.delivered == frames.count(is_good)
     and counts.broken == frames.count(frame => frame.is_broken)
     and counts.bad_checksum
@@ -123,6 +215,7 @@ internal proof fn run_carries_on(
       and silence(timing, stretch.last_at, run[0].at) <= timing.frame_gap.micros() {
     ended.size == 0
       and after.bytes == stretch.bytes + run.map(byte => byte.value)
+      and after.timed == stretch.timed + kept(timing, run)
       and after.first_at == stretch.first_at
       and after.is_broken
         == (stretch.is_broken

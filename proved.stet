@@ -4,7 +4,7 @@ import ./checksum { ends_in_its_crc }
 import ./framer { Framer }
 import ./framing {
   History, as_list, stretches_hold_every_byte, has_no_silence_over, is_boundary, is_stretch_of,
-  is_splitting, is_good, silence,
+  is_splitting, is_good, piece_as_frame, silence,
 }
 import ./splitter { Stretch, TimedByte }
 import ./timing { Line, Timing }
@@ -16,7 +16,7 @@ pub proof fn no_byte_is_lost(bus: Framer) {
   spec frames = past.ended + as_list(bus.open())
 
   claim frames.flat_map(frame => frame.bytes) == past.stream.map(byte => byte.value)
-  claim bus.counts.total() == past.ended.size
+  claim bus.counts.total() == bus.frames().size
 
   stretches_hold_every_byte(bus.timing(), past.stream, past.cuts, frames)
 }
@@ -24,7 +24,7 @@ pub proof fn no_byte_is_lost(bus: Framer) {
 // Each subscriber has been offered the good frames that ended after it subscribed, each once and in
 // order, however often it or any other has failed.
 pub proof fn every_subscriber_gets_every_good_frame(bus: Framer) {
-  spec good = bus.history().ended.filter(is_good)
+  spec good = bus.frames().filter(is_good)
 
   claim every offers in bus.offers() {
     0 <= offers.missed <= good.size
@@ -43,7 +43,7 @@ pub proof fn a_frame_that_was_sent_properly_is_delivered(bus: Framer, start: Int
   require has_no_silence_over(timing, sent, timing.longest_pause)
   require ends_in_its_crc(sent.map(byte => byte.value))
 
-  claim any frame in past.ended.filter(is_good) { is_stretch_of(timing, sent, frame) }
+  claim bus.frames().filter(is_good).has(piece_as_frame(sent))
 
   frames = past.ended + as_list(bus.open())
   such_bytes_are_a_stretch(timing, past.stream, past.cuts, frames, start, end)

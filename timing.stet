@@ -74,7 +74,7 @@ internal fn Timing.gap(self, earlier: Duration, later: Duration) -> Gap {
   claim (result is :ends) == (idle > @frame_gap.micros())
   claim (result is :continues) == (idle <= @longest_pause.micros())
 
-  silence = later.micros() - earlier.micros() - @character.micros()
+  silence = @silence(earlier, later)
   if silence > @frame_gap.micros() {
     :ends
   } else if silence > @longest_pause.micros() {
@@ -82,4 +82,15 @@ internal fn Timing.gap(self, earlier: Duration, later: Duration) -> Gap {
   } else {
     :continues
   }
+}
+
+// Whether the line may really have been silent for long enough to end a frame between two bytes,
+// with the latency hiding it.
+internal fn Timing.is_doubtful(self, earlier: Duration, later: Duration) -> Bool {
+  own_frame_gap = @frame_gap - @latency
+  @silence(earlier, later) + @latency.micros() > own_frame_gap.micros()
+}
+
+fn Timing.silence(self, earlier: Duration, later: Duration) -> Int {
+  later.micros() - earlier.micros() - @character.micros()
 }

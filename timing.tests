@@ -55,3 +55,9 @@ test "times that tie, go backward or lie far apart" {
   expect timing.gap(latest, -latest) == :continues
   expect timing.gap(-latest, latest) == :ends
 }
+
+test "a silence is doubtful if it plus the latency exceeds the line's own frame gap" {
+  timing = Line { baud: 10_000, latency: 2ms }.timing()
+  expect not timing.is_doubtful(0s, 1ms + 1500us)
+  expect timing.is_doubtful(0s, 1ms + 1501us)
+}

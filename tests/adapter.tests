@@ -1,12 +1,15 @@
 // Reads from an adapter that holds bytes back, and hands several over at once.
 
-import framer { Counts, Framer, Latency, Line }
+import framer { Counts, Framer, Latency, Line, with_checksum }
 
 // A character takes 1,146 microseconds, the pause limit is 1,718 and the frame gap is 4,010.
 const line = Line { baud: 9600, parity: :even, latency: 16ms }
 
 // Good frames.
 const p: List<u8> = [0x11, 0x03, 0x00, 0x00, 0x00, 0x01, 0x86, 0x9a]
+const r: List<u8> = [0x11, 0x03, 0x02, 0x00, 0xd7, 0x39, 0xd9]
+const z: List<u8> = [0x11, 0x03, 0x02, 0x00, 0xf4, 0x78, 0x00]
+const b: List<u8> = [0x00, 0x06, 0x00, 0x01, 0x00, 0x03, 0x99, 0xda]
 
 // A frame's bytes, and the times of its first and last in microseconds.
 type Seen = (List<u8>, Int, Int)
@@ -80,4 +83,92 @@ test "the pause limit and the frame gap each grow by the latency" {
   expect counts_after([(p[..3], 0), (p[3..], each(18_865, 21_156))]) == Counts { broken: 1 }
   expect counts_after([(p[..3], 0), (p[3..], 21_157)]) == Counts { bad_checksum: 2 }
   expect Inbox.all == [(p, 0, 18_864)]
+}
+
+fn delivered() -> List<List<u8>> { Inbox.all.map(frame => frame.0) }
+
+test "frames that share a read are cut apart, each with the times of its own bytes" {
+  expect counts_after([(p + r[..2], 16_000), (r[2..], 32_000)]) == Counts { delivered: 2 }
+  expect Inbox.all == [(p, 16_000, 16_000), (r, 16_000, 32_000)]
+}
+
+test "a silence over the pause limit breaks nothing if the cut falls on it" {
+  expect counts_after([(p, 0), (r, 20_000)]) == Counts { delivered: 2 }
+  expect Inbox.all == [(p, 0, 0), (r, 20_000, 20_000)]
+}
+
+test "a silence over the pause limit inside one frame breaks its whole stretch" {
+  expect counts_after([(p + r[..2], 0), (r[2..] + p, 20_000)]) == Counts { broken: 1 }
+}
+
+test "a checksum that passes too early or too late misleads no cut" {
+  expect with_checksum(z[..4]) == z[..6] and with_checksum(z[..6]) == z + b[..1]
+  expect counts_after([(z + b + p, 0)]) == Counts { delivered: 3 }
+  expect delivered() == [z, b, p]
+}
+
+test "a damaged frame takes the rest of its stretch with it" {
+  damaged = p + r[..6] + [0xd8] + p
+  expect counts_after([(damaged, 16_000), (r, 48_000)]) == Counts { delivered: 1, bad_checksum: 1 }
+  expect Inbox.all == [(r, 48_000, 48_000)]
+}
+
+test "nothing is delivered from a stretch that can be cut in two ways" {
+  bytes = concat([p, [0x11], List.filled(25, 0x55), [0xe0, 0x94, 0xa8, 0xea, 0x11, 7, 0x4c, 0x22]])
+  for (start, end) in [(8, 36), (36, 42), (0, 38), (38, 42)] {
+    expect with_checksum(bytes[start..end - 2]) == bytes[start..end]
+  }
+
+  // The frames before and after the doubt are the same either way, and are lost too.
+  (before, after) = (r[..each(0, r.size)], r[..each(0, r.size)])
+  expect counts_after([(before + bytes + after, 0)]) == Counts { bad_checksum: 1 }
+  expect Inbox.all == []
+}
+
+test "a stretch that's good as a whole is one frame, though it could be cut" {
+  // Any four good frames pass the checksum together if the middle two have 56 and 4 bytes.
+  joined = p + with_checksum(List.filled(54, each(0x55, 0x12))) + with_checksum([0x11, 7]) + r
+  expect counts_after([(joined, 0)]) == Counts { delivered: 1 }
+  expect delivered() == [joined]
+}
+
+test "a stray 00 after a good frame is delivered as part of it" {
+  expect counts_after([(p, 0), ([0], 16_000)]) == Counts { delivered: 1 }
+  expect counts_after([(p + [0] + r, 0)]) == Counts { delivered: 2 }
+  expect delivered() == [p + [0], p + [0], r]
+}
+
+test "a stretch is only cut at doubtful silences" {
+  expect counts_after([(p + r, 0)], latency: 5157us) == Counts { delivered: 2 }
+  expect counts_after([(p + r, 0)], latency: 5156us) == Counts { bad_checksum: 1 }
+  expect delivered() == [p, r]
+}
+
+test "a frame of over 256 bytes is only delivered if it's a whole stretch" {
+  longest = with_checksum(List.filled(254, 0x55))
+  too_long = with_checksum(List.filled(255, 0x55))
+  expect counts_after([(p + longest, 0)]) == Counts { delivered: 2 }
+  expect counts_after([(p + too_long, 0)]) == Counts { bad_checksum: 1 }
+  expect counts_after([(too_long, 0)]) == Counts { delivered: 1 }
+  expect delivered() == [p, longest, too_long]
+}
+
+test "nothing in a stretch is delivered or counted until it ends" {
+  framer.run(line, (edit bus) => {
+    subscribe(edit bus)
+    bus.push_read(p + r, 0s)
+    bus.push_read(z, 21_156us)
+    expect bus.open_size() == 22 and bus.counts == Counts {} and Inbox.all == []
+
+    match each("quiet", "finish", "a later read", "run's end") {
+      "quiet" => bus.quiet_until(1s)
+      "finish" => bus.finish()
+      "a later read" => bus.push_read([0xff], 1s)
+      else => return
+    }
+
+    expect bus.counts == Counts { delivered: 3 }
+  })
+
+  expect delivered() == [p, r, z]
 }
