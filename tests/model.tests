@@ -1,12 +1,13 @@
-// Makes the same calls on a Framer and on a slow model of SPEC.md, and compares all that a user can
-// see after each one. The model takes its limits from the numbers below, and not from the package.
+// Makes the same calls on a Framer and on a slow model of SPEC.md and NOTES.md, and compares all
+// that a user can see after each one. The model takes its limits from the numbers below, and not
+// from the package.
 
-import framer { Counts, Frame, Framer, Line, SubscriberReport, TimedByte, with_checksum }
+import framer { Counts, Frame, Framer, Latency, Line, SubscriberReport, TimedByte, with_checksum }
 import sim
 import tasks
 
 // A character takes 1 ms, so bytes that arrive over 2.5 ms apart break a frame, and over 4.5 ms
-// apart end it.
+// apart end it. A latency adds to both.
 const line = Line { baud: 10_000 }
 
 data Offer { subscriber: Int, bytes: List<u8>, first_at: Duration, last_at: Duration }
@@ -36,6 +37,7 @@ Refused is Shown {
 }
 
 type Model {
+  latency: Duration = 0s,
   open: List<TimedByte> = [],
   counts: Counts = Counts {},
   tempers: List<Temper> = [],
@@ -49,7 +51,7 @@ fn Model.subscribe(edit self, temper: Temper) {
 }
 
 fn Model.quiet_until(edit self, now: Duration) {
-  if @open.last()?.at is some(last_at) and now - last_at > 4500us { @finish() }
+  if @open.last()?.at is some(last_at) and now - last_at > 4500us + @latency { @finish() }
 }
 
 fn Model.push(edit self, byte: TimedByte) {
@@ -57,26 +59,60 @@ fn Model.push(edit self, byte: TimedByte) {
   @open.push(byte)
 }
 
-fn Model.finish(edit self) {
-  frame = replace(edit @open, [])
-  if frame.is_empty() { return }
+fn Model.is_broken(self, frame: [TimedByte]) -> Bool {
+  any i in 1..frame.size { frame[i].at - frame[i - 1].at > 2500us + @latency }
+}
 
+fn Model.is_good(self, frame: [TimedByte]) -> Bool {
   bytes = frame.map(byte => byte.value)
-  if any i in 1..frame.size { frame[i].at - frame[i - 1].at > 2500us } {
+  bytes.size >= 3 and bytes == with_checksum(bytes[..bytes.size - 2]) and not @is_broken(frame)
+}
+
+// Every way to cut the bytes into good frames, as the sizes of those frames.
+fn Model.ways_to_cut(self, bytes: [TimedByte]) -> List<List<Int>> {
+  var ways = List<List<Int>>()
+  for size in 1..=min(bytes.size, 256) {
+    if not @is_good(bytes[..size]) { continue }
+    if size == bytes.size {
+      ways.push([size])
+    } else if bytes[size].at - bytes[size - 1].at + @latency > 4500us {
+      for rest in @ways_to_cut(bytes[size..]) { ways.push([size] + rest) }
+    }
+  }
+
+  ways
+}
+
+fn Model.finish(edit self) {
+  stretch = replace(edit @open, [])
+  if stretch.is_empty() { return }
+
+  if @is_good(stretch) {
+    @deliver(stretch)
+  } else if @ways_to_cut(stretch) is [sizes] {
+    var start = 0
+    for size in sizes {
+      @deliver(stretch[start..start + size])
+      start += size
+    }
+  } else if @is_broken(stretch) {
     @counts.broken += 1
-  } else if bytes.size < 3 or bytes != with_checksum(bytes[..bytes.size - 2]) {
-    @counts.bad_checksum += 1
   } else {
-    @counts.delivered += 1
-    (first_at, last_at) = (frame[0].at, frame[frame.size - 1].at)
-    for subscriber, temper in @tempers {
-      @offers.push(Offer { subscriber, bytes, first_at, last_at })
-      if temper.refuses(bytes[0]) {
-        @reports[subscriber].failed += 1
-        @reports[subscriber].last_failure = "refused at {first_at}"
-      } else {
-        @reports[subscriber].handled += 1
-      }
+    @counts.bad_checksum += 1
+  }
+}
+
+fn Model.deliver(edit self, frame: [TimedByte]) {
+  @counts.delivered += 1
+  bytes = frame.map(byte => byte.value)
+  (first_at, last_at) = (frame[0].at, frame[frame.size - 1].at)
+  for subscriber, temper in @tempers {
+    @offers.push(Offer { subscriber, bytes, first_at, last_at })
+    if temper.refuses(bytes[0]) {
+      @reports[subscriber].failed += 1
+      @reports[subscriber].last_failure = "refused at {first_at}"
+    } else {
+      @reports[subscriber].handled += 1
     }
   }
 }
@@ -101,16 +137,20 @@ fn subscribe(edit bus: Framer, edit model: Model, temper: Temper) {
 }
 
 // How long after the latest byte something happens. Most cases are at the edge of a limit.
-table Spacing    | time: Duration {
-  backward       | -9ms
-  tied           | 0s
-  back_to_back   | 1ms
-  longest_pause  | 2500us
-  shortest_break | 2501us
-  longest_break  | 4500us
-  shortest_end   | 4501us
-  much_later     | 1h
+table Spacing    | time: Duration | latencies: Int {
+  backward       | -9ms           | 0
+  tied           | 0s             | 0
+  back_to_back   | 1ms            | 0
+  longest_sure   | 4500us         | -1
+  shortest_doubt | 4501us         | -1
+  longest_pause  | 2500us         | 1
+  shortest_break | 2501us         | 1
+  longest_break  | 4500us         | 1
+  shortest_end   | 4501us         | 1
+  much_later     | 1h             | 0
 }
+
+fn Spacing.with_latency(self, latency: Duration) -> Duration { @time + @latencies * latency }
 
 // The first three put bytes on the wire, and the rest are calls. A report of quiet may be false,
 // since bytes that are still on the wire, or are sent later, may have earlier times.
@@ -120,16 +160,17 @@ type Step =
   | noise(Spacing, u8)
   | push_some
   | push_all
+  | read_all(Spacing)
   | quiet_until(Spacing)
   | finish
   | subscribe(Temper)
 
 // The bytes that haven't been pushed yet, and the time of the latest one that was sent.
-type Wire { waiting: List<TimedByte> = [], now: Duration = 0s }
+type Wire { latency: Duration = 0s, waiting: List<TimedByte> = [], now: Duration = 0s }
 
 fn Wire.send(edit self, spacing: Spacing, bytes: [u8]) {
   for i, value in bytes {
-    @now += if i == 0 { spacing.time } else { 1ms }
+    @now += if i == 0 { spacing.with_latency(@latency) } else { 1ms }
     @waiting.push(TimedByte { value, at: @now })
   }
 }
@@ -140,9 +181,17 @@ fn Wire.push(edit self, size: Int, edit bus: Framer, edit model: Model) {
   @waiting.remove_range(0, size)
 }
 
-fn compare_with_model(steps: [Step]) -> Counts {
-  framer.run(line, (edit bus) => {
-    var model = Model {}, wire = Wire {}
+// Hands over all the waiting bytes as one read.
+fn Wire.read(edit self, spacing: Spacing, edit bus: Framer, edit model: Model) {
+  @now = (model.open.last()?.at else @now) + spacing.with_latency(@latency)
+  bytes = replace(edit @waiting, []).map(byte => byte.value)
+  bus.push_read(bytes, @now)
+  for value in bytes { model.push(TimedByte { value, at: @now }) }
+}
+
+fn compare_with_model(steps: [Step], latency: Latency = 0s) -> Counts {
+  framer.run(Line { ..line, latency }, (edit bus) => {
+    var model = Model { latency }, wire = Wire { latency }
     for step in steps {
       match step {
         :good_frame(address) => wire.send(:shortest_end, with_checksum([address]))
@@ -154,8 +203,9 @@ fn compare_with_model(steps: [Step]) -> Counts {
         :noise(before, value) => wire.send(before, [value])
         :push_some => wire.push(Sim.below(wire.waiting.size + 1), edit bus, edit model)
         :push_all => wire.push(wire.waiting.size, edit bus, edit model)
+        :read_all(spacing) => wire.read(spacing, edit bus, edit model)
         :quiet_until(spacing) => {
-          now = (model.open.last()?.at else wire.now) + spacing.time
+          now = (model.open.last()?.at else wire.now) + spacing.with_latency(latency)
           bus.quiet_until(now)
           model.quiet_until(now)
         }
@@ -167,7 +217,7 @@ fn compare_with_model(steps: [Step]) -> Counts {
       }
 
       expect bus.counts == model.counts and bus.open_size() == model.open.size
-      expect bus.deadline() == model.open.last().map(byte => byte.at + 4501us)
+      expect bus.deadline() == model.open.last().map(byte => byte.at + 4501us + latency)
       expect bus.reports() == model.reports
       expect Journal.all == model.offers
     }
@@ -179,6 +229,38 @@ fn compare_with_model(steps: [Step]) -> Counts {
 test "a framer agrees with the model" (tempers: (Temper, Temper), steps: List<Step>) {
   start: List<Step> = [:subscribe(tempers.0), :subscribe(tempers.1)]
   _ = compare_with_model(start + steps + [:push_all, :finish])
+}
+
+// From 1 ms, every pause that's too long is doubtful. Past 4.5 ms, so is each silence in a read.
+const latencies: List<Latency> = [1us, 999us, 1001us, 3501us, 4500us, 4501us, 16ms, 1s]
+
+test "it agrees on a line with a latency" (steps: List<Step>) {
+  start: List<Step> = [:subscribe(:fails_on_odd)]
+  _ = compare_with_model(start + steps + [:push_all, :finish], sim.one_of(latencies))
+}
+
+test "it agrees where good frames lie close together" (frames: List<(Spacing, u8, Bool)>) {
+  var steps: List<Step> = [:subscribe(:works)]
+  for (before, address, is_read) in frames {
+    steps.push(:paused_frame(before, address, :back_to_back))
+    if is_read { steps.push(:read_all(before)) }
+  }
+
+  _ = compare_with_model(steps + [:push_all, :finish], sim.one_of(latencies))
+}
+
+test "it agrees on three frames, with any silences between them and in the second" {
+  (before, inside, after) = (each(Spacing.all), each(Spacing.all), each(Spacing.all))
+  steps: List<Step> = [
+    :subscribe(:works),
+    :good_frame(1),
+    :paused_frame(before, 2, inside),
+    :paused_frame(after, 3, :tied),
+    :push_all,
+    :finish,
+  ]
+
+  _ = compare_with_model(steps, each(999us, 4501us))
 }
 
 test "it agrees on a long run, in which subscribers fail hundreds of times" {
