@@ -1,6 +1,7 @@
 // Reads from an adapter that holds bytes back, and hands several over at once.
 
-import framer { Counts, Framer, Latency, Line, with_checksum }
+import framer { Counts, FakeSource, Framer, Latency, Line, Source, with_checksum }
+import sim
 
 // A character takes 1,146 microseconds, the pause limit is 1,718 and the frame gap is 4,010.
 const line = Line { baud: 9600, parity: :even, latency: 16ms }
@@ -171,4 +172,123 @@ test "nothing in a stretch is delivered or counted until it ends" {
   })
 
   expect delivered() == [p, r, z]
+}
+
+// What the Source returns until it closes, with a failure as no bytes.
+fn remaining_reads() -> List<(List<u8>, Int)> {
+  var reads = List<(List<u8>, Int)>()
+  loop {
+    match Source.read(none) {
+      :bytes(batch) => {
+        expect batch.all(byte => byte.at == batch[0].at)
+        reads.push((batch.map(byte => byte.value), batch[0].at.micros()))
+      }
+      :failed(_) => reads.push(([], 0))
+      else => return reads
+    }
+  }
+}
+
+fn counts_from_listening(latency: Latency = line.latency) -> Counts {
+  framer.run(Line { ..line, latency }, (edit bus) => {
+    subscribe(edit bus)
+    bus.listen()
+    bus.counts
+  })
+}
+
+fn send_p_and_r() {
+  Source.send(p)
+  Source.pause(4500us)
+  Source.send(r)
+}
+
+with Source = FakeSource(line, period: 16ms)
+
+test "the fake hands over what has arrived at each multiple of its period" {
+  send_p_and_r()
+  expect remaining_reads() == [(p + r[..2], 16_000), (r[2..], 32_000)]
+}
+
+test "a read includes a byte at its own instant, and there's none without bytes" {
+  Source.pause(16_000us - 1146us)
+  Source.send([1, 2])
+  Source.pause(64_001us - 17_146us - 1146us)
+  Source.send([])
+  Source.send([3])
+  expect remaining_reads() == [([1], 16_000), ([2], 32_000), ([3], 80_000)]
+}
+
+test "a failure splits no read, and a read that's been taken gets no more bytes" {
+  Source.send([1])
+  Source.fail_read("overrun")
+  Source.send([2])
+  expect remaining_reads() == [([1, 2], 16_000), ([], 0)]
+
+  Source.send([3])
+  expect remaining_reads() == [([3], 32_000)]
+}
+
+test "listening through an adapter only gets whole frames with a latency" {
+  send_p_and_r()
+  if each(true, false) {
+    expect counts_from_listening() == Counts { delivered: 2 } and delivered() == [p, r]
+  } else {
+    expect counts_from_listening(latency: 0s) == Counts { bad_checksum: 2 }
+  }
+}
+
+test "2,000 frames that were sent properly all get through an adapter" {
+  var sent = List<List<u8>>()
+  for n in 0..2000 {
+    sent.push(with_checksum([0x11, 0x03, 0x02, u8(n / 256), u8(n % 256)]))
+    Source.send(sent[n])
+    Source.pause(4011us + n * 7919 % 40_000 * 1us)
+  }
+
+  expect counts_from_listening() == Counts { delivered: 2000 } and delivered() == sent
+}
+
+// Zeros are common here, since they make a checksum pass in more places than it should.
+test "no frame that's sent properly is cut in two, however the reads fall" (
+  payloads: List<(u8, List<u8>)>,
+) {
+  period = sim.one_of([1us, 1146us, 3ms, 5158us, 16ms, 1s])
+  latency = sim.one_of([period - 1us, period, 1s])
+  var source = FakeSource(line, period)
+  source.pause(Sim.below(period.micros()) * 1us)
+
+  var sent = List<List<u8>>()
+  for (address, rest) in payloads {
+    frame = with_checksum([address] + rest.first_items(253)) + List.filled(Sim.below(2), 0)
+    sent.push(frame.first_items(256))
+    for i, byte in frame.first_items(256) {
+      if i > 0 { source.pause(sim.one_of([0s, 1718us])) }
+      source.send([byte])
+    }
+
+    source.pause(sim.one_of([4011us, 4011us + latency, 4011us + 2 * latency]))
+  }
+
+  with Source = edit source { _ = counts_from_listening(latency) }
+
+  // Each frame that's delivered is one or more whole frames, which come after the last one's.
+  var next = 0
+  for frame in delivered() {
+    next = end_of_run(sent, next, frame) else panic("nobody sent {frame}")
+  }
+}
+
+// Where the first run of frames that joins into these bytes ends, if it starts at `from` or later.
+fn end_of_run(frames: [List<u8>], from: Int, bytes: [u8]) -> Int? {
+  for start in from..frames.size {
+    var joined = List<u8>()
+    for end in start..frames.size {
+      joined += frames[end]
+      if joined == bytes { return end + 1 }
+      if joined.size > bytes.size { break }
+    }
+  }
+
+  none
 }
