@@ -10,11 +10,9 @@ pub module
 
 import runs
 import ./checksum
-import ./framing {
-  History, RawFrame, as_list, frames_in, stretches_hold_every_byte, is_boundary, is_count_of,
-  is_good,
-}
-import ./splitter { Splitter, Stretch }
+import ./cutting { Cutter }
+import ./framing { History, as_list, stretches_hold_every_byte, is_boundary, is_count_of, is_good }
+import ./splitter { RawFrame, Splitter, Stretch }
 import ./subscribers { Offers, Subscribers }
 import ./tally
 import ./timing
@@ -35,16 +33,17 @@ pub type SubscriberReport = subscribers.SubscriberReport
 // that stretch, so only `retire` can.
 pub unique type Framer {
   splitter: Splitter,
+  cutter: Cutter,
   subscribers: Subscribers,
   pub readonly counts: Counts,
 } must finish
   // Each frame that has ended is counted. Splitter's claim ties their stretches to the pushed
   // bytes.
-  claim is_count_of(@counts, frames_in(@splitter.timing, @splitter.history.ended))
+  claim is_count_of(@counts, @splitter.history.frames(@splitter.timing))
 
   // Just the good ones are delivered. The claim on Subscribers says who is offered each of those.
   claim @subscribers.delivered.map(frame => frame.as_raw())
-    == frames_in(@splitter.timing, @splitter.history.ended).filter(is_good)
+    == @splitter.history.frames(@splitter.timing).filter(is_good)
 
   // No call changes the line, takes back a byte or a frame, or drops a subscriber.
   claim every method {
@@ -60,7 +59,7 @@ internal spec fn Framer.history(self) -> History { @splitter.history }
 internal spec fn Framer.timing(self) -> Timing { @splitter.timing }
 
 // The frames of the stretches that have ended.
-internal spec fn Framer.frames(self) -> [RawFrame] { frames_in(@timing(), @history().ended) }
+internal spec fn Framer.frames(self) -> [RawFrame] { @history().frames(@timing()) }
 
 internal spec fn Framer.open(self) -> Stretch? { @splitter.open }
 
@@ -77,7 +76,12 @@ spec fn Framer.history_after_quiet(self, now: Duration) -> History {
 internal fn Framer.new(line: Line) -> Framer {
   claim result.timing() == line.timing() and result.history() == History {}
 
-  Framer { splitter: Splitter(line.timing()), subscribers: Subscribers(), counts: Counts {} }
+  Framer {
+    splitter: Splitter(line.timing()),
+    cutter: Cutter(line.timing()),
+    subscribers: Subscribers(),
+    counts: Counts {},
+  }
 }
 
 // Gives up a framer, once every byte that it was given is in a counted frame.
@@ -119,7 +123,8 @@ pub fn Framer.push(edit self, batch: [TimedByte]) uses tasks {
   claim @history().stream == (old self).history().stream + batch
   claim @history().cuts == (old self).history().cuts
 
-  deliver(@splitter.timing, @splitter.push(batch), edit @counts, edit @subscribers)
+  @cutter.hold(batch)
+  deliver(@cutter.cut(@splitter.push(batch)), edit @counts, edit @subscribers)
 }
 
 // Takes one read from a device. Each of its bytes takes the time at which it was handed over.
@@ -136,14 +141,14 @@ pub fn Framer.push_read(edit self, bytes: [u8], at: Duration) uses tasks {
 pub fn Framer.quiet_until(edit self, now: Duration) uses tasks {
   claim @history() == (old self).history_after_quiet(now)
 
-  deliver(@splitter.timing, @splitter.quiet_until(now), edit @counts, edit @subscribers)
+  deliver(@cutter.cut(@splitter.quiet_until(now)), edit @counts, edit @subscribers)
 }
 
 // Ends the open stretch as if the line had gone quiet. Any later byte starts a new one.
 pub fn Framer.finish(edit self) uses tasks {
   claim @history() == (old self).history().then_cut(as_list((old self).open()))
 
-  deliver(@splitter.timing, @splitter.finish(), edit @counts, edit @subscribers)
+  deliver(@cutter.cut(@splitter.finish()), edit @counts, edit @subscribers)
 }
 
 // When to call `quiet_until` if no more bytes come. It's none if no stretch is open.
@@ -180,13 +185,8 @@ pub fn Framer.reports(self) -> List<SubscriberReport> {
 }
 
 // This isn't a method, since the Framer's claims don't hold again until it has run.
-fn deliver(
-  timing: Timing,
-  take stretches: List<Stretch>,
-  edit counts: Counts,
-  edit subscribers: Subscribers,
-) {
-  subscribers.deliver(tally.keep_good(timing, edit counts, stretches))
+fn deliver(take frames: List<RawFrame>, edit counts: Counts, edit subscribers: Subscribers) {
+  subscribers.deliver(tally.keep_good(edit counts, frames))
 }
 
 // Returns a payload followed by its checksum, as a sender puts it on the wire.

@@ -2,7 +2,7 @@
 // it calls none of the code that it judges.
 
 import ./checksum { ends_in_its_crc }
-import ./splitter { Stretch, TimedByte }
+import ./splitter { RawFrame, Stretch, TimedByte }
 import ./tally { Counts }
 import ./timing { Timing }
 
@@ -26,12 +26,6 @@ internal spec fn is_stretch_of(timing: Timing, timed: [TimedByte], stretch: Stre
     and stretch.last_at == timed[timed.size - 1].at
     and has_no_silence_over(timing, timed, timing.frame_gap)
     and stretch.is_broken == not has_no_silence_over(timing, timed, timing.longest_pause)
-    and stretch.timed == kept(timing, timed)
-}
-
-// What a stretch keeps of its bytes' own times.
-internal spec fn kept(timing: Timing, timed: [TimedByte]) -> [TimedByte] {
-  if timing.latency > 0s { timed } else { [] }
 }
 
 internal spec fn has_no_silence_over(timing: Timing, timed: [TimedByte], limit: Duration) -> Bool {
@@ -57,14 +51,6 @@ internal spec fn is_splitting(
     and (is_boundary(timing, stream[..start], stream[start].at) or cuts.has(start))
     and (every cut in cuts { not (start < cut < stream.size) })
     and is_splitting(timing, stream[..start], cuts, stretches[..stretches.size - 1])
-}
-
-// A frame as it came off the line, good or not.
-internal spec data RawFrame {
-  bytes: List<u8>,
-  first_at: Duration,
-  last_at: Duration,
-  is_broken: Bool,
 }
 
 internal spec fn is_good(frame: RawFrame) -> Bool {
@@ -99,54 +85,54 @@ internal spec fn way_count(timing: Timing, timed: [TimedByte], end: Int, limit: 
     + if is_piece(timing, timed, start, end) { way_count(timing, timed, start, start) } else { 0 }
 }
 
-// One of those ways, if there are any.
-internal spec fn some_way(
-  timing: Timing,
-  timed: [TimedByte],
-  end: Int,
-  limit: Int,
-) -> [List<TimedByte>] {
+// The frames of one of those ways, if there are any.
+internal spec fn some_way(timing: Timing, timed: [TimedByte], end: Int, limit: Int) -> [RawFrame] {
   decreases limit
 
   if end <= 0 or limit <= 0 { return [] }
   start = limit - 1
   if is_piece(timing, timed, start, end) and way_count(timing, timed, start, start) > 0 {
-    some_way(timing, timed, start, start) + [timed[start..end]]
+    some_way(timing, timed, start, start) + [as_frame(timed[start..end])]
   } else {
     some_way(timing, timed, end, start)
   }
 }
 
-internal spec fn piece_as_frame(piece: [TimedByte]) -> RawFrame {
+internal spec fn as_frame(piece: [TimedByte]) -> RawFrame {
+  require 0 < piece.size <= 256
+
   RawFrame {
     bytes: piece.map(byte => byte.value),
-    first_at: piece.first()?.at else 0s,
-    last_at: piece.last()?.at else 0s,
+    first_at: piece[0].at,
+    last_at: piece[piece.size - 1].at,
     is_broken: false,
   }
 }
 
-internal spec fn stretch_as_frame(stretch: Stretch) -> RawFrame {
-  RawFrame {
-    bytes: stretch.bytes,
-    first_at: stretch.first_at,
-    last_at: stretch.last_at,
-    is_broken: stretch.is_broken,
-  }
-}
-
 // A stretch is one frame, unless that's no good and there's exactly one way to cut it into pieces.
-internal spec fn frames_of(timing: Timing, stretch: Stretch) -> [RawFrame] {
-  (whole, size) = (stretch_as_frame(stretch), stretch.timed.size)
-  if not is_good(whole) and size > 0 and way_count(timing, stretch.timed, size, size) == 1 {
-    some_way(timing, stretch.timed, size, size).map(piece_as_frame)
+internal spec fn frames_of(timing: Timing, timed: [TimedByte], stretch: Stretch) -> [RawFrame] {
+  if not is_good(stretch) and way_count(timing, timed, timed.size, timed.size) == 1 {
+    some_way(timing, timed, timed.size, timed.size)
   } else {
-    [whole]
+    [stretch]
   }
 }
 
-internal spec fn frames_in(timing: Timing, stretches: [Stretch]) -> [RawFrame] {
-  stretches.flat_map(stretch => frames_of(timing, stretch))
+internal spec fn size_of(frames: [RawFrame]) -> Int { frames.sum(frame => frame.bytes.size) }
+
+// The frames in stretches that lie end to end from the start of the stream.
+internal spec fn frames_in(
+  timing: Timing,
+  stream: [TimedByte],
+  stretches: [Stretch],
+) -> [RawFrame] {
+  decreases stretches.size
+
+  last = stretches.last() else return []
+  front = stretches[..stretches.size - 1]
+  (start, end) = (size_of(front), size_of(stretches))
+  if not (0 <= start <= end <= stream.size) { return [] }
+  frames_in(timing, stream, front) + frames_of(timing, stream[start..end], last)
 }
 
 // Each of the frames is counted once, under what became of it.
@@ -162,6 +148,10 @@ internal spec data History {
   stream: List<TimedByte> = [],
   cuts: List<Int> = [],
   ended: List<Stretch> = [],
+}
+
+internal spec fn History.frames(self, timing: Timing) -> [RawFrame] {
+  frames_in(timing, @stream, @ended)
 }
 
 internal spec fn History.then(self, batch: [TimedByte], ended: [Stretch]) -> History {
@@ -215,7 +205,6 @@ internal proof fn run_carries_on(
       and silence(timing, stretch.last_at, run[0].at) <= timing.frame_gap.micros() {
     ended.size == 0
       and after.bytes == stretch.bytes + run.map(byte => byte.value)
-      and after.timed == stretch.timed + kept(timing, run)
       and after.first_at == stretch.first_at
       and after.is_broken
         == (stretch.is_broken

@@ -4,7 +4,7 @@ import ./checksum { ends_in_its_crc }
 import ./framer { Framer }
 import ./framing {
   History, as_list, stretches_hold_every_byte, has_no_silence_over, is_boundary, is_stretch_of,
-  is_splitting, is_good, piece_as_frame, silence,
+  is_splitting, is_good, silence,
 }
 import ./splitter { Stretch, TimedByte }
 import ./timing { Line, Timing }
@@ -43,7 +43,7 @@ pub proof fn a_frame_that_was_sent_properly_is_delivered(bus: Framer, start: Int
   require has_no_silence_over(timing, sent, timing.longest_pause)
   require ends_in_its_crc(sent.map(byte => byte.value))
 
-  claim bus.frames().filter(is_good).has(piece_as_frame(sent))
+  claim any frame in bus.frames().filter(is_good) { is_stretch_of(timing, sent, frame) }
 
   frames = past.ended + as_list(bus.open())
   such_bytes_are_a_stretch(timing, past.stream, past.cuts, frames, start, end)

@@ -3,24 +3,18 @@
 
 import ./framing {
   History, a_later_cut_changes_nothing, as_list, carries_on, carries_on_twice, has_no_silence_over,
-  kept, run_carries_on, silence,
+  run_carries_on, silence,
 }
 import ./timing { Timing }
 
 // `at` is when the byte's last bit arrived, counted from any moment that the caller likes.
 pub data TimedByte { value: u8, at: Duration }
 
-// A stretch as it came off the line, with the arrival times of its first and last bytes.
-internal data Stretch {
-  bytes: List<u8>,
-  first_at: Duration,
-  last_at: Duration,
-  is_broken: Bool,
+// A frame as it came off the line, with the arrival times of its first and last bytes.
+internal data RawFrame { bytes: List<u8>, first_at: Duration, last_at: Duration, is_broken: Bool }
 
-  // The bytes again, each with its time, for cutting the stretch up. With no latency no silence in
-  // it can be doubtful, so this stays empty.
-  timed: List<TimedByte> = [],
-}
+// A stretch is kept as the one frame that it is unless it's cut up.
+internal type Stretch = RawFrame
 
 // `open` is the stretch that the line hasn't gone quiet after yet.
 internal type Splitter {
@@ -110,7 +104,6 @@ fn scan(timing: Timing, edit open: Stretch?, batch: [TimedByte]) -> List<Stretch
         and stretch.first_at == before.first_at
         and stretch.last_at == batch[i - 1].at
         and stretch.is_broken == before.is_broken
-        and stretch.timed == before.timed + kept(timing, batch[start + 1..i])
     }
 
     spec (was_ended, was_open) = (ended, open)
@@ -155,7 +148,6 @@ fn add_run(timing: Timing, edit ended: List<Stretch>, edit open: Stretch?, run: 
   require not run.is_empty()
 
   bytes = run.map(byte => byte.value)
-  timed = if timing.latency > 0s { run } else { [] }
   (first_at, last_at) = (run[0].at, run[run.size - 1].at)
   if open.take() is some(stretch) {
     gap = timing.gap(stretch.last_at, first_at)
@@ -166,7 +158,6 @@ fn add_run(timing: Timing, edit ended: List<Stretch>, edit open: Stretch?, run: 
         first_at: stretch.first_at,
         last_at,
         is_broken,
-        timed: stretch.timed + timed,
       }
 
       return
@@ -175,7 +166,7 @@ fn add_run(timing: Timing, edit ended: List<Stretch>, edit open: Stretch?, run: 
     ended.push(stretch)
   }
 
-  open = Stretch { bytes, first_at, last_at, is_broken: false, timed }
+  open = Stretch { bytes, first_at, last_at, is_broken: false }
 }
 
 // The byte-by-byte framer that `scan` has to agree with. Only claims and tests call it.
@@ -186,12 +177,10 @@ fn plain_scan(timing: Timing, edit open: Stretch?, batch: [TimedByte]) -> List<S
 }
 
 fn add_byte(timing: Timing, edit ended: List<Stretch>, edit open: Stretch?, byte: TimedByte) {
-  timed: List<TimedByte> = if timing.latency > 0s { [byte] } else { [] }
   if edit open is some(stretch) {
     gap = timing.gap(stretch.last_at, byte.at)
     if gap is not :ends {
       stretch.bytes.push(byte.value)
-      stretch.timed.extend(timed)
       stretch.last_at = byte.at
       if gap is :breaks { stretch.is_broken = true }
       return
@@ -199,11 +188,5 @@ fn add_byte(timing: Timing, edit ended: List<Stretch>, edit open: Stretch?, byte
   }
 
   if open.take() is some(stretch) { ended.push(stretch) }
-  open = Stretch {
-    bytes: [byte.value],
-    first_at: byte.at,
-    last_at: byte.at,
-    is_broken: false,
-    timed,
-  }
+  open = Stretch { bytes: [byte.value], first_at: byte.at, last_at: byte.at, is_broken: false }
 }

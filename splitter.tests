@@ -64,7 +64,7 @@ table Spacing    | time: Duration {
 }
 
 test "the batched scan agrees with the byte-by-byte one" (batches: List<List<(u8, Spacing)>>) {
-  timing = Line { baud: 10_000, latency: each(0s, 1us) }.timing()
+  timing = new_splitter().timing
   var open: Stretch? = none, plain_open: Stretch? = none, now = 0s
   for spaced in batches {
     var batch = List<TimedByte>()
