@@ -147,26 +147,19 @@ internal fn run_end(timing: Timing, batch: [TimedByte], start: Size) -> Size {
 fn add_run(timing: Timing, edit ended: List<Stretch>, edit open: Stretch?, run: [TimedByte]) {
   require not run.is_empty()
 
-  bytes = run.map(byte => byte.value)
   (first_at, last_at) = (run[0].at, run[run.size - 1].at)
-  if open.take() is some(stretch) {
+  if edit open is some(stretch) {
     gap = timing.gap(stretch.last_at, first_at)
     if gap is not :ends {
-      is_broken = stretch.is_broken or gap is :breaks
-      open = Stretch {
-        bytes: stretch.bytes + bytes,
-        first_at: stretch.first_at,
-        last_at,
-        is_broken,
-      }
-
+      for byte in run { stretch.bytes.push(byte.value) }
+      stretch.last_at = last_at
+      if gap is :breaks { stretch.is_broken = true }
       return
     }
-
-    ended.push(stretch)
   }
 
-  open = Stretch { bytes, first_at, last_at, is_broken: false }
+  if open.take() is some(stretch) { ended.push(stretch) }
+  open = Stretch { bytes: run.map(byte => byte.value), first_at, last_at, is_broken: false }
 }
 
 // The byte-by-byte framer that `scan` has to agree with. Only claims and tests call it.
