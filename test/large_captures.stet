@@ -50,7 +50,41 @@ fn check(capture: Str, payload_size: Size, times: Int, batch_size: Int) {
   if not is_right { fail Wrong { capture } }
 }
 
+// Passes in the bytes again and again as one stretch, in reads of this size.
+fn counts_of_stretch(bytes: [u8], times: Int, read_size: Int) -> Counts {
+  var stretch = List<u8>()
+  for _ in 0..times { stretch.extend(bytes) }
+
+  tasks.isolated(limits: tasks.Limits { cpu: :total(40s) }, () => {
+    framer.run(Line { baud: 9600, parity: :even, latency: 16ms }, (edit bus) => {
+      for read in stretch.chunks(read_size) { bus.push_read(read, 0s) }
+      bus.finish()
+      bus.counts
+    })
+  })
+}
+
+fn check_stretches() {
+  pair = with_checksum([0x11, 3, 0, 0, 0, 1]) + with_checksum([0x11, 3, 2, 0, 0xd7])
+  for read_size in [pair.size * 70_000, 1] {
+    if counts_of_stretch(pair, 70_000, read_size) != (Counts { delivered: 140_000 }) {
+      fail Wrong { capture: "140,000 frames in reads of {read_size}" }
+    }
+  }
+
+  // This is the most work for each byte, since a good frame ends at each of the zeros.
+  padded = with_checksum([0x11]) + List.filled(253, 0)
+  if counts_of_stretch(padded, 1024, 64) != (Counts { delivered: 1024 }) {
+    fail Wrong { capture: "frames that end in zeros" }
+  }
+
+  if counts_of_stretch([0x55], 8 << 20, 16) != (Counts { bad_checksum: 1 }) {
+    fail Wrong { capture: "8 MB of noise" }
+  }
+}
+
 fn main() {
   check("a million frames", payload_size: 62, times: 1_000_000, batch_size: 4096)
   check("one 64 MB frame", payload_size: 64 << 20, times: 1, batch_size: 16)
+  check_stretches()
 }
