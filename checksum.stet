@@ -30,9 +30,20 @@ pub fn is_intact(bytes: [u8]) -> Bool {
 }
 
 // Returns each size at which a prefix of the bytes is intact, smallest first, in one pass.
-pub fn intact_sizes(bytes: [u8]) -> List<Size> {
-  var sizes = List<Size>(), register: u32 = 0xffff
+pub fn intact_sizes(bytes: [u8]) -> List<Int> {
+  claim every size in result { 0 < size <= bytes.size }
+  claim every size in 0..bytes.size + 1 { result.has(size) == ends_in_its_crc(bytes[..size]) }
+  claim every i in 0..result.size, j in 0..i { result[j] < result[i] }
+
+  var sizes = List<Int>(), register: u32 = 0xffff
   for at in 0..bytes.size {
+    invariant register == modbus_crc(bytes[..at])
+    invariant every size in sizes { 0 < size <= at }
+    invariant every size in 0..at + 1 { sizes.has(size) == ends_in_its_crc(bytes[..size]) }
+    invariant every i in 0..sizes.size, j in 0..i { sizes[j] < sizes[i] }
+
+    proof is_std_step(register, bytes[at])
+    proof an_intact_frame_leaves_zero(bytes[..at + 1])
     register = modbus.update_raw(register, bytes[at..at + 1])
 
     // The CRC of a payload followed by its checksum is zero.
@@ -79,6 +90,22 @@ proof fn is_std_crc(bytes: [u8]) {
 
 proof fn is_std_step(register: u32, byte: u8) {
   claim add_byte(register, byte) == crc.Crc.shift_bits(register ^ u32(byte), 0xa001, 8)
+}
+
+proof fn an_intact_frame_leaves_zero(bytes: [u8]) {
+  claim ends_in_its_crc(bytes) == (bytes.size > 2 and modbus_crc(bytes) == 0)
+
+  size = bytes.size - 2
+  if size > 0 {
+    prove modbus_crc(bytes[..size + 1]) == add_byte(modbus_crc(bytes[..size]), bytes[size])
+    only_its_own_bytes_clear(modbus_crc(bytes[..size]), bytes[size], bytes[size + 1])
+  }
+}
+
+proof fn only_its_own_bytes_clear(register: u32, low: u8, high: u8) {
+  require register <= 0xffff
+  claim (add_byte(add_byte(register, low), high) == 0)
+    == (u32(low) + 256 * u32(high) == register) by bits
 }
 
 // Damage to any one byte of a good frame is caught, wherever it is.

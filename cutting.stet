@@ -1,6 +1,7 @@
 // Finds the frames in a stretch whose silences a latency has hidden.
 
 import ./checksum { intact_sizes, is_intact }
+import ./framing { as_frame, frames_in, frames_of, is_piece, size_of, some_way, way_count }
 import ./splitter { RawFrame, Stretch, TimedByte, run_end }
 import ./timing { Timing }
 
@@ -11,6 +12,23 @@ const longest_piece = 256
 // one, this is the size of its last frame.
 type Ways = no_way | one(u16) | many
 
+// These are the ways to cut the bytes before `end`, if the last piece has to start before `limit`.
+spec fn Ways.are_right(self, timing: Timing, timed: [TimedByte], end: Int, limit: Int) -> Bool {
+  count = way_count(timing, timed, end, limit)
+  match self {
+    :no_way => count == 0
+    :many => count > 1
+    :one(size) => count == 1
+      and if end > 0 {
+        start = end - size
+        is_piece(timing, timed, start, end)
+          and way_count(timing, timed, start, start) == 1
+          and some_way(timing, timed, end, limit)
+            == some_way(timing, timed, start, start) + [as_frame(timed[start..end])]
+      }
+  }
+}
+
 // The bytes that aren't in a frame yet, each with its own time, which a Stretch doesn't keep. With
 // no latency no silence in a stretch can be doubtful, so it holds nothing and cuts nothing.
 internal type Cutter { pub readonly timing: Timing, pub readonly held: List<TimedByte> }
@@ -18,15 +36,32 @@ internal type Cutter { pub readonly timing: Timing, pub readonly held: List<Time
 internal fn Cutter.new(timing: Timing) -> Cutter { Cutter { timing, held: [] } }
 
 internal fn Cutter.hold(edit self, batch: [TimedByte]) {
+  claim @timing == old @timing
+  claim if @timing.latency > 0s { @held == old @held + batch }
+
   if @timing.latency > 0s { @held.extend(batch) }
 }
 
 // Returns the frames in the next stretches, good or not, and lets go of their bytes.
 internal fn Cutter.cut(edit self, take stretches: List<Stretch>) -> List<RawFrame> {
+  spec all = old stretches
+
+  proved require @timing.latency == 0s or size_of(stretches) <= @held.size
+
+  claim @timing == old @timing
+  claim if @timing.latency > 0s {
+    result == frames_in(@timing, old @held, all) and @held == (old @held)[size_of(all)..]
+  } else {
+    result == all
+  }
+
   if @timing.latency == 0s or stretches.is_empty() { return stretches }
 
   var frames = List<RawFrame>(), start = 0
-  for stretch in take stretches {
+  for at, stretch in take stretches {
+    invariant start == size_of(all[..at]) and frames == frames_in(@timing, @held, all[..at])
+
+    prove size_of(all) == size_of(all[..at + 1]) + size_of(all[at + 1..])
     end = start + stretch.bytes.size
     frames.append(cut_stretch(@timing, @held[start..end], stretch))
     start = end
@@ -38,11 +73,20 @@ internal fn Cutter.cut(edit self, take stretches: List<Stretch>) -> List<RawFram
 
 // A stretch stays whole unless it's no good, and there's exactly one way to cut it up.
 fn cut_stretch(timing: Timing, timed: [TimedByte], take stretch: Stretch) -> List<RawFrame> {
+  claim result == frames_of(timing, timed, old stretch)
+
   if not stretch.is_broken and is_intact(stretch.bytes) { return [stretch] }
 
   ways = count_ways(timing, timed)
   var frames = List<RawFrame>(), end = timed.size
   while end > 0 {
+    invariant 0 <= end <= timed.size
+    invariant end == timed.size and frames.is_empty()
+      or way_count(timing, timed, timed.size, timed.size) == 1
+        and way_count(timing, timed, end, end) == 1
+    invariant some_way(timing, timed, timed.size, timed.size)
+      == some_way(timing, timed, end, end) + frames.reversed()
+
     :one(size) = ways[end] else return [stretch]
     piece = timed[end - size..end]
     frames.push(RawFrame {
@@ -61,19 +105,93 @@ fn cut_stretch(timing: Timing, timed: [TimedByte], take stretch: Stretch) -> Lis
 
 // Returns the ways for each position, from 0 to the stretch's size.
 fn count_ways(timing: Timing, timed: [TimedByte]) -> List<Ways> {
+  claim result.size == timed.size + 1
+  claim every end in 0..result.size { result[end].are_right(timing, timed, end, end) }
+
   bytes = timed.map(byte => byte.value)
   var ways = List.filled(timed.size + 1, Ways.no_way)
   ways[0] = :one(0)
   for start in 0..timed.size {
-    if ways[start] is :no_way { continue }
-    if start > 0 and not timing.is_doubtful(timed[start - 1].at, timed[start].at) { continue }
+    invariant ways.size == timed.size + 1
+    invariant every end in 0..ways.size { ways[end].are_right(timing, timed, end, min(start, end)) }
 
-    reach = run_end(timing, timed.first_items(start + longest_piece), start)
-    for size in intact_sizes(bytes[start..reach]) {
-      is_only = ways[start] is :one(_) and ways[start + size] is :no_way
-      ways[start + size] = if is_only { :one(u16(size)) } else { :many }
+    spec before = ways
+    if ways[start] is not :no_way {
+      add_pieces(edit ways, start, piece_sizes(timing, timed, bytes, start))
+    }
+
+    prove every end in 0..ways.size {
+      ways[end].are_right(timing, timed, end, min(start + 1, end))
+    } by {
+      one_more_start(timing, timed, start, end, before[start], before[end], ways[end])
     }
   }
 
   ways
+}
+
+// Returns the size of each good frame that may be cut from `start` on. `bytes` are the values of
+// `timed`.
+fn piece_sizes(timing: Timing, timed: [TimedByte], bytes: [u8], start: Size) -> List<Int> {
+  proved require start < timed.size, bytes == timed.map(byte => byte.value)
+  claim every size: Int {
+    result.has(size) == is_piece(timing, timed, start, start + size)
+  }
+
+  claim every i in 0..result.size, j in 0..i { result[j] < result[i] }
+
+  if start > 0 and not timing.is_doubtful(timed[start - 1].at, timed[start].at) { return [] }
+  reach = run_end(timing, timed.first_items(start + longest_piece), start)
+  prove every size in 0..reach - start + 1 {
+    bytes[start..reach][..size] == timed[start..start + size].map(byte => byte.value)
+  }
+
+  intact_sizes(bytes[start..reach])
+}
+
+// Carries the ways to `start` on to the end of each piece that begins there.
+fn add_pieces(edit ways: List<Ways>, start: Size, sizes: [Int]) {
+  proved require start < ways.size
+  proved require every size in sizes { 0 < size <= longest_piece and start + size < ways.size }
+  proved require every i in 0..sizes.size, j in 0..i { sizes[j] < sizes[i] }
+  claim ways.size == (old ways).size
+  claim every end in 0..ways.size {
+    ways[end]
+      == if sizes.has(end - start) {
+        (old ways)[end].plus((old ways)[start], end - start)
+      } else {
+        (old ways)[end]
+      }
+  }
+
+  for size in sizes {
+    ways[start + size] = ways[start + size].plus(ways[start], size)
+  }
+}
+
+// Adds the ways that end in a piece of this size, given that there are some to its start.
+fn Ways.plus(self, to_start: Ways, size: Int) -> Ways {
+  if self is :no_way and to_start is :one(_) { :one(u16(size)) } else { :many }
+}
+
+proof fn one_more_start(
+  timing: Timing,
+  timed: [TimedByte],
+  start: Int,
+  end: Int,
+  to_start: Ways,
+  before: Ways,
+  after: Ways,
+) {
+  require 0 <= start, 0 <= end
+  require to_start.are_right(timing, timed, start, start),
+    before.are_right(timing, timed, end, min(start, end))
+  require after
+    == if to_start is not :no_way and is_piece(timing, timed, start, end) {
+      before.plus(to_start, end - start)
+    } else {
+      before
+    }
+
+  claim after.are_right(timing, timed, end, min(start + 1, end))
 }

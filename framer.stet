@@ -11,7 +11,10 @@ pub module
 import runs
 import ./checksum
 import ./cutting { Cutter }
-import ./framing { History, as_list, stretches_hold_every_byte, is_boundary, is_count_of, is_good }
+import ./framing {
+  History, as_list, frames_carry_on, size_of, stretches_hold_every_byte, is_boundary, is_count_of,
+  is_good,
+}
 import ./splitter { RawFrame, Splitter, Stretch }
 import ./subscribers { Offers, Subscribers }
 import ./tally
@@ -37,6 +40,13 @@ pub unique type Framer {
   subscribers: Subscribers,
   pub readonly counts: Counts,
 } must finish
+  // The cutter has the times of the open stretch's bytes, if it may need them.
+  claim @cutter.timing == @splitter.timing
+  claim 0 <= size_of(@splitter.history.ended) <= @splitter.history.stream.size
+  claim if @cutter.timing.latency > 0s {
+    @cutter.held == @splitter.history.stream[size_of(@splitter.history.ended)..]
+  }
+
   // Each frame that has ended is counted. Splitter's claim ties their stretches to the pushed
   // bytes.
   claim is_count_of(@counts, @splitter.history.frames(@splitter.timing))
@@ -124,7 +134,15 @@ pub fn Framer.push(edit self, batch: [TimedByte]) uses tasks {
   claim @history().cuts == (old self).history().cuts
 
   @cutter.hold(batch)
-  deliver(@cutter.cut(@splitter.push(batch)), edit @counts, edit @subscribers)
+  ended = @splitter.push(batch)
+  proof frames_carry_on(
+    @splitter.timing,
+    (old self).history(),
+    @splitter.history,
+    ended,
+    @splitter.open,
+  )
+  deliver(@cutter.cut(ended), edit @counts, edit @subscribers)
 }
 
 // Takes one read from a device. Each of its bytes takes the time at which it was handed over.
@@ -141,14 +159,30 @@ pub fn Framer.push_read(edit self, bytes: [u8], at: Duration) uses tasks {
 pub fn Framer.quiet_until(edit self, now: Duration) uses tasks {
   claim @history() == (old self).history_after_quiet(now)
 
-  deliver(@cutter.cut(@splitter.quiet_until(now)), edit @counts, edit @subscribers)
+  ended = @splitter.quiet_until(now)
+  proof frames_carry_on(
+    @splitter.timing,
+    (old self).history(),
+    @splitter.history,
+    ended,
+    @splitter.open,
+  )
+  deliver(@cutter.cut(ended), edit @counts, edit @subscribers)
 }
 
 // Ends the open stretch as if the line had gone quiet. Any later byte starts a new one.
 pub fn Framer.finish(edit self) uses tasks {
   claim @history() == (old self).history().then_cut(as_list((old self).open()))
 
-  deliver(@cutter.cut(@splitter.finish()), edit @counts, edit @subscribers)
+  ended = @splitter.finish()
+  proof frames_carry_on(
+    @splitter.timing,
+    (old self).history(),
+    @splitter.history,
+    ended,
+    @splitter.open,
+  )
+  deliver(@cutter.cut(ended), edit @counts, edit @subscribers)
 }
 
 // When to call `quiet_until` if no more bytes come. It's none if no stretch is open.

@@ -57,17 +57,16 @@ internal spec fn is_good(frame: RawFrame) -> Bool {
   not frame.is_broken and ends_in_its_crc(frame.bytes)
 }
 
-// The silence before the byte at this position, plus the latency, exceeds the line's own frame gap.
-internal spec fn is_doubtful(timing: Timing, timed: [TimedByte], at: Int) -> Bool {
+// The silence between two bytes, plus the latency, exceeds the line's own frame gap.
+internal spec fn is_doubtful(timing: Timing, earlier: Duration, later: Duration) -> Bool {
   own_frame_gap = timing.frame_gap.micros() - timing.latency.micros()
-  0 < at < timed.size
-    and silence(timing, timed[at - 1].at, timed[at].at) + timing.latency.micros() > own_frame_gap
+  silence(timing, earlier, later) + timing.latency.micros() > own_frame_gap
 }
 
 // These bytes of a stretch are a good frame of at most 256, which begins where a cut is allowed.
 internal spec fn is_piece(timing: Timing, timed: [TimedByte], start: Int, end: Int) -> Bool {
   0 <= start < end <= min(timed.size, start + 256)
-    and (start == 0 or is_doubtful(timing, timed, start))
+    and (start == 0 or is_doubtful(timing, timed[start - 1].at, timed[start].at))
     and has_no_silence_over(timing, timed[start..end], timing.longest_pause)
     and ends_in_its_crc(timed[start..end].map(byte => byte.value))
 }
@@ -263,5 +262,128 @@ internal proof fn stretches_hold_every_byte(
   if stretches.last() is some(last) {
     start = stream.size - last.bytes.size
     stretches_hold_every_byte(timing, stream[..start], cuts, stretches[..stretches.size - 1])
+  }
+}
+
+// When more stretches end, the frames so far stay as they were, and the new ones follow.
+internal proof fn frames_carry_on(
+  timing: Timing,
+  past: History,
+  now: History,
+  ended: [Stretch],
+  open: Stretch?,
+) {
+  spec done = size_of(past.ended)
+
+  require now.is_right(timing, open), now.ended == past.ended + ended
+  require past.stream.is_prefix_of(now.stream), done <= past.stream.size
+
+  claim size_of(now.ended) == done + size_of(ended) and size_of(now.ended) <= now.stream.size
+  claim now.frames(timing)
+    == past.frames(timing)
+      + if timing.latency > 0s { frames_in(timing, now.stream[done..], ended) } else { ended }
+
+  stretches_hold_every_byte(timing, now.stream, now.cuts, now.ended + as_list(open))
+  later_bytes_change_no_frame(timing, past.stream, now.stream, past.ended)
+  frames_in_both(timing, now.stream, past.ended, ended)
+  if timing.latency == 0s {
+    stretches = now.ended + as_list(open)
+    no_latency_cuts_nothing(timing, now.stream, now.cuts, stretches, now.ended.size)
+    no_latency_cuts_nothing(timing, now.stream, now.cuts, stretches, past.ended.size)
+    prove stretches[..now.ended.size] == now.ended and stretches[..past.ended.size] == past.ended
+  }
+}
+
+proof fn later_bytes_change_no_frame(
+  timing: Timing,
+  stream: [TimedByte],
+  longer: [TimedByte],
+  stretches: [Stretch],
+) {
+  require stream.is_prefix_of(longer), size_of(stretches) <= stream.size
+  claim frames_in(timing, longer, stretches) == frames_in(timing, stream, stretches)
+
+  if stretches.size > 0 {
+    front = stretches[..stretches.size - 1]
+    later_bytes_change_no_frame(timing, stream, longer, front)
+    prove longer[size_of(front)..size_of(stretches)] == stream[size_of(front)..size_of(stretches)]
+  }
+}
+
+proof fn frames_in_both(timing: Timing, stream: [TimedByte], first: [Stretch], second: [Stretch]) {
+  spec middle = size_of(first)
+
+  require middle + size_of(second) <= stream.size
+
+  claim frames_in(timing, stream, first + second)
+    == frames_in(timing, stream, first) + frames_in(timing, stream[middle..], second)
+
+  if second.size > 0 {
+    front = second[..second.size - 1]
+    frames_in_both(timing, stream, first, front)
+    prove (first + second)[..first.size + front.size] == first + front
+    prove stream[middle..][size_of(front)..size_of(second)]
+      == stream[size_of(first + front)..size_of(first + second)]
+  }
+}
+
+// Each stretch lies in the stream just after those before it.
+internal proof fn stretch_is_in_place(
+  timing: Timing,
+  stream: [TimedByte],
+  cuts: [Int],
+  stretches: [Stretch],
+  at: Int,
+) {
+  spec (start, end) = (size_of(stretches[..at]), size_of(stretches[..at + 1]))
+
+  require is_splitting(timing, stream, cuts, stretches), 0 <= at < stretches.size
+
+  claim 0 <= start < end <= stream.size and is_stretch_of(timing, stream[start..end], stretches[at])
+  claim is_boundary(timing, stream[..start], stream[start].at) or cuts.has(start)
+
+  front = stretches[..stretches.size - 1]
+  rest = stream[..stream.size - stretches[front.size].bytes.size]
+  stretches_hold_every_byte(timing, rest, cuts, front)
+  if at < front.size {
+    stretch_is_in_place(timing, rest, cuts, front, at)
+    prove front[..at] == stretches[..at] and front[..at + 1] == stretches[..at + 1]
+    prove rest[start..end] == stream[start..end]
+  }
+}
+
+// With no latency, each of the first `count` stretches is one frame.
+internal proof fn no_latency_cuts_nothing(
+  timing: Timing,
+  stream: [TimedByte],
+  cuts: [Int],
+  stretches: [Stretch],
+  count: Int,
+) {
+  require timing.latency == 0s,
+    is_splitting(timing, stream, cuts, stretches),
+    0 <= count <= stretches.size
+  claim frames_in(timing, stream, stretches[..count]) == stretches[..count]
+
+  if count > 0 {
+    no_latency_cuts_nothing(timing, stream, cuts, stretches, count - 1)
+    stretch_is_in_place(timing, stream, cuts, stretches, count - 1)
+    timed = stream[size_of(stretches[..count - 1])..size_of(stretches[..count])]
+    without_doubts_there_is_no_way(timing, timed, stretches[count - 1], timed.size)
+    prove stretches[..count][..count - 1] == stretches[..count - 1]
+  }
+}
+
+proof fn without_doubts_there_is_no_way(
+  timing: Timing,
+  timed: [TimedByte],
+  stretch: Stretch,
+  limit: Int,
+) {
+  require timing.latency == 0s, is_stretch_of(timing, timed, stretch)
+  claim is_good(stretch) or way_count(timing, timed, timed.size, limit) == 0
+
+  if limit > 0 {
+    without_doubts_there_is_no_way(timing, timed, stretch, limit - 1)
   }
 }

@@ -3,7 +3,8 @@
 import ./checksum { ends_in_its_crc }
 import ./framer { Framer }
 import ./framing {
-  History, as_list, stretches_hold_every_byte, has_no_silence_over, is_boundary, is_stretch_of,
+  History, as_list, frames_in, frames_of, is_piece, size_of, some_way, stretch_is_in_place,
+  way_count, stretches_hold_every_byte, has_no_silence_over, is_boundary, is_stretch_of,
   is_splitting, is_good, silence,
 }
 import ./splitter { Stretch, TimedByte }
@@ -13,12 +14,63 @@ import ./timing { Line, Timing }
 // counted frames and then of the open one, in order.
 pub proof fn no_byte_is_lost(bus: Framer) {
   spec past = bus.history()
-  spec frames = past.ended + as_list(bus.open())
+  spec frames = bus.frames() + as_list(bus.open())
 
   claim frames.flat_map(frame => frame.bytes) == past.stream.map(byte => byte.value)
   claim bus.counts.total() == bus.frames().size
 
-  stretches_hold_every_byte(bus.timing(), past.stream, past.cuts, frames)
+  stretches = past.ended + as_list(bus.open())
+  stretches_hold_every_byte(bus.timing(), past.stream, past.cuts, stretches)
+  cutting_keeps_the_stretches(bus.timing(), past.stream, past.cuts, stretches, past.ended.size)
+  prove stretches[..past.ended.size] == past.ended
+}
+
+// The frames in the first `count` stretches have just their bytes, and include each good one whole.
+proof fn cutting_keeps_the_stretches(
+  timing: Timing,
+  stream: [TimedByte],
+  cuts: [Int],
+  stretches: [Stretch],
+  count: Int,
+) {
+  spec frames = frames_in(timing, stream, stretches[..count])
+
+  require is_splitting(timing, stream, cuts, stretches), 0 <= count <= stretches.size
+
+  claim frames.flat_map(frame => frame.bytes) == stretches[..count].flat_map(frame => frame.bytes)
+  claim every i in 0..count {
+    if is_good(stretches[i]) { frames.has(stretches[i]) }
+  }
+
+  if count > 0 {
+    cutting_keeps_the_stretches(timing, stream, cuts, stretches, count - 1)
+    stretch_is_in_place(timing, stream, cuts, stretches, count - 1)
+    timed = stream[size_of(stretches[..count - 1])..size_of(stretches[..count])]
+    a_way_holds_every_byte(timing, timed, timed.size, timed.size)
+    prove stretches[..count] == stretches[..count - 1] + [stretches[count - 1]]
+    prove frames
+      == frames_in(timing, stream, stretches[..count - 1])
+        + frames_of(timing, timed, stretches[count - 1])
+  }
+}
+
+proof fn a_way_holds_every_byte(timing: Timing, timed: [TimedByte], end: Int, limit: Int) {
+  require 0 <= end <= timed.size
+  decreases limit
+  claim if way_count(timing, timed, end, limit) > 0 {
+    some_way(timing, timed, end, limit).flat_map(frame => frame.bytes)
+        == timed[..end].map(byte => byte.value)
+      and size_of(some_way(timing, timed, end, limit)) == end
+  }
+
+  if end > 0 and limit > 0 {
+    start = limit - 1
+    a_way_holds_every_byte(timing, timed, end, start)
+    if is_piece(timing, timed, start, end) {
+      a_way_holds_every_byte(timing, timed, start, start)
+      prove timed[..end] == timed[..start] + timed[start..end]
+    }
+  }
 }
 
 // Each subscriber has been offered the good frames that ended after it subscribed, each once and in
@@ -45,8 +97,13 @@ pub proof fn a_frame_that_was_sent_properly_is_delivered(bus: Framer, start: Int
 
   claim any frame in bus.frames().filter(is_good) { is_stretch_of(timing, sent, frame) }
 
-  frames = past.ended + as_list(bus.open())
-  such_bytes_are_a_stretch(timing, past.stream, past.cuts, frames, start, end)
+  stretches = past.ended + as_list(bus.open())
+  such_bytes_are_a_stretch(timing, past.stream, past.cuts, stretches, start, end)
+  cutting_keeps_the_stretches(timing, past.stream, past.cuts, stretches, past.ended.size)
+  prove stretches[..past.ended.size] == past.ended
+  found = stretches[position_of_stretch(past.stream.size, stretches, end)]
+  prove is_good(found) and bus.frames().has(found)
+  prove bus.frames().filter(is_good).has(found)
 }
 
 // There's a long silence or a cut on each side of these bytes, and neither among them.
@@ -182,9 +239,11 @@ spec fn stays_quiet_until(steps: [Step], from: Int, now: Duration) -> Bool {
   }
 }
 
-// The rest are about the true silence, with nothing rounded. Times are multiplied by the baud rate.
+// The rest are about how far the silence exceeds the latency, with nothing rounded. Times are
+// multiplied by the baud rate.
 spec fn true_silence(line: Line, earlier: Duration, later: Duration) -> Int {
-  (later.micros() - earlier.micros()) * line.baud - 1_000_000 * line.character_bits()
+  (later.micros() - earlier.micros() - line.latency.micros()) * line.baud
+    - 1_000_000 * line.character_bits()
 }
 
 // Rounding never costs a sender a frame that it kept within the limits.

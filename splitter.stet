@@ -138,6 +138,7 @@ internal fn run_end(timing: Timing, batch: [TimedByte], start: Size) -> Size {
   require start < batch.size
   claim start < result <= batch.size
   claim every i in start + 1..result { timing.gap(batch[i - 1].at, batch[i].at) is :continues }
+  claim result == batch.size or timing.gap(batch[result - 1].at, batch[result].at) is not :continues
 
   var end = start + 1
   while end < batch.size and timing.gap(batch[end - 1].at, batch[end].at) is :continues { end += 1 }
@@ -151,7 +152,7 @@ fn add_run(timing: Timing, edit ended: List<Stretch>, edit open: Stretch?, run: 
   if edit open is some(stretch) {
     gap = timing.gap(stretch.last_at, first_at)
     if gap is not :ends {
-      for byte in run { stretch.bytes.push(byte.value) }
+      push_values(edit stretch.bytes, run)
       stretch.last_at = last_at
       if gap is :breaks { stretch.is_broken = true }
       return
@@ -160,6 +161,12 @@ fn add_run(timing: Timing, edit ended: List<Stretch>, edit open: Stretch?, run: 
 
   if open.take() is some(stretch) { ended.push(stretch) }
   open = Stretch { bytes: run.map(byte => byte.value), first_at, last_at, is_broken: false }
+}
+
+fn push_values(edit bytes: List<u8>, run: [TimedByte]) {
+  claim bytes == old bytes + run.map(byte => byte.value)
+
+  for byte in run { bytes.push(byte.value) }
 }
 
 // The byte-by-byte framer that `scan` has to agree with. Only claims and tests call it.

@@ -87,6 +87,8 @@ internal fn Timing.gap(self, earlier: Duration, later: Duration) -> Gap {
 // Whether the line may really have been silent for long enough to end a frame between two bytes,
 // with the latency hiding it.
 internal fn Timing.is_doubtful(self, earlier: Duration, later: Duration) -> Bool {
+  claim result == framing.is_doubtful(self, earlier, later)
+
   own_frame_gap = @frame_gap - @latency
   @silence(earlier, later) + @latency.micros() > own_frame_gap.micros()
 }
