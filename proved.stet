@@ -3,11 +3,11 @@
 import ./checksum { ends_in_its_crc }
 import ./framer { Framer }
 import ./framing {
-  History, as_list, frames_in, frames_of, is_piece, size_of, some_way, stretch_is_in_place,
-  way_count, stretches_hold_every_byte, has_no_silence_over, is_boundary, is_stretch_of,
-  is_splitting, is_good, silence,
+  History, as_frame, as_list, frames_in, frames_of, is_piece, size_of, some_way,
+  stretch_is_in_place, way_count, stretches_hold_every_byte, has_no_silence_over, is_boundary,
+  is_stretch_of, is_splitting, is_good, silence,
 }
-import ./splitter { Stretch, TimedByte }
+import ./splitter { RawFrame, Stretch, TimedByte }
 import ./timing { Line, Timing }
 
 // Whatever calls were made, and with whatever times, the bytes that were pushed are those of the
@@ -163,6 +163,136 @@ proof fn such_bytes_are_a_stretch(
       start,
       end,
     )
+  }
+}
+
+// These frames are a way to cut the bytes before `end` into pieces.
+spec fn is_way(timing: Timing, timed: [TimedByte], end: Int, frames: [RawFrame]) -> Bool {
+  decreases frames.size
+
+  last = frames.last() else return end == 0
+  start = end - last.bytes.size
+  is_piece(timing, timed, start, end)
+    and last == as_frame(timed[start..end])
+    and is_way(timing, timed, start, frames[..frames.size - 1])
+}
+
+// If a stretch is no good as a whole and there's a way to cut it, it's cut that way unless there's
+// another.
+pub proof fn the_only_way_is_taken(
+  timing: Timing,
+  timed: [TimedByte],
+  stretch: Stretch,
+  way: [RawFrame],
+) {
+  spec size = timed.size
+  spec first = some_way(timing, timed, size, size)
+  spec other = if first == way { second_way(timing, timed, size, size) } else { first }
+
+  require not is_good(stretch), is_way(timing, timed, size, way)
+
+  claim frames_of(timing, timed, stretch) == way
+    or (is_way(timing, timed, size, other) and other != way)
+
+  each_way_is_counted(timing, timed, size, way)
+  counted_ways_are_real(timing, timed, size, size)
+}
+
+// No other stretch is cut up, and nothing is picked out of one.
+pub proof fn no_guess_is_made(
+  timing: Timing,
+  timed: [TimedByte],
+  stretch: Stretch,
+  other: [RawFrame],
+) {
+  spec (size, frames) = (timed.size, frames_of(timing, timed, stretch))
+
+  require frames != [stretch]
+
+  claim not is_good(stretch) and is_way(timing, timed, size, frames)
+  claim if is_way(timing, timed, size, other) { other == frames }
+
+  counted_ways_are_real(timing, timed, size, size)
+  if is_way(timing, timed, size, other) { each_way_is_counted(timing, timed, size, other) }
+}
+
+proof fn each_way_is_counted(timing: Timing, timed: [TimedByte], end: Int, way: [RawFrame]) {
+  require is_way(timing, timed, end, way)
+  decreases way.size
+  claim way_count(timing, timed, end, end) >= 1
+  claim if way_count(timing, timed, end, end) == 1 { way == some_way(timing, timed, end, end) }
+
+  if way.last() is some(last) {
+    start = end - last.bytes.size
+    each_way_is_counted(timing, timed, start, way[..way.size - 1])
+    a_piece_carries_ways_on(timing, timed, start, end, end)
+    prove way == way[..way.size - 1] + [last]
+  }
+}
+
+proof fn a_piece_carries_ways_on(
+  timing: Timing,
+  timed: [TimedByte],
+  start: Int,
+  end: Int,
+  limit: Int,
+) {
+  require is_piece(timing, timed, start, end),
+    start < limit,
+    way_count(timing, timed, start, start) >= 1
+  decreases limit
+  claim way_count(timing, timed, end, limit) >= way_count(timing, timed, start, start)
+  claim if way_count(timing, timed, end, limit) == 1 {
+    some_way(timing, timed, end, limit)
+      == some_way(timing, timed, start, start) + [as_frame(timed[start..end])]
+  }
+
+  if start < limit - 1 {
+    a_piece_carries_ways_on(timing, timed, start, end, limit - 1)
+  }
+}
+
+// A way that differs from `some_way`, if there are two.
+spec fn second_way(timing: Timing, timed: [TimedByte], end: Int, limit: Int) -> [RawFrame] {
+  decreases limit
+
+  if end <= 0 or limit <= 0 { return [] }
+  start = limit - 1
+  count = if is_piece(timing, timed, start, end) {
+    way_count(timing, timed, start, start)
+  } else {
+    0
+  }
+
+  if count == 0 { return second_way(timing, timed, end, start) }
+  if count == 1 { return some_way(timing, timed, end, start) }
+  second_way(timing, timed, start, start) + [as_frame(timed[start..end])]
+}
+
+proof fn counted_ways_are_real(timing: Timing, timed: [TimedByte], end: Int, limit: Int) {
+  spec count = way_count(timing, timed, end, limit)
+  spec (first, second) =
+    (some_way(timing, timed, end, limit), second_way(timing, timed, end, limit))
+
+  require end >= 0
+  decreases limit
+
+  claim if count >= 1 { is_way(timing, timed, end, first) }
+  claim if count >= 1 and end > 0 {
+    first.size > 0 and end - first[first.size - 1].bytes.size < limit
+  }
+
+  claim if count >= 2 { is_way(timing, timed, end, second) and second != first }
+
+  if end > 0 and limit > 0 {
+    start = limit - 1
+    counted_ways_are_real(timing, timed, end, start)
+    if is_piece(timing, timed, start, end) {
+      counted_ways_are_real(timing, timed, start, start)
+      piece = as_frame(timed[start..end])
+      (a, b) = (some_way(timing, timed, start, start), second_way(timing, timed, start, start))
+      prove (a + [piece])[..a.size] == a and (b + [piece])[..b.size] == b
+    }
   }
 }
 
