@@ -1,11 +1,13 @@
 // Laws that span several calls. This file is only here for its proofs.
 
+part whole_frames
+
 import ./checksum { ends_in_its_crc }
 import ./framer { Framer }
 import ./framing {
-  History, as_frame, as_list, frames_in, frames_of, is_piece, size_of, some_way,
-  stretch_is_in_place, way_count, stretches_hold_every_byte, has_no_silence_over, is_boundary,
-  is_stretch_of, is_splitting, is_good, silence,
+  History, as_frame, no_latency_cuts_nothing, as_list, frames_in, frames_of, is_piece, size_of,
+  some_way, stretch_is_in_place, way_count, stretches_hold_every_byte, has_no_silence_over,
+  is_boundary, is_stretch_of, is_splitting, is_good, silence,
 }
 import ./splitter { RawFrame, Stretch, TimedByte }
 import ./timing { Line, Timing }
@@ -164,6 +166,19 @@ proof fn such_bytes_are_a_stretch(
       end,
     )
   }
+}
+
+// With no latency, nothing is ever cut from a stretch.
+pub proof fn with_no_latency_a_stretch_is_one_frame(bus: Framer) {
+  spec past = bus.history()
+
+  require bus.timing().latency == 0s
+
+  claim bus.frames() == past.ended
+
+  stretches = past.ended + as_list(bus.open())
+  no_latency_cuts_nothing(bus.timing(), past.stream, past.cuts, stretches, past.ended.size)
+  prove stretches[..past.ended.size] == past.ended
 }
 
 // These frames are a way to cut the bytes before `end` into pieces.

@@ -1,0 +1,206 @@
+// The harm that a latency mustn't do: cut a sender's frame in two. `wire` is the bytes with their
+// true times, and `late` is the same bytes with the times at which the device hands them over.
+
+part of proved
+
+// Each frame that's been counted, whether delivered or not, begins and ends where the sender's do.
+pub proof fn no_frame_is_cut_in_two(bus: Framer, wire: [TimedByte], late: [TimedByte]) {
+  spec (timing, past) = (bus.timing(), bus.history())
+
+  require is_sent_properly(timing, wire), keeps_within_latency(timing, wire, late)
+  require past.stream.is_prefix_of(late)
+
+  // The caller may finish between two frames, and report quiet whenever that's true.
+  require every cut in past.cuts {
+    is_between_frames(timing, wire, cut) or is_boundary(timing, late[..cut], late[cut].at)
+  }
+
+  claim are_whole(timing, wire, 0, bus.frames())
+
+  stretches = past.ended + as_list(bus.open())
+  prove every cut in past.cuts { is_between_frames(timing, wire, cut) }
+  prove every count in 0..past.ended.size + 1 {
+    is_between_frames(timing, wire, size_of(past.ended[..count]))
+  } by {
+    prove stretches[..count] == past.ended[..count]
+    if count < stretches.size {
+      stretch_is_in_place(timing, past.stream, past.cuts, stretches, count)
+    } else {
+      stretches_hold_every_byte(timing, past.stream, past.cuts, stretches)
+    }
+  }
+
+  stretches_are_cut_between_frames(
+    timing, wire, late, past.stream, past.cuts, stretches, past.ended.size,
+  )
+  prove stretches[..past.ended.size] == past.ended
+}
+
+// By the line's own frame gap, a sender's frame can't span this position.
+spec fn is_between_frames(timing: Timing, wire: [TimedByte], at: Int) -> Bool {
+  at <= 0
+    or at >= wire.size
+    or silence(timing, wire[at - 1].at, wire[at].at) > (timing.frame_gap - timing.latency).micros()
+}
+
+// Where the sender's frame that holds the byte before `end` starts.
+spec fn frame_start(timing: Timing, wire: [TimedByte], end: Int) -> Int {
+  decreases end
+  claim is_between_frames(timing, wire, result) and if end > 0 { 0 <= result < end }
+  claim every at in result + 1..end { not is_between_frames(timing, wire, at) }
+
+  if is_between_frames(timing, wire, end - 1) {
+    end - 1
+  } else {
+    frame_start(timing, wire, end - 1)
+  }
+}
+
+// Each frame has at most 256 bytes, its CRC, and no pause over the line's own limit.
+spec fn is_sent_properly(timing: Timing, wire: [TimedByte]) -> Bool {
+  every end in 1..wire.size + 1 {
+    if is_between_frames(timing, wire, end) {
+      frame = wire[frame_start(timing, wire, end)..end]
+      frame.size <= 256
+        and ends_in_its_crc(frame.map(byte => byte.value))
+        and has_no_silence_over(timing, frame, timing.longest_pause - timing.latency)
+    }
+  }
+}
+
+spec fn keeps_within_latency(timing: Timing, wire: [TimedByte], late: [TimedByte]) -> Bool {
+  late.size == wire.size and every i in 0..wire.size {
+    late[i].value == wire[i].value
+      and 0 <= late[i].at.micros() - wire[i].at.micros() <= timing.latency.micros()
+  }
+}
+
+// Laid end to end from `start`, the frames only meet between the sender's.
+spec fn are_whole(timing: Timing, wire: [TimedByte], start: Int, frames: [RawFrame]) -> Bool {
+  every count in 0..frames.size + 1 {
+    is_between_frames(timing, wire, start + size_of(frames[..count]))
+  }
+}
+
+// The rest of this file is lemmas.
+
+proof fn both_are_whole(
+  timing: Timing,
+  wire: [TimedByte],
+  start: Int,
+  first: [RawFrame],
+  second: [RawFrame],
+) {
+  require are_whole(timing, wire, start, first),
+    are_whole(timing, wire, start + size_of(first), second)
+  claim are_whole(timing, wire, start, first + second)
+
+  prove every count in 0..first.size + second.size + 1 {
+    is_between_frames(timing, wire, start + size_of((first + second)[..count]))
+  } by {
+    if count <= first.size {
+      prove (first + second)[..count] == first[..count]
+    } else {
+      prove (first + second)[..count] == first + second[..count - first.size]
+    }
+  }
+}
+
+proof fn stretches_are_cut_between_frames(
+  timing: Timing,
+  wire: [TimedByte],
+  late: [TimedByte],
+  stream: [TimedByte],
+  cuts: [Int],
+  stretches: [Stretch],
+  count: Int,
+) {
+  spec frames = frames_in(timing, stream, stretches[..count])
+
+  require is_sent_properly(timing, wire),
+    keeps_within_latency(timing, wire, late),
+    stream.is_prefix_of(late)
+  require is_splitting(timing, stream, cuts, stretches), 0 <= count <= stretches.size
+  require every n in 0..count + 1 { is_between_frames(timing, wire, size_of(stretches[..n])) }
+
+  claim are_whole(timing, wire, 0, frames) and size_of(frames) == size_of(stretches[..count])
+
+  if count > 0 {
+    stretches_are_cut_between_frames(timing, wire, late, stream, cuts, stretches, count - 1)
+    stretch_is_in_place(timing, stream, cuts, stretches, count - 1)
+    (start, end) = (size_of(stretches[..count - 1]), size_of(stretches[..count]))
+    timed = stream[start..end]
+    prove timed == late[start..end]
+    the_senders_way_is_counted(timing, wire, late, start, end, timed.size)
+    a_way_holds_every_byte(timing, timed, timed.size, timed.size)
+    (earlier, added) = (
+      frames_in(timing, stream, stretches[..count - 1]),
+      frames_of(timing, timed, stretches[count - 1]),
+    )
+    prove stretches[..count][..count - 1] == stretches[..count - 1]
+    prove frames == earlier + added
+    prove are_whole(timing, wire, start, [stretches[count - 1]])
+    both_are_whole(timing, wire, 0, earlier, added)
+  }
+}
+
+// The sender's frames are one way to cut a stretch, so if there's only one way then it's that.
+proof fn the_senders_way_is_counted(
+  timing: Timing,
+  wire: [TimedByte],
+  late: [TimedByte],
+  from: Int,
+  to: Int,
+  end: Int,
+) {
+  spec timed = late[from..to]
+
+  require is_sent_properly(timing, wire), keeps_within_latency(timing, wire, late)
+  require 0 <= from <= from + end <= to <= late.size
+  require is_between_frames(timing, wire, from), is_between_frames(timing, wire, from + end)
+  decreases end
+
+  claim way_count(timing, timed, end, end) >= 1
+  claim if way_count(timing, timed, end, end) == 1 {
+    are_whole(timing, wire, from, some_way(timing, timed, end, end))
+  }
+
+  if end > 0 {
+    start = frame_start(timing, wire, from + end) - from
+    prove 0 <= start < end
+    the_senders_way_is_counted(timing, wire, late, from, to, start)
+    a_late_frame_is_a_piece(timing, wire, late, from, to, start, end)
+    a_piece_carries_ways_on(timing, timed, start, end, end)
+    a_way_holds_every_byte(timing, timed, start, start)
+    if way_count(timing, timed, end, end) == 1 {
+      prove are_whole(timing, wire, from + start, [as_frame(timed[start..end])])
+      both_are_whole(timing, wire, from, some_way(timing, timed, start, start), [
+        as_frame(timed[start..end]),
+      ])
+    }
+  }
+}
+
+proof fn a_late_frame_is_a_piece(
+  timing: Timing,
+  wire: [TimedByte],
+  late: [TimedByte],
+  from: Int,
+  to: Int,
+  start: Int,
+  end: Int,
+) {
+  require is_sent_properly(timing, wire), keeps_within_latency(timing, wire, late)
+  require 0 <= from, 0 <= start < end, from + end <= to <= late.size
+  require is_between_frames(timing, wire, from + end),
+    from + start == frame_start(timing, wire, from + end)
+  claim is_piece(timing, late[from..to], start, end)
+
+  (sent, piece) = (wire[from + start..from + end], late[from..to][start..end])
+  prove piece.map(byte => byte.value) == sent.map(byte => byte.value)
+  prove has_no_silence_over(timing, sent, timing.longest_pause - timing.latency)
+  prove every i in 1..piece.size {
+    silence(timing, piece[i - 1].at, piece[i].at)
+      <= silence(timing, sent[i - 1].at, sent[i].at) + timing.latency.micros()
+  }
+}
