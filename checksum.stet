@@ -97,7 +97,6 @@ proof fn an_intact_frame_leaves_zero(bytes: [u8]) {
 
   size = bytes.size - 2
   if size > 0 {
-    prove modbus_crc(bytes[..size + 1]) == add_byte(modbus_crc(bytes[..size]), bytes[size])
     only_its_own_bytes_clear(modbus_crc(bytes[..size]), bytes[size], bytes[size + 1])
   }
 }

@@ -58,10 +58,7 @@ internal fn Cutter.cut(edit self, take stretches: List<Stretch>) -> List<RawFram
   if @timing.latency == 0s or stretches.is_empty() { return stretches }
 
   var frames = List<RawFrame>(), start = 0
-  for at, stretch in take stretches {
-    invariant start == size_of(all[..at]) and frames == frames_in(@timing, @held, all[..at])
-
-    prove size_of(all) == size_of(all[..at + 1]) + size_of(all[at + 1..])
+  for stretch in take stretches {
     end = start + stretch.bytes.size
     frames.append(cut_stretch(@timing, @held[start..end], stretch))
     start = end
@@ -80,7 +77,6 @@ fn cut_stretch(timing: Timing, timed: [TimedByte], take stretch: Stretch) -> Lis
   ways = count_ways(timing, timed)
   var frames = List<RawFrame>(), end = timed.size
   while end > 0 {
-    invariant 0 <= end <= timed.size
     invariant end == timed.size and frames.is_empty()
       or way_count(timing, timed, timed.size, timed.size) == 1
         and way_count(timing, timed, end, end) == 1
@@ -112,18 +108,10 @@ fn count_ways(timing: Timing, timed: [TimedByte]) -> List<Ways> {
   var ways = List.filled(timed.size + 1, Ways.no_way)
   ways[0] = :one(0)
   for start in 0..timed.size {
-    invariant ways.size == timed.size + 1
     invariant every end in 0..ways.size { ways[end].are_right(timing, timed, end, min(start, end)) }
 
-    spec before = ways
     if ways[start] is not :no_way {
       add_pieces(edit ways, start, piece_sizes(timing, timed, bytes, start))
-    }
-
-    prove every end in 0..ways.size {
-      ways[end].are_right(timing, timed, end, min(start + 1, end))
-    } by {
-      one_more_start(timing, timed, start, end, before[start], before[end], ways[end])
     }
   }
 
@@ -142,9 +130,6 @@ fn piece_sizes(timing: Timing, timed: [TimedByte], bytes: [u8], start: Size) -> 
 
   if start > 0 and not timing.is_doubtful(timed[start - 1].at, timed[start].at) { return [] }
   reach = run_end(timing, timed.first_items(start + longest_piece), start)
-  prove every size in 0..reach - start + 1 {
-    bytes[start..reach][..size] == timed[start..start + size].map(byte => byte.value)
-  }
 
   intact_sizes(bytes[start..reach])
 }
@@ -172,26 +157,4 @@ fn add_pieces(edit ways: List<Ways>, start: Size, sizes: [Int]) {
 // Adds the ways that end in a piece of this size, given that there are some to its start.
 fn Ways.plus(self, to_start: Ways, size: Int) -> Ways {
   if self is :no_way and to_start is :one(_) { :one(u16(size)) } else { :many }
-}
-
-proof fn one_more_start(
-  timing: Timing,
-  timed: [TimedByte],
-  start: Int,
-  end: Int,
-  to_start: Ways,
-  before: Ways,
-  after: Ways,
-) {
-  require 0 <= start, 0 <= end
-  require to_start.are_right(timing, timed, start, start),
-    before.are_right(timing, timed, end, min(start, end))
-  require after
-    == if to_start is not :no_way and is_piece(timing, timed, start, end) {
-      before.plus(to_start, end - start)
-    } else {
-      before
-    }
-
-  claim after.are_right(timing, timed, end, min(start + 1, end))
 }

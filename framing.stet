@@ -290,7 +290,6 @@ internal proof fn frames_carry_on(
     stretches = now.ended + as_list(open)
     no_latency_cuts_nothing(timing, now.stream, now.cuts, stretches, now.ended.size)
     no_latency_cuts_nothing(timing, now.stream, now.cuts, stretches, past.ended.size)
-    prove stretches[..now.ended.size] == now.ended and stretches[..past.ended.size] == past.ended
   }
 }
 
@@ -306,7 +305,6 @@ proof fn later_bytes_change_no_frame(
   if stretches.size > 0 {
     front = stretches[..stretches.size - 1]
     later_bytes_change_no_frame(timing, stream, longer, front)
-    prove longer[size_of(front)..size_of(stretches)] == stream[size_of(front)..size_of(stretches)]
   }
 }
 
@@ -321,9 +319,6 @@ proof fn frames_in_both(timing: Timing, stream: [TimedByte], first: [Stretch], s
   if second.size > 0 {
     front = second[..second.size - 1]
     frames_in_both(timing, stream, first, front)
-    prove (first + second)[..first.size + front.size] == first + front
-    prove stream[middle..][size_of(front)..size_of(second)]
-      == stream[size_of(first + front)..size_of(first + second)]
   }
 }
 
@@ -345,11 +340,7 @@ internal proof fn stretch_is_in_place(
   front = stretches[..stretches.size - 1]
   rest = stream[..stream.size - stretches[front.size].bytes.size]
   stretches_hold_every_byte(timing, rest, cuts, front)
-  if at < front.size {
-    stretch_is_in_place(timing, rest, cuts, front, at)
-    prove front[..at] == stretches[..at] and front[..at + 1] == stretches[..at + 1]
-    prove rest[start..end] == stream[start..end]
-  }
+  if at < front.size { stretch_is_in_place(timing, rest, cuts, front, at) }
 }
 
 // With no latency, each of the first `count` stretches is one frame.
@@ -370,7 +361,6 @@ internal proof fn no_latency_cuts_nothing(
     stretch_is_in_place(timing, stream, cuts, stretches, count - 1)
     timed = stream[size_of(stretches[..count - 1])..size_of(stretches[..count])]
     without_doubts_there_is_no_way(timing, timed, stretches[count - 1], timed.size)
-    prove stretches[..count][..count - 1] == stretches[..count - 1]
   }
 }
 

@@ -49,10 +49,6 @@ proof fn cutting_keeps_the_stretches(
     stretch_is_in_place(timing, stream, cuts, stretches, count - 1)
     timed = stream[size_of(stretches[..count - 1])..size_of(stretches[..count])]
     a_way_holds_every_byte(timing, timed, timed.size, timed.size)
-    prove stretches[..count] == stretches[..count - 1] + [stretches[count - 1]]
-    prove frames
-      == frames_in(timing, stream, stretches[..count - 1])
-        + frames_of(timing, timed, stretches[count - 1])
   }
 }
 
@@ -68,10 +64,7 @@ proof fn a_way_holds_every_byte(timing: Timing, timed: [TimedByte], end: Int, li
   if end > 0 and limit > 0 {
     start = limit - 1
     a_way_holds_every_byte(timing, timed, end, start)
-    if is_piece(timing, timed, start, end) {
-      a_way_holds_every_byte(timing, timed, start, start)
-      prove timed[..end] == timed[..start] + timed[start..end]
-    }
+    if is_piece(timing, timed, start, end) { a_way_holds_every_byte(timing, timed, start, start) }
   }
 }
 
@@ -102,10 +95,8 @@ pub proof fn a_frame_that_was_sent_properly_is_delivered(bus: Framer, start: Int
   stretches = past.ended + as_list(bus.open())
   such_bytes_are_a_stretch(timing, past.stream, past.cuts, stretches, start, end)
   cutting_keeps_the_stretches(timing, past.stream, past.cuts, stretches, past.ended.size)
-  prove stretches[..past.ended.size] == past.ended
   found = stretches[position_of_stretch(past.stream.size, stretches, end)]
   prove is_good(found) and bus.frames().has(found)
-  prove bus.frames().filter(is_good).has(found)
 }
 
 // There's a long silence or a cut on each side of these bytes, and neither among them.
@@ -178,7 +169,6 @@ pub proof fn with_no_latency_a_stretch_is_one_frame(bus: Framer) {
 
   stretches = past.ended + as_list(bus.open())
   no_latency_cuts_nothing(bus.timing(), past.stream, past.cuts, stretches, past.ended.size)
-  prove stretches[..past.ended.size] == past.ended
 }
 
 // These frames are a way to cut the bytes before `end` into pieces.
@@ -241,7 +231,6 @@ proof fn each_way_is_counted(timing: Timing, timed: [TimedByte], end: Int, way: 
     start = end - last.bytes.size
     each_way_is_counted(timing, timed, start, way[..way.size - 1])
     a_piece_carries_ways_on(timing, timed, start, end, end)
-    prove way == way[..way.size - 1] + [last]
   }
 }
 
@@ -302,12 +291,7 @@ proof fn counted_ways_are_real(timing: Timing, timed: [TimedByte], end: Int, lim
   if end > 0 and limit > 0 {
     start = limit - 1
     counted_ways_are_real(timing, timed, end, start)
-    if is_piece(timing, timed, start, end) {
-      counted_ways_are_real(timing, timed, start, start)
-      piece = as_frame(timed[start..end])
-      (a, b) = (some_way(timing, timed, start, start), second_way(timing, timed, start, start))
-      prove (a + [piece])[..a.size] == a and (b + [piece])[..b.size] == b
-    }
+    if is_piece(timing, timed, start, end) { counted_ways_are_real(timing, timed, start, start) }
   }
 }
 

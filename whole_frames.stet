@@ -22,7 +22,6 @@ pub proof fn no_frame_is_cut_in_two(bus: Framer, wire: [TimedByte], late: [Timed
   prove every count in 0..past.ended.size + 1 {
     is_between_frames(timing, wire, size_of(past.ended[..count]))
   } by {
-    prove stretches[..count] == past.ended[..count]
     if count < stretches.size {
       stretch_is_in_place(timing, past.stream, past.cuts, stretches, count)
     } else {
@@ -33,7 +32,6 @@ pub proof fn no_frame_is_cut_in_two(bus: Framer, wire: [TimedByte], late: [Timed
   stretches_are_cut_between_frames(
     timing, wire, late, past.stream, past.cuts, stretches, past.ended.size,
   )
-  prove stretches[..past.ended.size] == past.ended
 }
 
 // By the line's own frame gap, a sender's frame can't span this position.
@@ -94,16 +92,6 @@ proof fn both_are_whole(
   require are_whole(timing, wire, start, first),
     are_whole(timing, wire, start + size_of(first), second)
   claim are_whole(timing, wire, start, first + second)
-
-  prove every count in 0..first.size + second.size + 1 {
-    is_between_frames(timing, wire, start + size_of((first + second)[..count]))
-  } by {
-    if count <= first.size {
-      prove (first + second)[..count] == first[..count]
-    } else {
-      prove (first + second)[..count] == first + second[..count - first.size]
-    }
-  }
 }
 
 proof fn stretches_are_cut_between_frames(
@@ -130,16 +118,12 @@ proof fn stretches_are_cut_between_frames(
     stretch_is_in_place(timing, stream, cuts, stretches, count - 1)
     (start, end) = (size_of(stretches[..count - 1]), size_of(stretches[..count]))
     timed = stream[start..end]
-    prove timed == late[start..end]
     the_senders_way_is_counted(timing, wire, late, start, end, timed.size)
     a_way_holds_every_byte(timing, timed, timed.size, timed.size)
     (earlier, added) = (
       frames_in(timing, stream, stretches[..count - 1]),
       frames_of(timing, timed, stretches[count - 1]),
     )
-    prove stretches[..count][..count - 1] == stretches[..count - 1]
-    prove frames == earlier + added
-    prove are_whole(timing, wire, start, [stretches[count - 1]])
     both_are_whole(timing, wire, 0, earlier, added)
   }
 }
@@ -167,40 +151,12 @@ proof fn the_senders_way_is_counted(
 
   if end > 0 {
     start = frame_start(timing, wire, from + end) - from
-    prove 0 <= start < end
     the_senders_way_is_counted(timing, wire, late, from, to, start)
-    a_late_frame_is_a_piece(timing, wire, late, from, to, start, end)
+
+    // A latency changes no silence by more than itself. So the one before the sender's frame is
+    // still doubtful, and none inside it is over the wider pause limit.
+    prove is_piece(timing, timed, start, end)
     a_piece_carries_ways_on(timing, timed, start, end, end)
     a_way_holds_every_byte(timing, timed, start, start)
-    if way_count(timing, timed, end, end) == 1 {
-      prove are_whole(timing, wire, from + start, [as_frame(timed[start..end])])
-      both_are_whole(timing, wire, from, some_way(timing, timed, start, start), [
-        as_frame(timed[start..end]),
-      ])
-    }
-  }
-}
-
-proof fn a_late_frame_is_a_piece(
-  timing: Timing,
-  wire: [TimedByte],
-  late: [TimedByte],
-  from: Int,
-  to: Int,
-  start: Int,
-  end: Int,
-) {
-  require is_sent_properly(timing, wire), keeps_within_latency(timing, wire, late)
-  require 0 <= from, 0 <= start < end, from + end <= to <= late.size
-  require is_between_frames(timing, wire, from + end),
-    from + start == frame_start(timing, wire, from + end)
-  claim is_piece(timing, late[from..to], start, end)
-
-  (sent, piece) = (wire[from + start..from + end], late[from..to][start..end])
-  prove piece.map(byte => byte.value) == sent.map(byte => byte.value)
-  prove has_no_silence_over(timing, sent, timing.longest_pause - timing.latency)
-  prove every i in 1..piece.size {
-    silence(timing, piece[i - 1].at, piece[i].at)
-      <= silence(timing, sent[i - 1].at, sent[i].at) + timing.latency.micros()
   }
 }
