@@ -10,7 +10,7 @@ A *stretch* is the bytes between two silences of more than 3.5 character times p
 2. Every byte that I pass in lands in exactly one frame, and that frame is counted once: as delivered, broken or failed on its checksum.
 3. I'm only handed a good frame. It has at least three bytes, a right checksum, and no silence of more than 1.5 character times plus the latency.
 4. A stretch that's good as a whole is one frame, however long. Any other is cut up only if there's exactly one way to cut all of it, at doubtful silences, into good frames of at most 256 bytes. Otherwise it's one discarded frame, and nothing is picked out of it. A silence is *doubtful* if it plus the latency exceeds 3.5 character times.
-5. A frame that was sent properly is never thrown away, unless a latency puts it in a stretch with other bytes and rule 4 discards that stretch.
+5. A frame that was sent properly is never thrown away, unless a latency puts it in a stretch with other bytes. Then rule 4 decides.
 6. If every frame is sent properly and has at most 256 bytes, and my device keeps within its latency, no frame is ever cut in two, however the reads fall, unless I end it myself.
 7. Each of my subscribers gets every good frame once, in arrival order.
 8. A subscriber that fails doesn't stop the others.

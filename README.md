@@ -1,5 +1,5 @@
 # framer
-A Stet package for serial lines whose frames have no length field and no delimiter, as in Modbus RTU. You pass in bytes with their arrival times. It ends a frame wherever the line was silent for more than 3.5 character times, checks the frame's last two bytes (Modbus's CRC-16), and hands each good frame to your subscribers. A frame with a pause of more than 1.5 character times in it is discarded, and counted as broken.
+A Stet package for serial lines whose frames have no length field and no delimiter, as in Modbus RTU. You pass in bytes with their arrival times. It ends a frame wherever the line was silent for more than 3.5 character times, checks the frame's last two bytes (Modbus's CRC-16), and hands each good frame to your subscribers. A frame with a pause of more than 1.5 character times in it is discarded, and counted as broken. If your device holds bytes back, give the line a latency, which widens both limits and lets the package cut apart frames that came together.
 
 ## Using it
 Add it with `stet add DIR field/framer`, and write `may use tasks` under its entry in your package.stet. It needs that to contain a subscriber's panic.
@@ -23,33 +23,72 @@ fn main() {
   })
 }
 ```
-A byte's time is when its last bit arrived, as a Duration since any one moment, such as `Clock.monotonic() - start`. Bytes with no silence between them arrive one character time apart, so a silence is the time between two arrivals less one character time. The frames are only as good as these times: a USB adapter that holds bytes back for some milliseconds can hide real silences and invent others.
+A byte's time is when its last bit arrived, as a Duration since any one moment, such as `Clock.monotonic() - start`. Bytes with no silence between them arrive one character time apart, so a silence is the time between two arrivals less one character time. The frames are only as good as these times: a USB adapter that holds bytes back for some milliseconds can hide real silences and invent others. For such a device, see [below](#a-device-that-holds-bytes-back).
+
+A *stretch* is the bytes between two silences over the frame gap. With no latency, that's one frame.
 
 | Call | What it does |
 |-|-|
-| `framer.run(line, body)` | Lends `body` a framer, and calls `finish()` when `body` returns or fails. To see that last frame in `counts` and `reports()`, call `finish()` yourself first. A `Line` has `baud`, `data_bits`, `parity` and `stop_bits`, and is 8N1 by default. The checksum needs all 8 data bits. |
+| `framer.run(line, body)` | Lends `body` a framer, and calls `finish()` when `body` returns or fails. To see the last frames in `counts` and `reports()`, call `finish()` yourself first. A `Line` has `baud`, `data_bits`, `parity` and `stop_bits`, and is 8N1 by default. Its `latency` is from `0s`, the default, to `1s`. The checksum needs all 8 data bits. |
 | `subscribe(name, action)` | Runs `action` on each good frame. It may use ports, wait, fail or panic. A frame has `payload()`, `bytes`, `first_at` and `last_at`. |
-| `push(batch)` | Takes any number of timed bytes. The last frame stays open, since more of it may come. |
-| `quiet_until(now)` | Says that every byte that arrived before `now` has been pushed, which may end the open frame. `deadline()` says when to call it. |
-| `finish()` | Ends the open frame, as at the end of a capture. |
+| `push(batch)` | Takes any number of timed bytes. The last stretch stays open, since more of it may come. |
+| `push_read(bytes, at)` | Takes one read, and gives each byte the time at which that was handed over. |
+| `quiet_until(now)` | Says that every byte that arrived before `now` has been pushed, which may end the open stretch. `deadline()` says when to call it. |
+| `finish()` | Ends the open stretch, as at the end of a capture. |
 | `listen()`, `poll()` | Make those calls for you, from a `Source`. `listen` goes on until it closes or fails, and `poll` reads it once. |
-| `counts`, `open_size()` | How many frames were `delivered`, were `broken` or had a `bad_checksum`, and how many bytes are in the open one. |
+| `counts`, `open_size()` | How many frames were `delivered`, were `broken` or had a `bad_checksum`, and how many bytes are in the open stretch. |
 | `reports()` | How many frames each subscriber handled and failed on, and its last failure. That's the only place where a failure shows, so look at it. |
-| `line.timing()` | The character time and the two limits, in whole microseconds. |
+| `line.timing()` | The character time and the two limits, in whole microseconds. Both limits include the latency. |
 | `framer.with_checksum(payload)` | A frame as a sender would put it on the wire. |
 
 Actions count as tasks, so they can't edit your local variables. Keep their state in std's `shared_state`. A panic in a `shared type`'s `edit self` method ends the whole program, even if a subscriber called it.
 
 Subscribers take turns, so put a time limit on any wait that could last, with `tasks.limit_waits`. After your task is canceled they share five more seconds, and then their waits and file writes fail. If one has to save every frame, do its work inside `tasks.uncanceled`.
 
-A frame has no size limit, so if your line might never go quiet, call `finish()` when `open_size()` gets too large.
+A stretch has no size limit, so if your line might never go quiet, call `finish()` when `open_size()` gets too large.
 
 demo/main.stet replays a noisy capture. Run it with `stet run demo/main.stet`.
 
-## A live line, and your tests
-The package opens no device. Provide its `Source` port for yours: `read(deadline)` returns `:bytes(batch)`, `:quiet(now)` if the deadline passes first, `:closed` or `:failed(reason)`. Nothing calls `read` while a subscriber runs, so take each byte's time as it arrives, and not as it's read. To look at `reports()` or `open_size()` on a line that stays open, write `while bus.poll() { … }` in place of `listen`.
+## A device that holds bytes back
+A real adapter hands over several bytes at once, late, with one time. Pass in each read as it comes, and set the line's `latency` to the longest that your device holds any byte.
 
-In a .tests file, `FakeSource` does that with the silences that you choose, and `fail_read(reason)` makes a read fail.
+```stet
+import field/framer { Line }
+
+fn main() {
+  framer.run(Line { baud: 9600, parity: :even, latency: 20ms }, (edit bus) => {
+    bus.subscribe("log", frame => Console.print("{frame.bytes.size} bytes by {frame.last_at}"))
+    bytes = framer.with_checksum([17, 3, 0, 0, 0, 1]) + framer.with_checksum([17, 3, 2, 0, 215])
+    bus.push_read(bytes[..10], at: 16ms)
+    bus.push_read(bytes[10..], at: 32ms)
+  })
+}
+```
+The pause limit, the frame gap and the `deadline()` each grow by the latency, and nothing in a stretch is delivered or counted until it ends. A silence in it is *doubtful* if it plus the latency is over 3.5 character times, so that it may really have ended a frame. A frame is *good* if it has at least three bytes, a right checksum and no silence over the wider pause limit. When a stretch ends:
+
+1. If it's good as a whole, it's delivered as one frame, however long.
+2. Otherwise, if there's exactly one way to cut all of it, at doubtful silences, into good frames of at most 256 bytes, those are delivered in order.
+3. Otherwise it's one discarded frame. That's broken if it has a silence over the wider pause limit, and else it has failed on its checksum.
+
+### Choosing a latency
+Count from a byte's last bit to the moment that you take its read's time. That includes the driver, and any wait for your program to run.
+
+- **A USB adapter** sends what it has when its latency timer runs out. Take the timer, and add 1 ms for USB's polling and a few for your system. For the 16 ms that FTDI's chips start with, try `20ms`. If you can turn the timer down to 1 ms, do, and try `5ms`.
+- **A UART with a receive buffer** hands its bytes over when they reach a trigger level, or when none has come for a timeout, which is 4 character times on a 16550. So its first byte can wait for all the others. If your senders never pause inside a frame, take the trigger level plus the timeout, in character times. For a level of 8 at 9,600 baud 8E1, that's (8 + 4) × 1,146 µs, or about `14ms`. If they may pause, count 2.5 character times for each byte of the level, which gives about `28ms`. Add your system's delay to either.
+
+With too small a latency, frames are still broken or cut in two, and lost. Choose the smallest that your device keeps to, since all of these costs grow with it.
+
+### What it costs
+- **A short pause can go unseen.** A frame in which the sender stalled is delivered if its checksum is right, unless the silence is over the wider pause limit.
+- **A damaged frame takes the rest of its stretch with it,** and they all count as one discarded frame. So does a frame of over 256 bytes that shares its stretch, and a stretch that can be cut in two ways is lost too.
+- **A line that's never quiet for long enough delivers nothing until it is.** It takes a silence of over 3.5 character times plus the latency, between reads, so every frame comes later too. Calling `finish()` in the middle of a frame loses that whole stretch.
+- **Joined frames can pass the checksum by chance,** and are then delivered as one. With this CRC that depends only on their sizes, so a pattern of traffic that does it once will do it again. **A stray `00` after a good frame always passes,** and is delivered as part of it. So check that a payload has the size that you expect.
+- A stretch takes about 25 bytes of memory for each of its own while it's cut up, and each byte is looked at up to 256 times.
+
+## A live line, and your tests
+The package opens no device. Provide its `Source` port for yours: `read(deadline)` returns `:bytes(batch)`, `:quiet(now)` if the deadline passes first, `:closed` or `:failed(reason)`. Nothing calls `read` while a subscriber runs, so take each byte's time as it arrives, and not as it's read. If your device hands over several bytes at once, give each the time of that read, as in `bytes.map(value => TimedByte { value, at })`. To look at `reports()` or `open_size()` on a line that stays open, write `while bus.poll() { … }` in place of `listen`.
+
+In a .tests file, `FakeSource` does that with the silences that you choose, and `fail_read(reason)` makes a read fail. `FakeSource(line, period: 16ms)` plays an adapter: at each multiple of the period, one read returns the bytes that have arrived since the last, if there are any.
 
 ```stet
 import field/framer { Counts, FakeSource, Line, Source }
@@ -72,22 +111,24 @@ test "an instrument that stalls loses one frame" with Source = FakeSource(line) 
 ```
 
 ## What's proved
-These are about the `Framer` that you call, after any calls in any order, with any times. The claims are in framer.stet and proved.stet, and framing.stet defines their terms.
+These are about the `Framer` that you call, after any calls in any order, with any times. The claims are in framer.stet, proved.stet and whole_frames.stet, and framing.stet defines their terms.
 
-- **The limits.** A character has a start bit, its data bits, a bit for any kind of parity, and its stop bits. The two limits are 1.5 and 3.5 character times, in whole microseconds. Rounding never takes a silence that's within a limit to be over it, and never overlooks one that's over by a microsecond or more.
-- **No byte is lost.** Each byte that you push is in exactly one counted frame or in the open one, in order, and `open_size()` is the number in the open one. That includes a `finish` in the middle of a stream, and a byte whose time is before an earlier `quiet_until`. When `run` returns or fails, no byte is left in an open frame.
-- **Where frames end.** However the bytes are batched, frames are cut at each silence over 3.5 character times, at each `finish`, at each `quiet_until` from the `deadline()` on, and nowhere else. If you only `finish` at the end, and each `quiet_until` is true, that's just at those silences. A frame is broken exactly when it has a pause over 1.5.
-- **The counts.** Each frame that has ended is counted once: as broken, or else as failing its checksum, or else as delivered. One that was sent properly, between two long silences, is delivered once it has ended, unless your own call cut it up.
+- **The limits.** A character has a start bit, its data bits, a bit for any kind of parity, and its stop bits. The two limits are 1.5 and 3.5 character times, each plus the latency, in whole microseconds. Rounding never takes a silence that's within a limit to be over it, and never overlooks one that's over by a microsecond or more.
+- **No byte is lost.** Each byte that you push is in exactly one counted frame or in the open stretch, in order, and `open_size()` is the number in that stretch. A read's bytes each get its time. That includes a `finish` in the middle of a stream, and a byte whose time is before an earlier `quiet_until`. When `run` returns or fails, no byte is left in an open stretch.
+- **Where stretches end.** However the bytes are batched, a stretch ends at each silence over the frame gap, at each `finish`, at each `quiet_until` from the `deadline()` on, and nowhere else. If you only `finish` at the end, and each `quiet_until` is true, that's just at those silences.
+- **Where frames end.** A stretch is cut up exactly when it's no good as a whole and there's just one way to, as described above, and each piece has the times of its own first and last bytes. Any other stretch is one frame, which is broken exactly when it has a silence over the pause limit. With no latency, every stretch is one frame.
+- **No frame is cut in two,** however the reads fall, if every frame is sent properly and has at most 256 bytes, and your device keeps within its latency. That assumes that the sender keeps to the limits in whole microseconds, that each `quiet_until` is true, and that you only `finish`, or leave `run`, between frames. Such frames may still be joined or lost, as described above.
+- **The counts.** Each frame that has ended is counted once: as broken, or else as failing its checksum, or else as delivered. A good one between two silences over the frame gap is delivered once it has ended, unless your own call cut it up.
 - **The checksum** is Modbus's CRC-16, as checksum.stet defines it a bit at a time. Any payload of a byte or more passes after `with_checksum`, and damage to any one byte of a good frame fails.
 - **Delivery.** Each subscriber is offered exactly the good frames that ended after it subscribed, each once and in order, however often it or any other has failed. Its report counts each offer as handled or failed, and has the last failure.
-- **Reading a `Source`.** `poll` and `listen` push every byte that they read, in order. They only call `finish` when it closes and `quiet_until` when it reports quiet, and only fail when a read does. `poll` reads once, with the current `deadline()`, and a failed read leaves the open frame and the counts as they were.
-- The scan that takes a gap-free run at a time gives the same frames as a byte-by-byte framer.
+- **Reading a `Source`.** `poll` and `listen` push every byte that they read, in order. They only call `finish` when it closes and `quiet_until` when it reports quiet, and only fail when a read does. `poll` reads once, with the current `deadline()`, and a failed read leaves the open stretch and the counts as they were.
+- The scan that takes a gap-free run at a time gives the same stretches as a byte-by-byte framer.
 
 ### Where the proofs stop
 - They're about calls that return or fail. They don't say that a call ends, so a subscriber that never returns holds up all the rest.
 - An offer is one isolated call of the stored action, which either gives the action's answer or is stopped and counts as a failure. That the call does start, even in a canceled task, is only tested.
 - They take std's claims as given, including those on its CRC tables. They're proved with this package's own subscribers and sources, so to rely on one in a proof of yours, put a claim on your function that makes the calls.
-- They take the bytes' times as true. The package hasn't been tried on real hardware.
+- They take the bytes' times and your latency as true. The package hasn't been tried on real hardware, so the latencies that are suggested above weren't measured.
 
 ## What's only tested
 - That `run` makes its framer for your `Line`, and that `subscribe` stores your action and keeps its failure's message.
@@ -95,8 +136,8 @@ These are about the `Framer` that you call, after any calls in any order, with a
 - That subscribers take their turns in the order that they subscribed, each frame before the next.
 - That checksum.stet's definition gives Modbus's published values.
 - Which `ReadError` a failed read gives, and the fake.
-- Speed: test/large_captures.stet runs a million frames, and one of 64 MB, through the built package.
+- Speed: test/large_captures.stet runs a million frames, one of 64 MB, and long stretches, including one of 140,000 frames, through the built package. That the time grows in step with the bytes isn't proved.
 
-tests/model.tests also compares a `Framer` with a slow model of SPEC.md, over generated calls.
+tests/model.tests also compares a `Framer` with a slow model of SPEC.md and NOTES.md, over generated calls and several latencies.
 
 The ranges of a `Line`'s numbers, and the counts' overflow, are checked as the program runs, where the compiler can't prove them.
