@@ -12,8 +12,8 @@ import runs
 import ./checksum
 import ./cutting { Cutter }
 import ./framing {
-  History, as_list, frames_carry_on, size_of, stretches_hold_every_byte, is_boundary, is_count_of,
-  is_good,
+  History, as_list, frames_carry_on, is_boundary, is_count_of, is_good, size_of,
+  stretches_hold_every_byte,
 }
 import ./splitter { RawFrame, Splitter, Stretch }
 import ./subscribers { Offers, Subscribers }

@@ -5,9 +5,9 @@ part whole_frames
 import ./checksum { ends_in_its_crc }
 import ./framer { Framer }
 import ./framing {
-  History, as_frame, no_latency_cuts_nothing, as_list, frames_in, frames_of, is_piece, size_of,
-  some_way, stretch_is_in_place, way_count, stretches_hold_every_byte, has_no_silence_over,
-  is_boundary, is_stretch_of, is_splitting, is_good, silence,
+  History, as_frame, as_list, frames_in, frames_of, has_no_silence_over, is_boundary, is_good,
+  is_piece, is_splitting, is_stretch_of, no_latency_cuts_nothing, silence, size_of, some_way,
+  stretch_is_in_place, stretches_hold_every_byte, way_count,
 }
 import ./splitter { RawFrame, Stretch, TimedByte }
 import ./timing { Line, Timing }
