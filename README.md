@@ -114,7 +114,7 @@ test "an instrument that stalls loses one frame" with Source = FakeSource(line) 
 These are about the `Framer` that you call, after any calls in any order, with any times. The claims are in framer.stet, proved.stet and whole_frames.stet, and framing.stet defines their terms.
 
 - **The limits.** A character has a start bit, its data bits, a bit for any kind of parity, and its stop bits. The two limits are 1.5 and 3.5 character times, each plus the latency, in whole microseconds. Rounding never takes a silence that's within a limit to be over it, and never overlooks one that's over by a microsecond or more.
-- **No byte is lost.** Each byte that you push is in exactly one counted frame or in the open stretch, in order, and `open_size()` is the number in that stretch. A read's bytes each get its time. That includes a `finish` in the middle of a stream, and a byte whose time is before an earlier `quiet_until`. When `run` returns or fails, no byte is left in an open stretch.
+- **No byte is lost.** Each byte that you push is in exactly one counted frame or in the open stretch, in order, and `open_size()` is the number in that stretch. That includes a `finish` in the middle of a stream, and a byte whose time is before an earlier `quiet_until`. When `run` returns or fails, no byte is left in an open stretch. `push_read` pushes each of its bytes with the read's time.
 - **Where stretches end.** However the bytes are batched, a stretch ends at each silence over the frame gap, at each `finish`, at each `quiet_until` from the `deadline()` on, and nowhere else. If you only `finish` at the end, and each `quiet_until` is true, that's just at those silences.
 - **Where frames end.** A stretch is cut up exactly when it's no good as a whole and there's just one way to, as described above, and each piece has the times of its own first and last bytes. Any other stretch is one frame, which is broken exactly when it has a silence over the pause limit. With no latency, every stretch is one frame.
 - **No frame is cut in two,** however the reads fall, if every frame is sent properly and has at most 256 bytes, and your device keeps within its latency. That assumes that the sender keeps to the limits in whole microseconds, that each `quiet_until` is true, and that you only `finish`, or leave `run`, between frames. Such frames may still be joined or lost, as described above.
