@@ -140,9 +140,16 @@ internal fn run_end(timing: Timing, batch: [TimedByte], start: Size) -> Size {
   claim every i in start + 1..result { timing.gap(batch[i - 1].at, batch[i].at) is :continues }
   claim result == batch.size or timing.gap(batch[result - 1].at, batch[result].at) is not :continues
 
-  var end = start + 1
-  while end < batch.size and timing.gap(batch[end - 1].at, batch[end].at) is :continues { end += 1 }
-  end
+  // This runs for every byte, so it makes one comparison where `gap` would make two.
+  longest_step = timing.character.micros() + timing.longest_pause.micros()
+  var last_at = batch[start].at.micros()
+  for end in start + 1..batch.size {
+    at = batch[end].at.micros()
+    if at - last_at > longest_step { return end }
+    last_at = at
+  }
+
+  batch.size
 }
 
 fn add_run(timing: Timing, edit ended: List<Stretch>, edit open: Stretch?, run: [TimedByte]) {
