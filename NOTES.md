@@ -1,27 +1,30 @@
 # Notes
 
 ## Open questions
-None.
+- **Which `00` is stray?** The ticket doesn't say, and a good frame can begin with `00`, as every Modbus broadcast does. Skipping each leading `00` would lose those frames and cut them in two, against rules 4 to 6. So a `00` isn't stray if its stretch is good as a whole, or can be cut into good frames with the `00` left in. That holds even if there are two ways to cut it, and the stretch is then discarded whole. Is that what you meant?
 
 ## Rules that must always hold
-A *stretch* is the bytes between two silences of more than 3.5 character times plus the line's latency. With no latency, each stretch is one frame.
+A *stretch* is the bytes between two silences of more than 3.5 character times plus the line's latency. With no latency, each stretch is one frame, apart from a stray `00` that rule 11 skips.
 
-1. A stretch ends exactly where the line is silent for more than that, in whole microseconds, however my bytes were batched. A frame ends there, and elsewhere only where rule 4 cuts a stretch.
+1. A stretch ends exactly where the line is silent for more than that, in whole microseconds, however my bytes were batched. A frame ends there, and elsewhere only where rule 4 cuts a stretch, or after a stray `00` that rule 11 skips.
 2. Every byte that I pass in lands in exactly one frame, and that frame is counted once: as delivered, broken or failed on its checksum.
 3. I'm only handed a good frame. It has at least three bytes, a right checksum, and no silence of more than 1.5 character times plus the latency.
-4. A stretch that's good as a whole is one frame, however long. Any other is cut up only if there's exactly one way to cut all of it, at doubtful silences, into good frames of at most 256 bytes. Otherwise it's one discarded frame, and nothing is picked out of it. A silence is *doubtful* if it plus the latency exceeds 3.5 character times.
+4. A stretch that's good as a whole is one frame, however long. Any other is cut up only if there's exactly one way to cut all of it, at doubtful silences, into good frames of at most 256 bytes. Otherwise, unless rule 11 applies, it's one discarded frame, and nothing is picked out of it. A silence is *doubtful* if it plus the latency exceeds 3.5 character times.
 5. A frame that was sent properly is never thrown away, unless a latency puts it in a stretch with other bytes. Then rule 4 decides.
 6. If every frame is sent properly and has at most 256 bytes, and my device keeps within its latency, no frame is ever cut in two, however the reads fall, unless I end it myself.
 7. Each of my subscribers gets every good frame once, in arrival order.
 8. A subscriber that fails doesn't stop the others.
 9. With no latency, every answer is what it would be if the package had no latencies, and comes no slower.
 10. The time taken grows in step with the number of bytes, whatever they are.
+11. If my line has `skips_stray_zero`, a stray `00` at the start of a stretch is a frame of its own, which fails on its checksum. Rule 4 then judges the rest as if it had come alone, except that no second byte is skipped. A `00` is *stray* if its stretch is no good as a whole, and there's no way at all to cut that as rule 4 says.
+12. With that setting on and no latency, a frame that was sent properly, with one stray `00` in front of it, is delivered just as it was sent.
+13. With that setting off, as it is by default, every answer is what it would be if the package had no such setting, and comes no slower.
 
 ## Other rules
 - A silence is the time between two bytes, less the character time that the second spent on the wire.
 - Each byte of a read takes the time at which the read was handed over, so the silences inside it are negative. An empty read changes nothing.
 - A latency is from zero, the default, to one second. Any other is refused, as a baud rate of zero is.
-- Until a stretch ends, nothing in it is delivered or counted, and the open size is all of its bytes. A frame that's cut from it has the times of its own first and last bytes.
+- Until a stretch ends, nothing in it is delivered or counted, and the open size is all of its bytes, including a stray `00`. A frame that's cut from it has the times of its own first and last bytes.
 - A silence of exactly 3.5 character times plus the latency doesn't end a stretch. It's a pause that's too long, as a slightly shorter one is.
 - The character time is rounded up to a whole microsecond, and the two limits are rounded down. So a silence that's over a limit by less than a microsecond may count as within it.
 - The limits are computed at every baud rate. They aren't fixed above 19,200 baud, as Modbus advises.
@@ -32,7 +35,8 @@ A *stretch* is the bytes between two silences of more than 3.5 character times p
 - There's no longest stretch. On a line that never goes quiet, it grows until the caller finishes it.
 - A byte whose time ties with the one before it, or goes backward, has a negative silence before it. It isn't refused, since real timestamps jitter, and the checksum catches two frames that were joined that way.
 - A stretch that `finish` or `quiet_until` has ended stays ended. The next byte starts a new one, even if no silence came before it, or its time shows that the report of quiet was false.
-- A discarded stretch with a silence over the pause limit counts as broken, whether its checksum is right or wrong, and even if that silence is doubtful. The bytes after the pause belong to it too.
+- A discarded stretch with a silence over the pause limit counts as broken, whether its checksum is right or wrong, and even if that silence is doubtful. The bytes after the pause belong to it too. The silence after a skipped `00` breaks nothing, and needn't be doubtful.
+- A damaged frame that really began with `00` can't be told from one with a stray `00` in front. With `skips_stray_zero`, it counts as two frames.
 - When the source closes, or `run`'s body returns or fails, the open stretch ends as if the line had gone quiet.
 - Subscribers run one at a time, in the order that they subscribed, so a slow one delays the rest. One that fails or panics stays subscribed, and that frame isn't offered to it again. Its last failure stays in its report after it next succeeds.
 - A subscriber has no time limit, so one that's stuck holds up the others and the reading of the line.
