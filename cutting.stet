@@ -1,7 +1,11 @@
-// Finds the frames in a stretch whose silences a latency has hidden.
+// Finds the frames in a stretch whose silences a latency has hidden, or that has a stray 00 in
+// front.
 
 import ./checksum { intact_sizes, is_intact }
-import ./framing { as_frame, frames_in, frames_of, is_piece, size_of, some_way, way_count }
+import ./framing {
+  all_frames_of, as_frame, as_stretch, frames_in, frames_of, has_stray, is_piece, size_of, some_way,
+  way_count,
+}
 import ./splitter { RawFrame, Stretch, TimedByte, run_end }
 import ./timing { Timing }
 
@@ -29,43 +33,79 @@ spec fn Ways.are_right(self, timing: Timing, timed: [TimedByte], end: Int, limit
   }
 }
 
-// The bytes that aren't in a frame yet, each with its own time, which a Stretch doesn't keep. With
-// no latency no silence in a stretch can be doubtful, so it holds nothing and cuts nothing.
+// The bytes that aren't in a frame yet, each with its own time, which a Stretch doesn't keep. If no
+// stretch of the line can be cut, it holds nothing.
 internal type Cutter { pub readonly timing: Timing, pub readonly held: List<TimedByte> }
 
 internal fn Cutter.new(timing: Timing) -> Cutter { Cutter { timing, held: [] } }
 
 internal fn Cutter.hold(edit self, batch: [TimedByte]) {
   claim @timing == old @timing
-  claim if @timing.latency > 0s { @held == old @held + batch }
+  claim if @timing.may_cut() { @held == old @held + batch }
 
-  if @timing.latency > 0s { @held.extend(batch) }
+  if @timing.may_cut() { @held.extend(batch) }
 }
 
 // Returns the frames in the next stretches, good or not, and lets go of their bytes.
 internal fn Cutter.cut(edit self, take stretches: List<Stretch>) -> List<RawFrame> {
   spec all = old stretches
 
-  proved require @timing.latency == 0s or size_of(stretches) <= @held.size
+  proved require not @timing.may_cut() or size_of(stretches) <= @held.size
 
   claim @timing == old @timing
-  claim if @timing.latency > 0s {
+  claim if @timing.may_cut() {
     result == frames_in(@timing, old @held, all) and @held == (old @held)[size_of(all)..]
   } else {
     result == all
   }
 
-  if @timing.latency == 0s or stretches.is_empty() { return stretches }
+  if not @timing.may_cut() or stretches.is_empty() { return stretches }
 
   var frames = List<RawFrame>(), start = 0
   for stretch in take stretches {
     end = start + stretch.bytes.size
-    frames.append(cut_stretch(@timing, @held[start..end], stretch))
+    frames.append(find_frames(@timing, @held[start..end], stretch))
     start = end
   }
 
   @held = @held.split_off(start)
   frames
+}
+
+// Cuts off a stray 00 if there is one, and then cuts up the rest if it can.
+fn find_frames(timing: Timing, timed: [TimedByte], take stretch: Stretch) -> List<RawFrame> {
+  claim result == all_frames_of(timing, timed, old stretch)
+
+  if not starts_with_stray(timing, timed, stretch) { return cut_stretch(timing, timed, stretch) }
+
+  rest = timed[1..]
+  var frames: List<RawFrame> = [alone(timing, timed[..1])]
+  frames.append(cut_stretch(timing, rest, alone(timing, rest)))
+  frames
+}
+
+// A broadcast begins with 00 too, so that's only stray if the stretch can't be good frames with it.
+fn starts_with_stray(timing: Timing, timed: [TimedByte], stretch: Stretch) -> Bool {
+  claim result == has_stray(timing, timed, stretch)
+
+  timing.skips_stray_zero
+    and timed.size > 1
+    and timed[0].value == 0
+    and (stretch.is_broken or not is_intact(stretch.bytes))
+    and count_ways(timing, timed)[timed.size] is :no_way
+}
+
+// Returns part of a stretch as if it had come alone.
+fn alone(timing: Timing, part: [TimedByte]) -> Stretch {
+  proved require not part.is_empty()
+  claim result == as_stretch(timing, part)
+
+  Stretch {
+    bytes: part.map(byte => byte.value),
+    first_at: part[0].at,
+    last_at: part[part.size - 1].at,
+    is_broken: run_end(timing, part, 0) < part.size,
+  }
 }
 
 // A stretch stays whole unless it's no good, and there's exactly one way to cut it up.

@@ -2,7 +2,7 @@
 // to every subscriber.
 //
 // The bytes between two silences over the frame gap are a stretch. That's one frame, unless the
-// device's latency has hidden the silences between several.
+// device's latency has hidden the silences between several, or the line skips a stray 00.
 //
 // Times are Durations since any one moment, such as the start of the program or of a capture.
 
@@ -43,7 +43,7 @@ pub unique type Framer {
   // The cutter has the times of the open stretch's bytes, if it may need them.
   claim @cutter.timing == @splitter.timing
   claim 0 <= size_of(@splitter.history.ended) <= @splitter.history.stream.size
-  claim if @cutter.timing.latency > 0s {
+  claim if @cutter.timing.may_cut() {
     @cutter.held == @splitter.history.stream[size_of(@splitter.history.ended)..]
   }
 

@@ -117,6 +117,37 @@ internal spec fn frames_of(timing: Timing, timed: [TimedByte], stretch: Stretch)
   }
 }
 
+// The line skips a stray 00, and the stretch has a 00 in front of its other bytes. That may be the
+// first byte of a frame, so it's only stray if the stretch can't be good frames with it.
+internal spec fn has_stray(timing: Timing, timed: [TimedByte], stretch: Stretch) -> Bool {
+  timing.skips_stray_zero
+    and timed.size > 1
+    and timed[0].value == 0
+    and not is_good(stretch)
+    and way_count(timing, timed, timed.size, timed.size) == 0
+}
+
+// The stretch that these bytes would be if they had come alone.
+internal spec fn as_stretch(timing: Timing, timed: [TimedByte]) -> Stretch {
+  require 0 < timed.size <= 1 << 48
+
+  Stretch {
+    bytes: timed.map(byte => byte.value),
+    first_at: timed[0].at,
+    last_at: timed[timed.size - 1].at,
+    is_broken: not has_no_silence_over(timing, timed, timing.longest_pause),
+  }
+}
+
+// A stray 00 is a frame of its own, and the rest of its stretch is judged as if it had come alone.
+internal spec fn all_frames_of(timing: Timing, timed: [TimedByte], stretch: Stretch) -> [RawFrame] {
+  if has_stray(timing, timed, stretch) {
+    [as_frame(timed[..1])] + frames_of(timing, timed[1..], as_stretch(timing, timed[1..]))
+  } else {
+    frames_of(timing, timed, stretch)
+  }
+}
+
 internal spec fn size_of(frames: [RawFrame]) -> Int { frames.sum(frame => frame.bytes.size) }
 
 // The frames in stretches that lie end to end from the start of the stream.
@@ -131,7 +162,7 @@ internal spec fn frames_in(
   front = stretches[..stretches.size - 1]
   (start, end) = (size_of(front), size_of(stretches))
   if not (0 <= start <= end <= stream.size) { return [] }
-  frames_in(timing, stream, front) + frames_of(timing, stream[start..end], last)
+  frames_in(timing, stream, front) + all_frames_of(timing, stream[start..end], last)
 }
 
 // Each of the frames is counted once, under what became of it.
@@ -281,12 +312,12 @@ internal proof fn frames_carry_on(
   claim size_of(now.ended) == done + size_of(ended) and size_of(now.ended) <= now.stream.size
   claim now.frames(timing)
     == past.frames(timing)
-      + if timing.latency > 0s { frames_in(timing, now.stream[done..], ended) } else { ended }
+      + if timing.may_cut() { frames_in(timing, now.stream[done..], ended) } else { ended }
 
   stretches_hold_every_byte(timing, now.stream, now.cuts, now.ended + as_list(open))
   later_bytes_change_no_frame(timing, past.stream, now.stream, past.ended)
   frames_in_both(timing, now.stream, past.ended, ended)
-  if timing.latency == 0s {
+  if not timing.may_cut() {
     stretches = now.ended + as_list(open)
     no_latency_cuts_nothing(timing, now.stream, now.cuts, stretches, now.ended.size)
     no_latency_cuts_nothing(timing, now.stream, now.cuts, stretches, past.ended.size)

@@ -15,6 +15,7 @@ pub data Line {
   parity: Parity = :no_parity,
   stop_bits: StopBits = 1,
   latency: Latency = 0s,  // The longest that the device holds any byte before it hands it over.
+  skips_stray_zero: Bool = false,  // Whether a stray 00 at the start of a stretch is cut off.
 }
 
 // The bits that one byte takes on the wire, including its start bit.
@@ -30,12 +31,14 @@ pub fn Line.character_bits(self) -> Int {
   1 + @data_bits + Int(@parity is not :no_parity) + @stop_bits
 }
 
-// A line's times, in whole microseconds. Both limits include the latency.
+// A line's times, in whole microseconds, and its settings for framing. Both limits include the
+// latency.
 pub type Timing {
   pub readonly character: Duration,      // One character on the wire.
   pub readonly longest_pause: Duration,  // A longer silence than this breaks a frame.
   pub readonly frame_gap: Duration,      // A longer silence than this ends a stretch.
   pub readonly latency: Latency,
+  pub readonly skips_stray_zero: Bool,
 }
   claim 0s < @character <= 1m and @latency <= @longest_pause <= @frame_gap <= 1m
 
@@ -43,7 +46,7 @@ pub fn Line.timing(self) -> Timing {
   // Both sides are multiplied by the baud rate, so these compare with the exact times.
   spec exact = 1_000_000 * @character_bits()
 
-  claim result.latency == @latency
+  claim result.latency == @latency and result.skips_stray_zero == @skips_stray_zero
   claim (result.character.micros() - 1) * @baud < exact <= result.character.micros() * @baud
   claim every silence: Int {
     (silence + @latency.micros() > result.longest_pause.micros())
@@ -61,8 +64,12 @@ pub fn Line.timing(self) -> Timing {
     longest_pause: (1_500_000 * bits / @baud) * 1us + @latency,
     frame_gap: (3_500_000 * bits / @baud) * 1us + @latency,
     latency: @latency,
+    skips_stray_zero: @skips_stray_zero,
   }
 }
+
+// Whether a stretch can ever be more than one frame.
+internal fn Timing.may_cut(self) -> Bool { @latency > 0s or @skips_stray_zero }
 
 // What a silence does to the stretch before it.
 internal type Gap = continues | breaks | ends

@@ -1,0 +1,181 @@
+// A line on which a transmitter puts a stray 00 in front of its frame.
+
+import framer { Counts, FakeSource, Framer, Line, Source, TimedByte, with_checksum }
+
+// A character takes 1,146 microseconds, the pause limit is 1,718 and the frame gap is 4,010.
+const plain_line = Line { baud: 9600, parity: :even }
+const line = Line { ..plain_line, skips_stray_zero: true }
+const late_line = Line { ..line, latency: 16ms }
+
+// Good frames. The last is a broadcast, which begins with 00.
+const p: List<u8> = [0x11, 0x03, 0x00, 0x00, 0x00, 0x01, 0x86, 0x9a]
+const r: List<u8> = [0x11, 0x03, 0x02, 0x00, 0xd7, 0x39, 0xd9]
+const b: List<u8> = [0x00, 0x06, 0x00, 0x01, 0x00, 0x03, 0x99, 0xda]
+
+const zero: List<u8> = [0]
+
+// A frame's bytes, and the times of its first and last in microseconds.
+type Seen = (List<u8>, Int, Int)
+
+port Inbox {
+  add(frame: Seen)
+}
+
+shared type Frames { all: List<Seen> = [] }
+
+Frames is Inbox {
+  fn add(edit self, frame: Seen) { @all.push(frame) }
+}
+
+with Inbox = Frames {}
+
+fn subscribe(edit bus: Framer) {
+  bus.subscribe("inbox", frame => {
+    Inbox.add((frame.bytes, frame.first_at.micros(), frame.last_at.micros()))
+  })
+}
+
+fn delivered() -> List<List<u8>> { Inbox.all.map(frame => frame.0) }
+
+// Bytes with no silence between them, of which the first arrives at this time in microseconds.
+fn sent(bytes: [u8], first_at: Int = 0) -> List<TimedByte> {
+  List.filled_by(bytes.size, i => TimedByte { value: bytes[i], at: (first_at + i * 1146) * 1us })
+}
+
+fn counts_after(stream: [TimedByte], on: Line = line) -> Counts {
+  framer.run(on, (edit bus) => {
+    subscribe(edit bus)
+    bus.push(stream)
+    bus.finish()
+    bus.counts
+  })
+}
+
+// Passes in each read at its time in microseconds, and then finishes.
+fn counts_after_reads(reads: [([u8], Int)], on: Line = late_line) -> Counts {
+  framer.run(on, (edit bus) => {
+    subscribe(edit bus)
+    for (bytes, at) in reads { bus.push_read(bytes, at * 1us) }
+    bus.finish()
+    bus.counts
+  })
+}
+
+test "a stray 00 is counted, and its frame is delivered, when their stretch ends" {
+  stream = sent(zero + p)
+  cut = each(0..10)
+  framer.run(line, (edit bus) => {
+    subscribe(edit bus)
+    bus.push(stream[..cut])
+    bus.push(stream[cut..])
+    expect bus.deadline() == 14_325us
+
+    bus.quiet_until(14_324us)
+    expect bus.open_size() == 9 and bus.counts == Counts {} and Inbox.all == []
+
+    bus.quiet_until(14_325us)
+    expect bus.open_size() == 0 and bus.counts == Counts { delivered: 1, bad_checksum: 1 }
+    expect Inbox.all == [(p, 1146, 9168)]
+  })
+}
+
+test "by default, the frame is lost along with the stray 00" {
+  expect counts_after(sent(zero + p), on: plain_line) == Counts { bad_checksum: 1 }
+  expect counts_after(sent(zero) + sent(p, 5156), on: plain_line) == Counts { broken: 1 }
+  expect Inbox.all == []
+}
+
+test "the silence after a stray 00 breaks nothing" {
+  expect counts_after(sent(zero) + sent(p, 5156)) == Counts { delivered: 1, bad_checksum: 1 }
+  expect Inbox.all == [(p, 5156, 13_178)]
+}
+
+test "a damaged or broken frame after a stray 00 is counted as it would be alone" {
+  expect counts_after(sent(zero + r[..6] + [0xd8])) == Counts { bad_checksum: 2 }
+
+  paused = sent(zero + p[..3]) + sent(p[3..], 4 * 1146 + 1719)
+  expect counts_after(paused) == Counts { broken: 1, bad_checksum: 1 }
+  expect Inbox.all == []
+}
+
+test "only a 00 is skipped, and only one" {
+  expect counts_after(sent(zero)) == Counts { bad_checksum: 1 }
+  expect counts_after(sent(concat([[0xff], p]))) == Counts { bad_checksum: 1 }
+  expect counts_after(sent(zero + zero)) == Counts { bad_checksum: 2 }
+  expect counts_after(sent(zero + zero + p)) == Counts { bad_checksum: 2 }
+  expect Inbox.all == []
+
+  expect counts_after(sent(p)) == Counts { delivered: 1 } and Inbox.all == [(p, 0, 8022)]
+}
+
+test "a frame of any size is delivered after a stray 00" {
+  frame = with_checksum(List.filled(each(1, 254, 255, 1000), 0x55))
+  expect counts_after(sent(zero + frame)) == Counts { delivered: 1, bad_checksum: 1 }
+  expect counts_after_reads([(zero + frame, 0)]) == Counts { delivered: 1, bad_checksum: 1 }
+  expect delivered() == [frame, frame]
+}
+
+test "with a latency, the rest of the stretch is cut up" {
+  counts = counts_after_reads([(zero, 16_000), (p + r, 32_000)])
+  expect counts == Counts { delivered: 2, bad_checksum: 1 }
+  expect Inbox.all == [(p, 32_000, 32_000), (r, 32_000, 32_000)]
+}
+
+test "the silence after a stray 00 needn't be doubtful" {
+  counts = counts_after_reads([(zero + p, 0)], on: Line { ..line, latency: each(0s, 1ms) })
+  expect counts == Counts { delivered: 1, bad_checksum: 1 } and Inbox.all == [(p, 0, 0)]
+}
+
+test "a 00 later in a stretch isn't skipped" {
+  expect counts_after_reads([(p + zero + r, 0)]) == Counts { delivered: 2 }
+  expect delivered() == [p + zero, r]
+}
+
+test "a broadcast keeps its 00, with or without a stray one in front" {
+  on = each(line, late_line)
+  expect counts_after(sent(b), on) == Counts { delivered: 1 }
+  expect counts_after(sent(zero + b), on) == Counts { delivered: 1, bad_checksum: 1 }
+  expect Inbox.all == [(b, 0, 8022), (b, 1146, 9168)]
+}
+
+test "a broadcast keeps its 00 when it shares a stretch" {
+  expect counts_after_reads([(b + r, 0)]) == Counts { delivered: 2 }
+  expect counts_after_reads([(zero + b + r, 0)]) == Counts { delivered: 2, bad_checksum: 1 }
+  expect delivered() == [b, r, b, r]
+}
+
+test "a broadcast keeps its 00 even if the stretch would pass the checksum without it" {
+  (first, second) = (with_checksum(zero + List.filled(39, 0x55)), with_checksum([0x11, 7]))
+  bytes = first + second + r
+  expect with_checksum(bytes[1..bytes.size - 2]) == bytes[1..]
+
+  expect counts_after_reads([(bytes, 0)]) == Counts { delivered: 3 }
+  expect delivered() == [first, second, r]
+}
+
+test "no 00 is cut off good frames that can be cut in two ways" {
+  bytes = concat([b, [0x11], List.filled(25, 0x55), [0xe0, 0x94, 0xa8, 0xea, 0x11, 7, 0x4c, 0x22]])
+  for (start, end) in [(8, 36), (36, 42), (0, 38), (38, 42)] {
+    expect with_checksum(bytes[start..end - 2]) == bytes[start..end]
+  }
+
+  expect counts_after_reads([(bytes, 0)]) == Counts { bad_checksum: 1 } and Inbox.all == []
+}
+
+test "a damaged broadcast counts as two frames" {
+  expect counts_after(sent(b[..7] + [0xdb])) == Counts { bad_checksum: 2 } and Inbox.all == []
+}
+
+test "listening skips the stray 00 before each reply" with Source = FakeSource(line) {
+  for _ in 0..3 {
+    Source.send(zero)
+    Source.send(r)
+    Source.pause(10ms)
+  }
+
+  framer.run(line, (edit bus) => {
+    subscribe(edit bus)
+    bus.listen()
+    expect bus.counts == Counts { delivered: 3, bad_checksum: 3 } and delivered() == [r, r, r]
+  })
+}
