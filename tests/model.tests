@@ -38,6 +38,7 @@ Refused is Shown {
 
 type Model {
   latency: Duration = 0s,
+  skips_stray_zero: Bool = false,
   open: List<TimedByte> = [],
   counts: Counts = Counts {},
   tempers: List<Temper> = [],
@@ -85,6 +86,16 @@ fn Model.ways_to_cut(self, bytes: [TimedByte]) -> List<List<Int>> {
 
 fn Model.finish(edit self) {
   stretch = replace(edit @open, [])
+  is_all_frames = @is_good(stretch) or not @ways_to_cut(stretch).is_empty()
+  if @skips_stray_zero and stretch.first()?.value == 0 and not is_all_frames {
+    @counts.bad_checksum += 1
+    @judge(stretch[1..])
+  } else {
+    @judge(stretch)
+  }
+}
+
+fn Model.judge(edit self, stretch: [TimedByte]) {
   if stretch.is_empty() { return }
 
   if @is_good(stretch) {
@@ -189,9 +200,13 @@ fn Wire.read(edit self, spacing: Spacing, edit bus: Framer, edit model: Model) {
   for value in bytes { model.push(TimedByte { value, at: @now }) }
 }
 
-fn compare_with_model(steps: [Step], latency: Latency = 0s) -> Counts {
-  framer.run(Line { ..line, latency }, (edit bus) => {
-    var model = Model { latency }, wire = Wire { latency }
+fn compare_with_model(
+  steps: [Step],
+  latency: Latency = 0s,
+  skips_stray_zero: Bool = false,
+) -> Counts {
+  framer.run(Line { ..line, latency, skips_stray_zero }, (edit bus) => {
+    var model = Model { latency, skips_stray_zero }, wire = Wire { latency }
     for step in steps {
       match step {
         :good_frame(address) => wire.send(:shortest_end, with_checksum([address]))
@@ -261,6 +276,31 @@ test "it agrees on three frames, with any silences between them and in the secon
   ]
 
   _ = compare_with_model(steps, each(999us, 4501us))
+}
+
+// Each step may have a 00 in front of it.
+test "it agrees on a line that skips a stray 00" (noisy: List<(Spacing?, Step)>) {
+  var steps: List<Step> = [:subscribe(:fails_on_odd)]
+  for (zero, step) in noisy {
+    if zero is some(before) { steps.push(:noise(before, 0)) }
+    steps.push(step)
+  }
+
+  latency = if sim.one_of([true, false]) { 0s } else { sim.one_of(latencies) }
+  _ = compare_with_model(steps + [:push_all, :finish], latency, skips_stray_zero: true)
+}
+
+test "it agrees on a 00 and two frames, with any silences after the 00 and in the first" {
+  steps: List<Step> = [
+    :subscribe(:works),
+    :noise(:much_later, 0),
+    :paused_frame(each(Spacing.all), each(0, 2), each(Spacing.all)),
+    :paused_frame(each(:tied, :shortest_end), 3, :tied),
+    :push_all,
+    :finish,
+  ]
+
+  _ = compare_with_model(steps, each(0s, 4501us), skips_stray_zero: true)
 }
 
 test "it agrees on a long run, in which subscribers fail hundreds of times" {
