@@ -73,7 +73,7 @@ internal fn Cutter.cut(edit self, take stretches: List<Stretch>) -> List<RawFram
 }
 
 // Cuts off a stray 00 if there is one, and then cuts up the rest if it can.
-fn find_frames(timing: Timing, timed: [TimedByte], take stretch: Stretch) -> List<RawFrame> {
+inline fn find_frames(timing: Timing, timed: [TimedByte], take stretch: Stretch) -> List<RawFrame> {
   claim result == all_frames_of(timing, timed, old stretch)
 
   if not starts_with_stray(timing, timed, stretch) { return cut_stretch(timing, timed, stretch) }
@@ -92,7 +92,7 @@ fn starts_with_stray(timing: Timing, timed: [TimedByte], stretch: Stretch) -> Bo
     and timed.size > 1
     and timed[0].value == 0
     and (stretch.is_broken or not is_intact(stretch.bytes))
-    and count_ways(timing, timed)[timed.size] is :no_way
+    and (timing.latency == 0s or count_ways(timing, timed)[timed.size] is :no_way)
 }
 
 // Returns part of a stretch as if it had come alone.
@@ -112,7 +112,8 @@ fn alone(timing: Timing, part: [TimedByte]) -> Stretch {
 fn cut_stretch(timing: Timing, timed: [TimedByte], take stretch: Stretch) -> List<RawFrame> {
   claim result == frames_of(timing, timed, old stretch)
 
-  if not stretch.is_broken and is_intact(stretch.bytes) { return [stretch] }
+  // With no latency no silence in a stretch is doubtful, so there's no cut to look for.
+  if timing.latency == 0s or not stretch.is_broken and is_intact(stretch.bytes) { return [stretch] }
 
   ways = count_ways(timing, timed)
   var frames = List<RawFrame>(), end = timed.size
