@@ -13,18 +13,20 @@ Wrong is Shown {
   fn text(self) -> Text { "wrong result for {@capture}" }
 }
 
-// Sends the frame again and again, in batches of this size, to a subscriber that checks it.
-fn replay(frame: [u8], times: Int, batch_size: Int) -> Bool {
+// Sends the frame again and again, in batches of this size, to a subscriber that checks it. It may
+// have a stray 00 in front of it each time.
+fn replay(frame: [u8], times: Int, batch_size: Int, has_stray: Bool) -> Bool {
   timing = line.timing()
   size = frame.size
-  framer.run(line, (edit bus) => {
+  sent = concat([List.filled(Int(has_stray), u8(0)), frame])
+  framer.run(Line { ..line, skips_stray_zero: has_stray }, (edit bus) => {
     bus.subscribe("check", got => {
       if got.bytes.size != size { fail Wrong { capture: "a frame" } }
     })
 
     var batch = List<TimedByte>(), at = 0s
     for _ in 0..times {
-      for value in frame {
+      for value in sent {
         at += timing.character
         batch.push(TimedByte { value, at })
         if batch.size == batch_size {
@@ -38,25 +40,29 @@ fn replay(frame: [u8], times: Int, batch_size: Int) -> Bool {
 
     bus.push(batch)
     bus.finish()
-    bus.counts == Counts { delivered: times } and bus.reports()[0].handled == times
+    bus.counts == Counts { delivered: times, bad_checksum: if has_stray { times } else { 0 } }
+      and bus.reports()[0].handled == times
   })
 }
 
-fn check(capture: Str, payload_size: Size, times: Int, batch_size: Int) {
+fn check(capture: Str, payload_size: Size, times: Int, batch_size: Int, has_stray: Bool = false) {
   is_right = tasks.isolated(limits: tasks.Limits { cpu: :total(40s) }, () => {
-    replay(with_checksum(List.filled_by(payload_size, i => u8.wrap(i))), times, batch_size)
+    frame = with_checksum(List.filled_by(payload_size, i => u8.wrap(i)))
+    replay(frame, times, batch_size, has_stray)
   })
 
   if not is_right { fail Wrong { capture } }
 }
 
-// Passes in the bytes again and again as one stretch, in reads of this size.
-fn counts_of_stretch(bytes: [u8], times: Int, read_size: Int) -> Counts {
-  var stretch = List<u8>()
+// Passes in the bytes again and again as one stretch, in reads of this size. That may have a stray
+// 00 in front of it.
+fn counts_of_stretch(bytes: [u8], times: Int, read_size: Int, has_stray: Bool = false) -> Counts {
+  late_line = Line { baud: 9600, parity: :even, latency: 16ms, skips_stray_zero: has_stray }
+  var stretch = List.filled(Int(has_stray), u8(0))
   for _ in 0..times { stretch.extend(bytes) }
 
   tasks.isolated(limits: tasks.Limits { cpu: :total(40s) }, () => {
-    framer.run(Line { baud: 9600, parity: :even, latency: 16ms }, (edit bus) => {
+    framer.run(late_line, (edit bus) => {
       for read in stretch.chunks(read_size) { bus.push_read(read, 0s) }
       bus.finish()
       bus.counts
@@ -70,6 +76,11 @@ fn check_stretches() {
     if counts_of_stretch(pair, 70_000, read_size) != (Counts { delivered: 140_000 }) {
       fail Wrong { capture: "140,000 frames in reads of {read_size}" }
     }
+  }
+
+  after_stray = counts_of_stretch(pair, 70_000, 64, has_stray: true)
+  if after_stray != (Counts { delivered: 140_000, bad_checksum: 1 }) {
+    fail Wrong { capture: "140,000 frames after a stray 00" }
   }
 
   // This is the most work for each byte, since a good frame ends at each of the zeros.
@@ -86,5 +97,7 @@ fn check_stretches() {
 fn main() {
   check("a million frames", payload_size: 62, times: 1_000_000, batch_size: 4096)
   check("one 64 MB frame", payload_size: 64 << 20, times: 1, batch_size: 16)
+  check("a million strays", payload_size: 62, times: 1_000_000, batch_size: 4096, has_stray: true)
+  check("a stray and 16 MB", payload_size: 16 << 20, times: 1, batch_size: 16, has_stray: true)
   check_stretches()
 }
