@@ -3,8 +3,8 @@
 
 import ./checksum { intact_sizes, is_intact }
 import ./framing {
-  all_frames_of, as_frame, as_stretch, frames_in, frames_of, has_stray, is_piece, size_of, some_way,
-  way_count,
+  all_frames_of, are_in_place, is_stretch_of, without_doubts_there_is_no_way, as_frame, as_stretch,
+  frames_in, frames_of, has_stray, is_piece, size_of, some_way, way_count,
 }
 import ./splitter { RawFrame, Stretch, TimedByte, run_end }
 import ./timing { Timing }
@@ -50,7 +50,8 @@ internal fn Cutter.hold(edit self, batch: [TimedByte]) {
 internal fn Cutter.cut(edit self, take stretches: List<Stretch>) -> List<RawFrame> {
   spec all = old stretches
 
-  proved require not @timing.may_cut() or size_of(stretches) <= @held.size
+  proved require not @timing.may_cut()
+    or size_of(stretches) <= @held.size and are_in_place(@timing, @held, stretches)
 
   claim @timing == old @timing
   claim if @timing.may_cut() {
@@ -74,6 +75,7 @@ internal fn Cutter.cut(edit self, take stretches: List<Stretch>) -> List<RawFram
 
 // Cuts off a stray 00 if there is one, and then cuts up the rest if it can.
 inline fn find_frames(timing: Timing, timed: [TimedByte], take stretch: Stretch) -> List<RawFrame> {
+  proved require is_stretch_of(timing, timed, stretch)
   claim result == all_frames_of(timing, timed, old stretch)
 
   if not starts_with_stray(timing, timed, stretch) { return cut_stretch(timing, timed, stretch) }
@@ -86,7 +88,12 @@ inline fn find_frames(timing: Timing, timed: [TimedByte], take stretch: Stretch)
 
 // A broadcast begins with 00 too, so that's only stray if the stretch can't be good frames with it.
 fn starts_with_stray(timing: Timing, timed: [TimedByte], stretch: Stretch) -> Bool {
+  proved require is_stretch_of(timing, timed, stretch)
   claim result == has_stray(timing, timed, stretch)
+
+  proof if timing.latency == 0s {
+    without_doubts_there_is_no_way(timing, timed, stretch, timed.size)
+  }
 
   timing.skips_stray_zero
     and timed.size > 1
@@ -110,7 +117,12 @@ fn alone(timing: Timing, part: [TimedByte]) -> Stretch {
 
 // A stretch stays whole unless it's no good, and there's exactly one way to cut it up.
 fn cut_stretch(timing: Timing, timed: [TimedByte], take stretch: Stretch) -> List<RawFrame> {
+  proved require is_stretch_of(timing, timed, stretch)
   claim result == frames_of(timing, timed, old stretch)
+
+  proof if timing.latency == 0s {
+    without_doubts_there_is_no_way(timing, timed, stretch, timed.size)
+  }
 
   // With no latency no silence in a stretch is doubtful, so there's no cut to look for.
   if timing.latency == 0s or not stretch.is_broken and is_intact(stretch.bytes) { return [stretch] }

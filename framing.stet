@@ -121,7 +121,7 @@ internal spec fn frames_of(timing: Timing, timed: [TimedByte], stretch: Stretch)
 // first byte of a frame, so it's only stray if the stretch can't be good frames with it.
 internal spec fn has_stray(timing: Timing, timed: [TimedByte], stretch: Stretch) -> Bool {
   timing.skips_stray_zero
-    and timed.size > 1
+    and 1 < timed.size == stretch.bytes.size
     and timed[0].value == 0
     and not is_good(stretch)
     and way_count(timing, timed, timed.size, timed.size) == 0
@@ -163,6 +163,14 @@ internal spec fn frames_in(
   (start, end) = (size_of(front), size_of(stretches))
   if not (0 <= start <= end <= stream.size) { return [] }
   frames_in(timing, stream, front) + all_frames_of(timing, stream[start..end], last)
+}
+
+// The stretches lie end to end from the start of the stream, which may go on after them.
+internal spec fn are_in_place(timing: Timing, stream: [TimedByte], stretches: [Stretch]) -> Bool {
+  every at in 0..stretches.size {
+    (start, end) = (size_of(stretches[..at]), size_of(stretches[..at + 1]))
+    0 <= start < end <= stream.size and is_stretch_of(timing, stream[start..end], stretches[at])
+  }
 }
 
 // Each of the frames is counted once, under what became of it.
@@ -310,11 +318,13 @@ internal proof fn frames_carry_on(
   require past.stream.is_prefix_of(now.stream), done <= past.stream.size
 
   claim size_of(now.ended) == done + size_of(ended) and size_of(now.ended) <= now.stream.size
+  claim are_in_place(timing, now.stream[done..], ended)
   claim now.frames(timing)
     == past.frames(timing)
       + if timing.may_cut() { frames_in(timing, now.stream[done..], ended) } else { ended }
 
   stretches_hold_every_byte(timing, now.stream, now.cuts, now.ended + as_list(open))
+  later_stretches_are_in_place(timing, now.stream, now.cuts, past.ended, ended, as_list(open))
   later_bytes_change_no_frame(timing, past.stream, now.stream, past.ended)
   frames_in_both(timing, now.stream, past.ended, ended)
   if not timing.may_cut() {
@@ -374,7 +384,32 @@ internal proof fn stretch_is_in_place(
   if at < front.size { stretch_is_in_place(timing, rest, cuts, front, at) }
 }
 
-// With no latency, each of the first `count` stretches is one frame.
+proof fn later_stretches_are_in_place(
+  timing: Timing,
+  stream: [TimedByte],
+  cuts: [Int],
+  front: [Stretch],
+  middle: [Stretch],
+  back: [Stretch],
+) {
+  spec (stretches, done) = (front + middle + back, size_of(front))
+
+  require is_splitting(timing, stream, cuts, stretches), done <= stream.size
+
+  claim are_in_place(timing, stream[done..], middle)
+
+  prove every at in 0..middle.size {
+    (start, end) = (size_of(middle[..at]), size_of(middle[..at + 1]))
+    0 <= start < end <= stream.size - done
+      and is_stretch_of(timing, stream[done..][start..end], middle[at])
+  } by {
+    stretch_is_in_place(timing, stream, cuts, stretches, front.size + at)
+    prove stretches[..front.size + at] == front + middle[..at]
+    prove stretches[..front.size + at + 1] == front + middle[..at + 1]
+  }
+}
+
+// With no latency and no skipping, each of the first `count` stretches is one frame.
 internal proof fn no_latency_cuts_nothing(
   timing: Timing,
   stream: [TimedByte],
@@ -383,6 +418,7 @@ internal proof fn no_latency_cuts_nothing(
   count: Int,
 ) {
   require timing.latency == 0s,
+    not timing.skips_stray_zero,
     is_splitting(timing, stream, cuts, stretches),
     0 <= count <= stretches.size
   claim frames_in(timing, stream, stretches[..count]) == stretches[..count]
@@ -395,7 +431,8 @@ internal proof fn no_latency_cuts_nothing(
   }
 }
 
-proof fn without_doubts_there_is_no_way(
+// With no latency, there's no way to cut up a stretch that's no good as a whole.
+internal proof fn without_doubts_there_is_no_way(
   timing: Timing,
   timed: [TimedByte],
   stretch: Stretch,

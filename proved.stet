@@ -5,9 +5,10 @@ part whole_frames
 import ./checksum { ends_in_its_crc }
 import ./framer { Framer }
 import ./framing {
-  History, as_frame, as_list, frames_in, frames_of, has_no_silence_over, is_boundary, is_good,
-  is_piece, is_splitting, is_stretch_of, no_latency_cuts_nothing, silence, size_of, some_way,
-  stretch_is_in_place, stretches_hold_every_byte, way_count,
+  History, all_frames_of, as_stretch, has_stray, as_frame, as_list, frames_in, frames_of,
+  has_no_silence_over, is_boundary, is_good, is_piece, is_splitting, is_stretch_of,
+  no_latency_cuts_nothing, silence, size_of, some_way, stretch_is_in_place,
+  stretches_hold_every_byte, way_count,
 }
 import ./splitter { RawFrame, Stretch, TimedByte }
 import ./timing { Line, Timing }
@@ -49,6 +50,7 @@ proof fn cutting_keeps_the_stretches(
     stretch_is_in_place(timing, stream, cuts, stretches, count - 1)
     timed = stream[size_of(stretches[..count - 1])..size_of(stretches[..count])]
     a_way_holds_every_byte(timing, timed, timed.size, timed.size)
+    a_way_holds_every_byte(timing, timed[1..], timed.size - 1, timed.size - 1)
   }
 }
 
@@ -159,11 +161,11 @@ proof fn such_bytes_are_a_stretch(
   }
 }
 
-// With no latency, nothing is ever cut from a stretch.
+// With no latency, nothing is ever cut from a stretch unless the line skips a stray 00.
 pub proof fn with_no_latency_a_stretch_is_one_frame(bus: Framer) {
   spec past = bus.history()
 
-  require bus.timing().latency == 0s
+  require bus.timing().latency == 0s, not bus.timing().skips_stray_zero
 
   claim bus.frames() == past.ended
 

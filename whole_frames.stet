@@ -122,7 +122,7 @@ proof fn stretches_are_cut_between_frames(
     a_way_holds_every_byte(timing, timed, timed.size, timed.size)
     (earlier, added) = (
       frames_in(timing, stream, stretches[..count - 1]),
-      frames_of(timing, timed, stretches[count - 1]),
+      all_frames_of(timing, timed, stretches[count - 1]),
     )
     both_are_whole(timing, wire, 0, earlier, added)
   }
