@@ -132,6 +132,25 @@ proof fn damage_changes_the_crc(bytes: [u8], at: Int, byte: u8) {
   )
 }
 
+// A good frame never passes with a 00 in front of it.
+pub proof fn a_zero_in_front_is_caught(bytes: [u8]) {
+  require bytes.size > 0, bytes[0] == 0, ends_in_its_crc(bytes[1..])
+  claim not ends_in_its_crc(bytes)
+
+  a_zero_in_front_changes_the_crc(bytes[..bytes.size - 2])
+}
+
+proof fn a_zero_in_front_changes_the_crc(bytes: [u8]) {
+  require bytes.size > 0, bytes[0] == 0
+  claim modbus_crc(bytes) != modbus_crc(bytes[1..])
+
+  if bytes.size > 1 {
+    (front, last) = (bytes[..bytes.size - 1], bytes[bytes.size - 1])
+    a_zero_in_front_changes_the_crc(front)
+    a_step_keeps_a_difference(modbus_crc(front), last, modbus_crc(front[1..]), last)
+  }
+}
+
 proof fn a_step_keeps_a_difference(a: u32, x: u8, b: u32, y: u8) {
   require a <= 0xffff, b <= 0xffff, (a == b) != (x == y)
   claim add_byte(a, x) != add_byte(b, y) by bits

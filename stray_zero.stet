@@ -1,0 +1,158 @@
+// What skipping a stray 00 does, and the harm that it mustn't do. `frames_of` is what becomes of a
+// stretch with nothing skipped, which `the_only_way_is_taken` and `no_guess_is_made` describe.
+
+part of proved
+
+// With no latency, a frame that was sent properly is delivered as it was sent, though there's a 00
+// in front of it at `start`. The silence after the 00 may be anything up to the frame gap.
+pub proof fn a_frame_after_a_stray_zero_is_delivered(bus: Framer, start: Int, end: Int) {
+  spec (timing, past) = (bus.timing(), bus.history())
+  spec sent = past.stream[start + 1..end]
+
+  require timing.skips_stray_zero, timing.latency == 0s
+  require stands_alone(timing, past.stream, past.cuts, start, end), past.stream[start].value == 0
+  require end < past.stream.size or bus.open() is none
+  require has_no_silence_over(timing, sent, timing.longest_pause)
+  require ends_in_its_crc(sent.map(byte => byte.value))
+
+  claim any frame in bus.frames().filter(is_good) { is_stretch_of(timing, sent, frame) }
+
+  stretches = past.ended + as_list(bus.open())
+  at = position_of_stretch(past.stream.size, stretches, end)
+  timed = past.stream[start..end]
+  such_bytes_are_a_stretch(timing, past.stream, past.cuts, stretches, start, end)
+  a_stretch_ends_at_its_position(timing, past.stream, past.cuts, stretches, start, end)
+
+  // The 00 spoils the checksum, so it's never taken for the first byte of a longer frame.
+  a_zero_in_front_is_caught(timed.map(byte => byte.value))
+  without_doubts_there_is_no_way(timing, timed, stretches[at], timed.size)
+  prove timed[1..] == sent and has_stray(timing, timed, stretches[at])
+
+  found = as_stretch(timing, sent)
+  prove is_good(found) and all_frames_of(timing, timed, stretches[at]).has(found)
+  a_stretchs_frame_is_counted(timing, past.stream, past.cuts, stretches, past.ended.size, at, found)
+  prove stretches[..past.ended.size] == past.ended
+  prove bus.frames().has(found)
+}
+
+// Skipping changes nothing unless the setting is on, the stretch begins with 00, and it would have
+// been discarded whole with no way at all to cut it up. So it never costs a frame.
+pub proof fn only_a_stray_zero_is_skipped(
+  timing: Timing,
+  timed: [TimedByte],
+  stretch: Stretch,
+  way: [RawFrame],
+) {
+  require all_frames_of(timing, timed, stretch) != frames_of(timing, timed, stretch)
+
+  claim timing.skips_stray_zero and timed[0].value == 0
+  claim frames_of(timing, timed, stretch) == [stretch] and not is_good(stretch)
+  claim not is_way(timing, timed, timed.size, way)
+
+  if is_way(timing, timed, timed.size, way) { each_way_is_counted(timing, timed, timed.size, way) }
+}
+
+// If the setting is on, a 00 in front of a stretch that's no good is cut off, unless there's a way
+// to cut the stretch with it. It fails on its checksum, and the rest is judged as a stretch of its
+// own.
+pub proof fn every_stray_zero_is_skipped(timing: Timing, timed: [TimedByte], stretch: Stretch) {
+  spec (size, frames) = (timed.size, all_frames_of(timing, timed, stretch))
+
+  require timing.skips_stray_zero, is_stretch_of(timing, timed, stretch)
+  require size > 1, timed[0].value == 0, not is_good(stretch)
+
+  claim if not is_way(timing, timed, size, some_way(timing, timed, size, size)) {
+    rest = as_stretch(timing, timed[1..])
+    frames.size > 1
+      and frames[0].bytes == [0]
+      and not frames[0].is_broken
+      and not is_good(frames[0])
+      and is_stretch_of(timing, timed[1..], rest)
+      and frames[1..] == frames_of(timing, timed[1..], rest)
+  }
+
+  counted_ways_are_real(timing, timed, size, size)
+  counted_ways_are_real(timing, timed[1..], size - 1, size - 1)
+}
+
+// With no latency, the only place where a frame can end inside a stretch is after a stray 00.
+pub proof fn with_no_latency_only_a_stray_zero_is_cut_off(
+  timing: Timing,
+  timed: [TimedByte],
+  stretch: Stretch,
+) {
+  spec frames = all_frames_of(timing, timed, stretch)
+
+  require timing.latency == 0s, is_stretch_of(timing, timed, stretch)
+
+  claim frames == [stretch]
+    or frames.size == 2 and frames[0].bytes == [0] and is_stretch_of(timing, timed[1..], frames[1])
+
+  without_doubts_there_is_no_way(timing, timed, stretch, timed.size)
+  if timed.size > 1 {
+    without_doubts_there_is_no_way(
+      timing,
+      timed[1..],
+      as_stretch(timing, timed[1..]),
+      timed.size - 1,
+    )
+  }
+}
+
+// The rest of this file is lemmas.
+
+proof fn a_stretch_ends_at_its_position(
+  timing: Timing,
+  stream: [TimedByte],
+  cuts: [Int],
+  stretches: [Stretch],
+  start: Int,
+  end: Int,
+) {
+  spec at = position_of_stretch(stream.size, stretches, end)
+
+  require is_splitting(timing, stream, cuts, stretches),
+    stands_alone(timing, stream, cuts, start, end)
+
+  claim 0 <= at < stretches.size
+    and size_of(stretches[..at]) == start
+    and size_of(stretches[..at + 1]) == end
+
+  such_bytes_are_a_stretch(timing, stream, cuts, stretches, start, end)
+  stretches_hold_every_byte(timing, stream, cuts, stretches)
+  last_start = stream.size - stretches[stretches.size - 1].bytes.size
+  if end <= last_start {
+    a_stretch_ends_at_its_position(
+      timing,
+      stream[..last_start],
+      cuts,
+      stretches[..stretches.size - 1],
+      start,
+      end,
+    )
+  }
+}
+
+// A frame in one of the first `count` stretches is among the frames of them all.
+proof fn a_stretchs_frame_is_counted(
+  timing: Timing,
+  stream: [TimedByte],
+  cuts: [Int],
+  stretches: [Stretch],
+  count: Int,
+  at: Int,
+  frame: RawFrame,
+) {
+  spec (start, end) = (size_of(stretches[..at]), size_of(stretches[..at + 1]))
+
+  require is_splitting(timing, stream, cuts, stretches), 0 <= at < count <= stretches.size
+  require 0 <= start <= end <= stream.size,
+    all_frames_of(timing, stream[start..end], stretches[at]).has(frame)
+
+  claim frames_in(timing, stream, stretches[..count]).has(frame)
+
+  stretch_is_in_place(timing, stream, cuts, stretches, count - 1)
+  if at < count - 1 {
+    a_stretchs_frame_is_counted(timing, stream, cuts, stretches, count - 1, at, frame)
+  }
+}
