@@ -323,7 +323,6 @@ internal proof fn frames_carry_on(
     == past.frames(timing)
       + if timing.may_cut() { frames_in(timing, now.stream[done..], ended) } else { ended }
 
-  stretches_hold_every_byte(timing, now.stream, now.cuts, now.ended + as_list(open))
   later_stretches_are_in_place(timing, now.stream, now.cuts, past.ended, ended, as_list(open))
   later_bytes_change_no_frame(timing, past.stream, now.stream, past.ended)
   frames_in_both(timing, now.stream, past.ended, ended)
@@ -404,8 +403,6 @@ proof fn later_stretches_are_in_place(
       and is_stretch_of(timing, stream[done..][start..end], middle[at])
   } by {
     stretch_is_in_place(timing, stream, cuts, stretches, front.size + at)
-    prove stretches[..front.size + at] == front + middle[..at]
-    prove stretches[..front.size + at + 1] == front + middle[..at + 1]
   }
 }
 

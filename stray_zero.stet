@@ -88,6 +88,7 @@ pub proof fn with_no_latency_only_a_stray_zero_is_cut_off(
   claim frames == [stretch]
     or frames.size == 2 and frames[0].bytes == [0] and is_stretch_of(timing, timed[1..], frames[1])
 
+  // Neither the stretch nor its rest has a doubtful silence to be cut at.
   without_doubts_there_is_no_way(timing, timed, stretch, timed.size)
   if timed.size > 1 {
     without_doubts_there_is_no_way(
@@ -118,7 +119,6 @@ proof fn a_stretch_ends_at_its_position(
     and size_of(stretches[..at]) == start
     and size_of(stretches[..at + 1]) == end
 
-  such_bytes_are_a_stretch(timing, stream, cuts, stretches, start, end)
   stretches_hold_every_byte(timing, stream, cuts, stretches)
   last_start = stream.size - stretches[stretches.size - 1].bytes.size
   if end <= last_start {
