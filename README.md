@@ -1,5 +1,5 @@
 # framer
-A Stet package for serial lines whose frames have no length field and no delimiter, as in Modbus RTU. You pass in bytes with their arrival times. It ends a frame wherever the line was silent for more than 3.5 character times, checks the frame's last two bytes (Modbus's CRC-16), and hands each good frame to your subscribers. A frame with a pause of more than 1.5 character times in it is discarded, and counted as broken. If your device holds bytes back, give the line a latency, which widens both limits and lets the package cut apart frames that came together.
+A Stet package for serial lines whose frames have no length field and no delimiter, as in Modbus RTU. You pass in bytes with their arrival times. It ends a frame wherever the line was silent for more than 3.5 character times, checks the frame's last two bytes (Modbus's CRC-16), and hands each good frame to your subscribers. A frame with a pause of more than 1.5 character times in it is discarded, and counted as broken. If your device holds bytes back, give the line a latency, which widens both limits and lets the package cut apart frames that came together. If a transmitter puts a stray `00` in front of its frames, the line can [skip it](#a-stray-00-in-front-of-a-frame).
 
 ## Using it
 Add it with `stet add DIR field/framer`, and write `may use tasks` under its entry in your package.stet. It needs that to contain a subscriber's panic.
@@ -25,11 +25,11 @@ fn main() {
 ```
 A byte's time is when its last bit arrived, as a Duration since any one moment, such as `Clock.monotonic() - start`. Bytes with no silence between them arrive one character time apart, so a silence is the time between two arrivals less one character time. The frames are only as good as these times: a USB adapter that holds bytes back for some milliseconds can hide real silences and invent others. For such a device, see [below](#a-device-that-holds-bytes-back).
 
-A *stretch* is the bytes between two silences over the frame gap. With no latency, that's one frame.
+A *stretch* is the bytes between two silences over the frame gap. With no latency, that's one frame, apart from a stray `00` that's skipped.
 
 | Call | What it does |
 |-|-|
-| `framer.run(line, body)` | Lends `body` a framer, and calls `finish()` when `body` returns or fails. To see the last frames in `counts` and `reports()`, call `finish()` yourself first. A `Line` has `baud`, `data_bits`, `parity` and `stop_bits`, and is 8N1 by default. Its `latency` is from `0s`, the default, to `1s`. The checksum needs all 8 data bits. |
+| `framer.run(line, body)` | Lends `body` a framer, and calls `finish()` when `body` returns or fails. To see the last frames in `counts` and `reports()`, call `finish()` yourself first. A `Line` has `baud`, `data_bits`, `parity` and `stop_bits`, and is 8N1 by default. Its `latency` is from `0s`, the default, to `1s`, and `skips_stray_zero` is off by default. The checksum needs all 8 data bits. |
 | `subscribe(name, action)` | Runs `action` on each good frame. It may use ports, wait, fail or panic. A frame has `payload()`, `bytes`, `first_at` and `last_at`. |
 | `push(batch)` | Takes any number of timed bytes. The last stretch stays open, since more of it may come. |
 | `push_read(bytes, at)` | Takes one read, and gives each byte the time at which that was handed over. |
@@ -68,7 +68,7 @@ The pause limit, the frame gap and the `deadline()` each grow by the latency, an
 
 1. If it's good as a whole, it's delivered as one frame, however long.
 2. Otherwise, if there's exactly one way to cut all of it, at doubtful silences, into good frames of at most 256 bytes, those are delivered in order.
-3. Otherwise it's one discarded frame. That's broken if it has a silence over the wider pause limit, and else it has failed on its checksum.
+3. Otherwise it's one discarded frame, unless a stray `00` is skipped. That's broken if it has a silence over the wider pause limit, and else it has failed on its checksum.
 
 ### Choosing a latency
 Count from a byte's last bit to the moment that you take its read's time. That includes the driver, and any wait for your program to run.
@@ -84,6 +84,32 @@ With too small a latency, frames are still broken or cut in two, and lost. Choos
 - **A line that's never quiet for long enough delivers nothing until it is.** It takes a silence of over 3.5 character times plus the latency, between reads, so every frame comes later too. Calling `finish()` in the middle of a frame loses that whole stretch.
 - **Joined frames can pass the checksum by chance,** and are then delivered as one. With this CRC that depends only on their sizes, so a pattern of traffic that does it once will do it again. **A stray `00` after a good frame always passes,** and is delivered as part of it. So check that a payload has the size that you expect.
 - A stretch takes about 25 bytes of memory for each of its own while it's cut up, and each byte is looked at up to 256 times.
+
+## A stray 00 in front of a frame
+On an RS-485 line with weak biasing, a transmitter that switches on can put a `00` on the wire just before its frame, and the two are discarded together. Turn on `skips_stray_zero` if an instrument's frames keep failing their checksums or breaking, and a capture shows one `00` in front of them. Otherwise leave it off. Proper biasing is the real cure.
+
+```stet
+import field/framer { Line }
+
+fn main() {
+  framer.run(Line { baud: 9600, parity: :even, skips_stray_zero: true }, (edit bus) => {
+    bus.push_read(concat([[0], framer.with_checksum([17, 3, 2, 0, 215])]), at: 0s)
+    bus.finish()
+    Console.print("{bus.counts}")  // One frame is delivered, and the 00 fails on its checksum.
+  })
+}
+```
+A stray `00` at the start of a stretch is then a frame of its own. It counts in `bad_checksum`, so you still see the noise. The rest is judged as if it had come alone, with or without a latency, and the silence after the `00` breaks nothing. Stretches end where they did, and `open_size()` includes the `00` until then.
+
+A good frame can begin with `00` too, as a Modbus broadcast does. So a `00` is only *stray* if its stretch is no good as a whole, and there's no way at all to cut that into good frames with the `00` left in. A broadcast is still delivered, with or without a stray `00` in front, but a damaged one counts as two frames.
+
+With the setting on, the framer keeps each open byte's time, as it does with a latency. That takes about 12 bytes of memory for each byte of a stretch. With a latency too, a stretch that begins with `00` may be searched for cuts twice.
+
+### What it doesn't cure
+- **Any other noise in front of a frame,** such as `ff`, or a second `00`. The frame is lost.
+- **Noise inside a frame or after it.** A `00` just after a good frame is still delivered as part of it.
+- **A `00` that doesn't start a stretch.** With no latency, one that comes within the frame gap of the frame before joins the two, and both are lost. With a latency, a reply often shares a stretch with its request. Its `00` is then delivered on the end of the request, or the whole stretch is lost if the silence before the `00` is over the wider pause limit.
+- **A `00` that passes the checksum by chance,** along with frames that a latency has joined to it. That looks like a broadcast, and is delivered as one. It can't happen with one frame and no latency.
 
 ## A live line, and your tests
 The package opens no device. Provide its `Source` port for yours: `read(deadline)` returns `:bytes(batch)`, `:quiet(now)` if the deadline passes first, `:closed` or `:failed(reason)`. Nothing calls `read` while a subscriber runs, so take each byte's time as it arrives, and not as it's read. If your device hands over several bytes at once, give each the time of that read, as in `bytes.map(value => TimedByte { value, at })`. To look at `reports()` or `open_size()` on a line that stays open, write `while bus.poll() { … }` in place of `listen`.
@@ -111,13 +137,14 @@ test "an instrument that stalls loses one frame" with Source = FakeSource(line) 
 ```
 
 ## What's proved
-These are about the `Framer` that you call, after any calls in any order, with any times. The claims are in framer.stet, proved.stet and whole_frames.stet, and framing.stet defines their terms.
+These are about the `Framer` that you call, after any calls in any order, with any times. The claims are in framer.stet, proved.stet, whole_frames.stet and stray_zero.stet, and framing.stet defines their terms.
 
 - **The limits.** A character has a start bit, its data bits, a bit for any kind of parity, and its stop bits. The two limits are 1.5 and 3.5 character times, each plus the latency, in whole microseconds. Rounding never takes a silence that's within a limit to be over it, and never overlooks one that's over by a microsecond or more.
 - **No byte is lost.** Each byte that you push is in exactly one counted frame or in the open stretch, in order, and `open_size()` is the number in that stretch. That includes a `finish` in the middle of a stream, and a byte whose time is before an earlier `quiet_until`. When `run` returns or fails, no byte is left in an open stretch. `push_read` pushes each of its bytes with the read's time.
 - **Where stretches end.** However the bytes are batched, a stretch ends at each silence over the frame gap, at each `finish`, at each `quiet_until` from the `deadline()` on, and nowhere else. If you only `finish` at the end, and each `quiet_until` is true, that's just at those silences.
-- **Where frames end.** A stretch is cut up exactly when it's no good as a whole and there's just one way to, as described above, and each piece has the times of its own first and last bytes. Any other stretch is one frame, which is broken exactly when it has a silence over the pause limit. With no latency, every stretch is one frame.
-- **No frame is cut in two,** however the reads fall, if every frame is sent properly and has at most 256 bytes, and your device keeps within its latency. That assumes that the sender keeps to the limits in whole microseconds, that each `quiet_until` is true, and that you only `finish`, or leave `run`, between frames. Such frames may still be joined or lost, as described above.
+- **Where frames end.** Once any stray `00` is skipped, a stretch is cut up exactly when it's no good as a whole and there's just one way to, as described above, and each piece has the times of its own first and last bytes. Any other stretch is one frame, which is broken exactly when it has a silence over the pause limit. With no latency, every stretch is one frame, or a skipped `00` and one frame.
+- **A stray `00`** is skipped exactly when the setting is on, and it's the first of several bytes in a stretch that's no good as a whole and has no way to be cut up. So skipping never costs a frame that would have been delivered. The `00` fails on its checksum, and the rest is judged as a stretch of its own, with nothing more skipped. With the setting on and no latency, a good frame with one `00` in front is delivered with its own bytes and times, if the two are a stretch.
+- **No frame is cut in two,** however the reads fall and with `skips_stray_zero` on or off, if every frame is sent properly and has at most 256 bytes, and your device keeps within its latency. That assumes that the sender keeps to the limits in whole microseconds, that each `quiet_until` is true, and that you only `finish`, or leave `run`, between frames. Such frames may still be joined or lost, as described above.
 - **The counts.** Each frame that has ended is counted once: as broken, or else as failing its checksum, or else as delivered. A good one between two silences over the frame gap is delivered once it has ended, unless your own call cut it up.
 - **The checksum** is Modbus's CRC-16, as checksum.stet defines it a bit at a time. Any payload of a byte or more passes after `with_checksum`, and damage to any one byte of a good frame fails.
 - **Delivery.** Each subscriber is offered exactly the good frames that ended after it subscribed, each once and in order, however often it or any other has failed. Its report counts each offer as handled or failed, and has the last failure.
@@ -136,8 +163,8 @@ These are about the `Framer` that you call, after any calls in any order, with a
 - That subscribers take their turns in the order that they subscribed, each frame before the next.
 - That checksum.stet's definition gives Modbus's published values.
 - Which `ReadError` a failed read gives, and the fake.
-- Speed: test/large_captures.stet runs a million frames, one of 64 MB, and long stretches, including one of 140,000 frames, through the built package. That the time grows in step with the bytes isn't proved.
+- Speed: test/large_captures.stet runs a million frames, one of 64 MB, and long stretches, including one of 140,000 frames, through the built package, and the like with stray `00`s. That the time grows in step with the bytes isn't proved.
 
-tests/model.tests also compares a `Framer` with a slow model of SPEC.md and NOTES.md, over generated calls and several latencies.
+tests/model.tests also compares a `Framer` with a slow model of SPEC.md and NOTES.md, over generated calls and several latencies, with `skips_stray_zero` on and off.
 
 The ranges of a `Line`'s numbers, and the counts' overflow, are checked as the program runs, where the compiler can't prove them.

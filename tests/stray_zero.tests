@@ -128,6 +128,7 @@ test "the silence after a stray 00 needn't be doubtful" {
 
 test "a 00 later in a stretch isn't skipped" {
   expect counts_after_reads([(p + zero + r, 0)]) == Counts { delivered: 2 }
+  expect counts_after_reads([(p, 0), (zero + r, 20_000)]) == Counts { broken: 1 }
   expect delivered() == [p + zero, r]
 }
 
@@ -160,6 +161,16 @@ test "no 00 is cut off good frames that can be cut in two ways" {
   }
 
   expect counts_after_reads([(bytes, 0)]) == Counts { bad_checksum: 1 } and Inbox.all == []
+}
+
+test "a 00 that passes the checksum with the frames joined to it is taken for a broadcast's" {
+  bytes = concat([zero, with_checksum(List.filled(39, 0x55)), with_checksum([0x11, 7]), r])
+  expect counts_after_reads([(bytes, 0)]) == Counts { delivered: 1 } and delivered() == [bytes]
+}
+
+test "a 00 that comes too soon after one frame joins it to the next" {
+  stream = sent(p) + sent(zero + r, 8 * 1146 + 4010)
+  expect counts_after(stream) == Counts { broken: 1 } and Inbox.all == []
 }
 
 test "a damaged broadcast counts as two frames" {
