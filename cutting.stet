@@ -3,8 +3,8 @@
 
 import ./checksum { intact_sizes, is_intact }
 import ./framing {
-  all_frames_of, are_in_place, is_stretch_of, without_doubts_there_is_no_way, as_frame, as_stretch,
-  frames_in, frames_of, has_stray, is_piece, size_of, some_way, way_count,
+  all_frames_of, are_in_place, as_frame, as_stretch, frames_in, frames_of, has_stray, is_piece,
+  is_stretch_of, size_of, some_way, way_count, without_doubts_there_is_no_way,
 }
 import ./splitter { RawFrame, Stretch, TimedByte, run_end }
 import ./timing { Timing }

@@ -5,10 +5,10 @@ part stray_zero, whole_frames
 import ./checksum { a_zero_in_front_is_caught, ends_in_its_crc }
 import ./framer { Framer }
 import ./framing {
-  History, all_frames_of, as_stretch, has_stray, as_frame, as_list, frames_in, frames_of,
-  has_no_silence_over, is_boundary, is_good, is_piece, is_splitting, is_stretch_of,
-  no_latency_cuts_nothing, silence, size_of, some_way, stretch_is_in_place,
-  stretches_hold_every_byte, way_count, without_doubts_there_is_no_way,
+  History, all_frames_of, as_frame, as_list, as_stretch, frames_in, frames_of, has_no_silence_over,
+  has_stray, is_boundary, is_good, is_piece, is_splitting, is_stretch_of, no_latency_cuts_nothing,
+  silence, size_of, some_way, stretch_is_in_place, stretches_hold_every_byte, way_count,
+  without_doubts_there_is_no_way,
 }
 import ./splitter { RawFrame, Stretch, TimedByte }
 import ./timing { Line, Timing }
