@@ -142,16 +142,21 @@ These are about the `Framer` that you call, after any calls in any order, with a
 - **The limits.** A character has a start bit, its data bits, a bit for any kind of parity, and its stop bits. The two limits are 1.5 and 3.5 character times, each plus the latency, in whole microseconds. Rounding never takes a silence that's within a limit to be over it, and never overlooks one that's over by a microsecond or more.
 - **No byte is lost.** Each byte that you push is in exactly one counted frame or in the open stretch, in order, and `open_size()` is the number in that stretch. That includes a `finish` in the middle of a stream, and a byte whose time is before an earlier `quiet_until`. When `run` returns or fails, no byte is left in an open stretch. `push_read` pushes each of its bytes with the read's time.
 - **Where stretches end.** However the bytes are batched, a stretch ends at each silence over the frame gap, at each `finish`, at each `quiet_until` from the `deadline()` on, and nowhere else. If you only `finish` at the end, and each `quiet_until` is true, that's just at those silences.
-- **Where frames end.** Once any stray `00` is skipped, a stretch is cut up exactly when it's no good as a whole and there's just one way to, as described above, and each piece has the times of its own first and last bytes. Any other stretch is one frame, which is broken exactly when it has a silence over the pause limit. With no latency, every stretch is one frame, or a skipped `00` and one frame.
+- **Where frames end.** A stretch that's no good as a whole is cut up if there's exactly one way to cut it into good frames, as [described above](#a-device-that-holds-bytes-back). Each has the times of its own first and last bytes. Unless a stray `00` is skipped, any other stretch is one frame, which is broken exactly when it has a silence over the pause limit. With no latency, nothing but a stray `00` is ever cut off.
 - **A stray `00`** is skipped exactly when the setting is on, and it's the first of several bytes in a stretch that's no good as a whole and has no way to be cut up. So skipping never costs a frame that would have been delivered. The `00` fails on its checksum, and the rest is judged as a stretch of its own, with nothing more skipped. With the setting on and no latency, a good frame with one `00` in front is delivered with its own bytes and times, if the two are a stretch.
-- **No frame is cut in two,** however the reads fall and with `skips_stray_zero` on or off, if every frame is sent properly and has at most 256 bytes, and your device keeps within its latency. That assumes that the sender keeps to the limits in whole microseconds, that each `quiet_until` is true, and that you only `finish`, or leave `run`, between frames. Such frames may still be joined or lost, as described above.
+- **On a line with no noise, no frame is cut in two,** however the reads fall, and with `skips_stray_zero` on or off. A stray `00` counts as noise here. The proof needs all of these:
+  - Every byte belongs to a frame of at most 256 bytes with a right checksum, and senders keep to the limits in whole microseconds.
+  - Your device keeps within its latency.
+  - Each `quiet_until` is true, and you only `finish`, or leave `run`, between frames.
 - **The counts.** Each frame that has ended is counted once: as broken, or else as failing its checksum, or else as delivered. A good one between two silences over the frame gap is delivered once it has ended, unless your own call cut it up.
-- **The checksum** is Modbus's CRC-16, as checksum.stet defines it a bit at a time. Any payload of a byte or more passes after `with_checksum`, and damage to any one byte of a good frame fails.
+- **The checksum** is Modbus's CRC-16, as checksum.stet defines it a bit at a time. Any payload of a byte or more passes after `with_checksum`, and a good frame with any one byte damaged no longer passes as a whole.
 - **Delivery.** Each subscriber is offered exactly the good frames that ended after it subscribed, each once and in order, however often it or any other has failed. Its report counts each offer as handled or failed, and has the last failure.
 - **Reading a `Source`.** `poll` and `listen` push every byte that they read, in order. They only call `finish` when it closes and `quiet_until` when it reports quiet, and only fail when a read does. `poll` reads once, with the current `deadline()`, and a failed read leaves the open stretch and the counts as they were.
 - The scan that takes a gap-free run at a time gives the same stretches as a byte-by-byte framer.
 
 ### Where the proofs stop
+- **They don't say that a delivered frame is one that was sent,** only that it's good. A `00` after a frame passes as part of it, and a frame that has lost a last `00` passes too. With a latency, frames can be delivered joined, and noise can, rarely, get one cut into parts that pass. With `skips_stray_zero`, a damaged broadcast can, rarely, pass without its `00`. So check that a payload has the size and form that you expect.
+- **They don't say that frames which share a stretch are delivered,** even with no noise. With a latency, some patterns of frame sizes give a second way to cut the stretch, whatever the frames hold, and it's then discarded. That happens to seven or more Modbus polls of four registers and their replies, sent 5 ms apart on a line with a latency of `20ms`.
 - They're about calls that return or fail. They don't say that a call ends, so a subscriber that never returns holds up all the rest.
 - An offer is one isolated call of the stored action, which either gives the action's answer or is stopped and counts as a failure. That the call does start, even in a canceled task, is only tested.
 - They take std's claims as given, including those on its CRC tables. They're proved with this package's own subscribers and sources, so to rely on one in a proof of yours, put a claim on your function that makes the calls.
