@@ -22,3 +22,23 @@ Each of these follows from a rule in a ticket or NOTES.md, but could hurt a user
    - `11 03 0a 00 01 00 45 12 03 00 04 00 05 c5 c2`, with `c5` damaged to `e1`. It delivers the first 8 bytes and then the last 7. With no latency it's discarded.
 5. **With a latency, some sizes are always joined.** P, any frame of 112 bytes, P and R in one read are delivered as one frame. So are a stray `00`, any reply of 46 registers (97 bytes), P and R, even with `skips_stray_zero`.
 6. **On any line, a last `00` can be added or dropped unseen.** P and then `00` is delivered with a longer payload. `11 03 02 00 f4 78 00` without its last byte is delivered with a shorter one.
+
+## 2027-01-07, at 6ddcff6
+**No bug found.** I looked where the review above didn't. Its six gaps stand, and there are three more below.
+
+### What I tried
+All of it went through a separate program that had added the package.
+- "No slower" (rules 9 and 13), against the versions before the latency and before the stray `00`, on ten mixes of frame size, batch size and subscribers. The best times were from 23% faster to 9% slower, and no more than 6% slower than the first version.
+- A live `Source` on a pipe, in real time, with reads every 16 ms, stray `00`s and a subscriber that always panics. All 240 frames came out as sent when the pipe closed, on a SIGTERM, and with `listen` interrupted 4,000 times. Bytes that a source returns after the task's deadline are kept.
+- Subscribers that write real files, panic while they hold a file's lock, set their own time limits, cancel their siblings, go over the caller's memory limit, or outlive the locals that they captured. None stopped the next. One that spins under the caller's CPU limit ends the whole call. The compiler refuses a subscriber that would outlive its provider, and a swap of two framers.
+- Three lines at once, a release of the importing program, and a JavaScript build of it.
+- Memory. It stays flat over 10 million frames with a failing subscriber, and over 3 million calls of `run`. README.md's figures hold for ordinary frames. A stretch of 3-byte frames takes about 45 bytes for each, and not 25.
+- With a latency: frames inside other frames, a frame of each size up to 40 times over, and up to 40 polls of each count of 1 to 125 registers. Only four registers lost frames, which is gap 1 above.
+- The fake, with periods from 1 µs to `forever`, negative and endless pauses, and sends between polls.
+
+### For the owner to decide
+The line, P and R are as above, and the worst is first.
+
+7. **With a latency, README.md's advice for a line that never goes quiet loses most of the frames.** It says to call `finish()` when `open_size()` gets too large, but the caller can't tell whether that's between frames. Set a latency of 20 ms, and a fake's period to 16 ms. Send P and R in turn, 5 ms apart, 10,000 frames in all, and run `while bus.poll() { if bus.open_size() > 4096 { bus.finish() } }`. It delivers 2,337, and counts the other 7,663 as 14 bad checksums. With no `finish()` it delivers them all, but only when the source closes. Starting or stopping on such a line does the same: 1,000 good frames are all lost if the last 3 bytes of R come before them, or if the first 3 of P and a failed read come after. Rule 4 requires this. Should there be a way to take the whole frames from a long open stretch?
+8. **The noise `ff ff 00` is delivered as a frame,** on any line, with the payload `ff`. So is `ff ff` with more `00`s after it. NOTES.md refuses `ff ff` as idle noise, but one stray `00` after it makes three bytes with a right checksum. With a latency, one read of P, `ff ff 00` and R delivers three frames, and counts no noise. No other run of up to eight `ff`s and `00`s passes the checksum. A Modbus frame has at least four bytes, but that limit would only stop the shortest of these.
+9. **A library for Python, C or Rust can't use the package.** If an `export fn` calls `framer.run` and subscribes, `stet release --lib python`, `c` or `rust` fails with `no-budget`, since those builds can't isolate a subscriber. `--lib js` works. SPEC.md only asks for a package that programs import, but README.md doesn't mention this.
