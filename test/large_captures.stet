@@ -57,7 +57,7 @@ fn check(capture: Str, payload_size: Size, times: Int, batch_size: Int, has_stra
 // Passes in the bytes again and again as one stretch, in reads of this size. That may have a stray
 // 00 in front of it.
 fn counts_of_stretch(bytes: [u8], times: Int, read_size: Int, has_stray: Bool = false) -> Counts {
-  late_line = Line { baud: 9600, parity: :even, latency: 16ms, skips_stray_zero: has_stray }
+  late_line = Line { baud: 9600, parity: :even, latency: 20ms, skips_stray_zero: has_stray }
   var stretch = List.filled(Int(has_stray), u8(0))
   for _ in 0..times { stretch.extend(bytes) }
 
@@ -76,6 +76,12 @@ fn check_stretches() {
     if counts_of_stretch(pair, 70_000, read_size) != (Counts { delivered: 140_000 }) {
       fail Wrong { capture: "140,000 frames in reads of {read_size}" }
     }
+  }
+
+  // Any six of these replies, each with the next request, pass the checksum together too.
+  poll = with_checksum([0x11, 3, 0, 0, 0, 4]) + with_checksum([0x11, 3, 8, 0, 1, 0, 2, 0, 3, 0, 4])
+  if counts_of_stretch(poll, 70_000, poll.size * 70_000) != (Counts { delivered: 140_000 }) {
+    fail Wrong { capture: "70,000 polls of four registers" }
   }
 
   after_stray = counts_of_stretch(pair, 70_000, 64, has_stray: true)

@@ -12,6 +12,10 @@ const r: List<u8> = [0x11, 0x03, 0x02, 0x00, 0xd7, 0x39, 0xd9]
 const z: List<u8> = [0x11, 0x03, 0x02, 0x00, 0xf4, 0x78, 0x00]
 const b: List<u8> = [0x00, 0x06, 0x00, 0x01, 0x00, 0x03, 0x99, 0xda]
 
+// A poll of four registers, and its reply.
+const q: List<u8> = [0x11, 0x03, 0x00, 0x00, 0x00, 0x04, 0x46, 0x99]
+const a: List<u8> = [0x11, 0x03, 0x08, 0x00, 0x01, 0x00, 0x02, 0x00, 0x03, 0x00, 0x04, 0x59, 0xd4]
+
 // A frame's bytes, and the times of its first and last in microseconds.
 type Seen = (List<u8>, Int, Int)
 
@@ -133,6 +137,38 @@ test "a stretch that's good as a whole is one frame, though it could be cut" {
   expect delivered() == [joined]
 }
 
+fn in_turn(first: [u8], second: [u8], times: Size) -> List<List<u8>> {
+  List.filled_by(2 * times, i => if i % 2 == 0 { copy first } else { copy second })
+}
+
+test "frames that pass the checksum together are still cut apart" {
+  frames = in_turn(a, q, 6)
+  expect counts_after([(frames.join([]), 0)], latency: each(20ms, 5157us))
+    == Counts { delivered: 12 }
+  expect delivered() == frames
+}
+
+test "frames that pass the checksum together stay joined if no silence is doubtful" {
+  joined = in_turn(a, q, 6).join([])
+  expect counts_after([(joined, 0)], latency: each(5156us, 0s)) == Counts { delivered: 1 }
+  expect delivered() == [joined] and joined.size == 126
+}
+
+test "a stretch that's good as a whole is cut up, if it has a way to be" {
+  frames: List<List<u8>> = [p, concat([[0x11], List.filled(109, 0x55), [0x81, 0xaa]]), p, r]
+  too_long = concat([[0x11], List.filled(254, 0x55), [0x9b, 0xea]])
+  expect counts_after([(frames.join([]), 0)], latency: 20ms) == Counts { delivered: 4 }
+  expect counts_after([(too_long, 0)], latency: 20ms) == Counts { delivered: 1 }
+  expect delivered() == frames + [too_long]
+}
+
+test "nothing is picked out of polls whose last byte is damaged" {
+  var bytes = in_turn(q, a, 7).join([])
+  bytes[bytes.size - 1] = 0xd5
+  expect counts_after([(bytes, 0)], latency: 20ms) == Counts { bad_checksum: 1 }
+  expect Inbox.all == []
+}
+
 test "a stray 00 after a good frame is delivered as part of it" {
   expect counts_after([(p, 0), ([0], 16_000)]) == Counts { delivered: 1 }
   expect counts_after([(p + [0] + r, 0)]) == Counts { delivered: 2 }
@@ -236,6 +272,18 @@ test "listening through an adapter only gets whole frames with a latency" {
   } else {
     expect counts_from_listening(latency: 0s) == Counts { bad_checksum: 2 }
   }
+}
+
+test "polls of four registers all get through an adapter" {
+  frames = in_turn(q, a, each(7, 100))
+  for frame in frames {
+    Source.send(frame)
+    Source.pause(5ms)
+  }
+
+  expect counts_from_listening(latency: 20ms) == Counts { delivered: frames.size }
+  expect delivered() == frames
+  expect Inbox.all[1] == (a, 16_000, 32_000) and Inbox.all[13] == (a, 224_000, 240_000)
 }
 
 test "2,000 frames that were sent properly all get through an adapter" {

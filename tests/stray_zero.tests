@@ -121,6 +121,17 @@ test "with a latency, the rest of the stretch is cut up" {
   expect Inbox.all == [(p, 32_000, 32_000), (r, 32_000, 32_000)]
 }
 
+test "polls of four registers are delivered after a stray 00, if it's skipped" {
+  poll = [with_checksum([0x11, 3, 0, 0, 0, 4]), with_checksum([0x11, 3, 8, 0, 1, 0, 2, 0, 3, 0, 4])]
+  frames = List.filled_by(14, i => poll[i % 2])
+  bytes = zero + frames.join([])
+  on = Line { ..line, latency: 20ms }
+  expect counts_after_reads([(bytes, 0)], on) == Counts { delivered: 14, bad_checksum: 1 }
+  expect counts_after_reads([(bytes, 0)], Line { ..on, skips_stray_zero: false })
+    == Counts { bad_checksum: 1 }
+  expect delivered() == frames
+}
+
 test "the silence after a stray 00 needn't be doubtful" {
   counts = counts_after_reads([(zero + p, 0)], on: Line { ..line, latency: each(0s, 1ms) })
   expect counts == Counts { delivered: 1, bad_checksum: 1 } and Inbox.all == [(p, 0, 0)]
