@@ -173,6 +173,9 @@ pub proof fn with_no_latency_a_stretch_is_one_frame(bus: Framer) {
   no_latency_cuts_nothing(bus.timing(), past.stream, past.cuts, stretches, past.ended.size)
 }
 
+// A list of frames of any length, for a claim about every way to cut a stretch.
+spec data Way { frames: List<RawFrame> }
+
 // These frames are a way to cut the bytes before `end` into pieces.
 spec fn is_way(timing: Timing, timed: [TimedByte], end: Int, frames: [RawFrame]) -> Bool {
   decreases frames.size

@@ -1,5 +1,6 @@
-// The harm that a latency mustn't do: cut a sender's frame in two. `wire` is the bytes with their
-// true times, and `late` is the same bytes with the times at which the device hands them over.
+// The harm that a latency mustn't do: lose a sender's frames, join them or cut one in two. `wire`
+// is the bytes with their true times, and `late` is the same bytes with the times at which the
+// device hands them over.
 
 part of proved
 
@@ -34,6 +35,35 @@ pub proof fn no_frame_is_cut_in_two(bus: Framer, wire: [TimedByte], late: [Timed
   )
 }
 
+// Whatever their sizes, the frames in the stretch at `at` are delivered just as they were sent,
+// next after those of the stretches before it, unless some way cuts inside one of them.
+pub proof fn frames_are_delivered_as_sent(
+  bus: Framer,
+  wire: [TimedByte],
+  late: [TimedByte],
+  at: Int,
+) {
+  spec (timing, past) = (bus.timing(), bus.history())
+  spec (start, end) = (size_of(past.ended[..at]), size_of(past.ended[..at + 1]))
+  spec sent = frames_sent(timing, wire, late, start, end)
+
+  require 0 <= at < past.ended.size, end <= late.size
+  require is_sent_properly(timing, wire), keeps_within_latency(timing, wire, late)
+  require past.stream.is_prefix_of(late)
+  require every cut in past.cuts {
+    is_between_frames(timing, wire, cut) or is_boundary(timing, late[..cut], late[cut].at)
+  }
+
+  require every way: Way {
+    if is_way(timing, late[start..end], end - start, way.frames) {
+      are_whole(timing, wire, start, way.frames)
+    }
+  }
+
+  claim (frames_in(timing, past.stream, past.ended[..at]) + sent).is_prefix_of(bus.frames())
+  claim every frame in sent { is_good(frame) }
+}
+
 // By the line's own frame gap, a sender's frame can't span this position.
 spec fn is_between_frames(timing: Timing, wire: [TimedByte], at: Int) -> Bool {
   at <= 0
@@ -52,6 +82,21 @@ spec fn frame_start(timing: Timing, wire: [TimedByte], end: Int) -> Int {
   } else {
     frame_start(timing, wire, end - 1)
   }
+}
+
+// The sender's frames from `from` to `to`, with the times that the device gave their bytes.
+spec fn frames_sent(
+  timing: Timing,
+  wire: [TimedByte],
+  late: [TimedByte],
+  from: Int,
+  to: Int,
+) -> [RawFrame] {
+  decreases to
+
+  start = frame_start(timing, wire, to)
+  if not (0 <= from <= start < to <= min(late.size, start + 256)) { return [] }
+  frames_sent(timing, wire, late, from, start) + [as_frame(late[start..to])]
 }
 
 // Each frame has at most 256 bytes, its CRC, and no pause over the line's own limit.

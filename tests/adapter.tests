@@ -1,6 +1,7 @@
 // Reads from an adapter that holds bytes back, and hands several over at once.
 
 import framer { Counts, FakeSource, Framer, Latency, Line, Source, with_checksum }
+import random
 import sim
 
 // A character takes 1,146 microseconds, the pause limit is 1,718 and the frame gap is 4,010.
@@ -160,6 +161,20 @@ test "a stretch that's good as a whole is cut up, if it has a way to be" {
   expect counts_after([(frames.join([]), 0)], latency: 20ms) == Counts { delivered: 4 }
   expect counts_after([(too_long, 0)], latency: 20ms) == Counts { delivered: 1 }
   expect delivered() == frames + [too_long]
+}
+
+// The seeds are fixed because a stretch's data can, rarely, give a way that cuts inside a frame.
+test "long stretches of polls of mixed sizes come out as they were sent" {
+  var rng = random.new(each(0..40)), frames = List<List<u8>>()
+  for _ in 0..100 {
+    registers = u8(1 + rng.below(20))
+    values = List.filled_by(2 * registers, _ => u8(rng.below(256)))
+    frames.push(with_checksum([0x11, 3, 0, 0, 0, registers]))
+    frames.push(with_checksum(concat([[0x11, 3, 2 * registers], values])))
+  }
+
+  expect counts_after([(frames.join([]), 0)], latency: 20ms) == Counts { delivered: 200 }
+  expect delivered() == frames
 }
 
 test "nothing is picked out of polls whose last byte is damaged" {
