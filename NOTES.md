@@ -1,22 +1,21 @@
 # Notes
 
-## Open questions
-- **Which `00` is stray?** The ticket doesn't say, and a good frame can begin with `00`, as every Modbus broadcast does. Skipping each leading `00` would lose those frames and cut them in two, against rules 4 to 6. So a `00` isn't stray if its stretch is good as a whole, or can be cut into good frames with the `00` left in. That holds even if there are two ways to cut it, and the stretch is then discarded whole. Is that what you meant?
-
 ## Rules that must always hold
 A *stretch* is the bytes between two silences of more than 3.5 character times plus the line's latency. With no latency, each stretch is one frame, apart from a stray `00` that rule 11 skips.
 
 1. A stretch ends exactly where the line is silent for more than that, in whole microseconds, however my bytes were batched. A frame ends there, and elsewhere only where rule 4 cuts a stretch, or after a stray `00` that rule 11 skips.
 2. Every byte that I pass in lands in exactly one frame, and that frame is counted once: as delivered, broken or failed on its checksum.
 3. I'm only handed a good frame. It has at least three bytes, a right checksum, and no silence of more than 1.5 character times plus the latency.
-4. A stretch that's good as a whole is one frame, however long. Any other is cut up only if there's exactly one way to cut all of it, at doubtful silences, into good frames of at most 256 bytes. Otherwise, unless rule 11 applies, it's one discarded frame, and nothing is picked out of it. A silence is *doubtful* if it plus the latency exceeds 3.5 character times.
+4. A *way* divides all of a stretch, at doubtful silences, into one or more good frames of at most 256 bytes. A silence is *doubtful* if it plus the latency exceeds 3.5 character times. Each way that only joins frames of another is set aside. If exactly one is left, its frames are delivered, even if the stretch is good as a whole. Otherwise, unless rule 11 applies, the stretch is one frame, however long, which is delivered if it's good and else discarded. Nothing is picked out of it.
 5. A frame that was sent properly is never thrown away, unless a latency puts it in a stretch with other bytes. Then rule 4 decides.
-6. If every frame is sent properly and has at most 256 bytes, and my device keeps within its latency, no frame is ever cut in two, however the reads fall, unless I end it myself.
+6. If every frame is sent properly and has at most 256 bytes, my device keeps within its latency, and I only end a stretch between frames, then however the reads fall:
+   - No frame is cut in two, unless its own bytes are several good frames.
+   - A stretch's frames are delivered just as they were sent, whatever their sizes, unless some way cuts inside one of them.
 7. Each of my subscribers gets every good frame once, in arrival order.
 8. A subscriber that fails doesn't stop the others.
 9. With no latency, every answer is what it would be if the package had no latencies, and comes no slower.
 10. The time taken grows in step with the number of bytes, whatever they are.
-11. If my line has `skips_stray_zero`, a stray `00` at the start of a stretch is a frame of its own, which fails on its checksum. Rule 4 then judges the rest as if it had come alone, except that no second byte is skipped. A `00` is *stray* if its stretch is no good as a whole, and there's no way at all to cut that as rule 4 says.
+11. If my line has `skips_stray_zero`, a stray `00` at the start of a stretch is a frame of its own, which fails on its checksum. Rule 4 then judges the rest as if it had come alone, except that no second byte is skipped. A `00` is *stray* if its stretch is no good as a whole, and has no way at all, as rule 4 defines one. So a broadcast keeps its `00`.
 12. With that setting on and no latency, a frame that was sent properly, with one stray `00` in front of it, is delivered just as it was sent.
 13. With that setting off, as it is by default, every answer is what it would be if the package had no such setting, and comes no slower.
 

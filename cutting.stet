@@ -3,8 +3,9 @@
 
 import ./checksum { intact_sizes, is_intact }
 import ./framing {
-  all_frames_of, are_in_place, as_frame, as_stretch, frames_in, frames_of, has_stray, is_piece,
-  is_stretch_of, size_of, some_way, way_count, without_doubts_there_is_no_way,
+  a_finest_way_goes_back, all_frames_of, are_in_place, as_stretch, divides, divisions_join,
+  frames_in, frames_of, has_finest_way, has_stray, is_cut, is_last_piece, is_piece, is_stretch_of,
+  last_cut, shortest_pieces, size_of, without_doubts_nothing_is_cut,
 }
 import ./splitter { RawFrame, Stretch, TimedByte, run_end }
 import ./timing { Timing }
@@ -12,24 +13,23 @@ import ./timing { Timing }
 // The most bytes in a frame that's cut from a stretch. It also bounds the work for each byte.
 const longest_piece = 256
 
-// How many ways there are to cut the bytes before some position into good frames. If there's just
-// one, this is the size of its last frame.
+// How many ways are left to cut the bytes before some position into good frames, once those that
+// only join another's frames are set aside. If there's just one, this is the size of its last
+// frame.
 type Ways = no_way | one(u16) | many
 
 // These are the ways to cut the bytes before `end`, if the last piece has to start before `limit`.
 spec fn Ways.are_right(self, timing: Timing, timed: [TimedByte], end: Int, limit: Int) -> Bool {
-  count = way_count(timing, timed, end, limit)
+  latest = last_cut(timing, timed, end, limit)
   match self {
-    :no_way => count == 0
-    :many => count > 1
-    :one(size) => count == 1
-      and if end > 0 {
-        start = end - size
-        is_piece(timing, timed, start, end)
-          and way_count(timing, timed, start, start) == 1
-          and some_way(timing, timed, end, limit)
-            == some_way(timing, timed, start, start) + [as_frame(timed[start..end])]
-      }
+    :no_way => end > 0 and latest < 0
+    :many => latest >= 0 and not has_finest_way(timing, timed, end)
+    :one(size) => end == 0
+      or latest == end - size >= 0
+        and has_finest_way(timing, timed, latest)
+        and every start in 0..latest {
+          if is_last_piece(timing, timed, start, end) { divides(timing, timed, start, latest) }
+        }
   }
 }
 
@@ -91,9 +91,7 @@ fn starts_with_stray(timing: Timing, timed: [TimedByte], stretch: Stretch) -> Bo
   proved require is_stretch_of(timing, timed, stretch)
   claim result == has_stray(timing, timed, stretch)
 
-  proof if timing.latency == 0s {
-    without_doubts_there_is_no_way(timing, timed, stretch, timed.size)
-  }
+  proof if timing.latency == 0s { without_doubts_nothing_is_cut(timing, timed, stretch) }
 
   timing.skips_stray_zero
     and timed.size > 1
@@ -115,26 +113,29 @@ fn alone(timing: Timing, part: [TimedByte]) -> Stretch {
   }
 }
 
-// A stretch stays whole unless it's no good, and there's exactly one way to cut it up.
+// A stretch stays whole unless exactly one way to cut it is left. Its passing the checksum as a
+// whole settles nothing, since good frames of some sizes always pass it together.
 fn cut_stretch(timing: Timing, timed: [TimedByte], take stretch: Stretch) -> List<RawFrame> {
   proved require is_stretch_of(timing, timed, stretch)
   claim result == frames_of(timing, timed, old stretch)
 
-  proof if timing.latency == 0s {
-    without_doubts_there_is_no_way(timing, timed, stretch, timed.size)
-  }
+  proof if timing.latency == 0s { without_doubts_nothing_is_cut(timing, timed, stretch) }
 
   // With no latency no silence in a stretch is doubtful, so there's no cut to look for.
-  if timing.latency == 0s or not stretch.is_broken and is_intact(stretch.bytes) { return [stretch] }
+  if timing.latency == 0s { return [stretch] }
+
+  // Most stretches are one frame, and it's quicker to see that no shorter one begins them.
+  if intact_sizes(stretch.bytes[..min(timed.size - 1, longest_piece)]).is_empty() {
+    return [stretch]
+  }
 
   ways = count_ways(timing, timed)
   var frames = List<RawFrame>(), end = timed.size
   while end > 0 {
     invariant end == timed.size and frames.is_empty()
-      or way_count(timing, timed, timed.size, timed.size) == 1
-        and way_count(timing, timed, end, end) == 1
-    invariant some_way(timing, timed, timed.size, timed.size)
-      == some_way(timing, timed, end, end) + frames.reversed()
+      or has_finest_way(timing, timed, timed.size) and has_finest_way(timing, timed, end)
+    invariant shortest_pieces(timing, timed, timed.size)
+      == shortest_pieces(timing, timed, end) + frames.reversed()
 
     :one(size) = ways[end] else return [stretch]
     piece = timed[end - size..end]
@@ -189,25 +190,25 @@ fn piece_sizes(timing: Timing, timed: [TimedByte], bytes: [u8], start: Size) -> 
 
 // Carries the ways to `start` on to the end of each piece that begins there.
 fn add_pieces(edit ways: List<Ways>, start: Size, sizes: [Int]) {
-  proved require start < ways.size
-  proved require every size in sizes { 0 < size <= longest_piece and start + size < ways.size }
-  proved require every i in 0..sizes.size, j in 0..i { sizes[j] < sizes[i] }
-  claim ways.size == (old ways).size
-  claim every end in 0..ways.size {
-    ways[end]
-      == if sizes.has(end - start) {
-        (old ways)[end].plus((old ways)[start], end - start)
-      } else {
-        (old ways)[end]
-      }
-  }
-
-  for size in sizes {
-    ways[start + size] = ways[start + size].plus(ways[start], size)
-  }
+  for size in sizes { ways[start + size] = with_piece(ways, start, start + size) }
 }
 
-// Adds the ways that end in a piece of this size, given that there are some to its start.
-fn Ways.plus(self, to_start: Ways, size: Int) -> Ways {
-  if self is :no_way and to_start is :one(_) { :one(u16(size)) } else { :many }
+// Returns the ways to `end`, with those added whose last piece begins at `start`. Any so far have a
+// longer last piece, so they're set aside if the way to `start` cuts where that begins.
+fn with_piece(ways: [Ways], start: Size, end: Size) -> Ways {
+  is_only_way = ways[start] is :one(_) and match ways[end] {
+    :no_way => true
+    :one(longer) => cuts_at(ways, start, end - longer)
+    :many => false
+  }
+
+  if is_only_way { :one(u16(end - start)) } else { :many }
+}
+
+// Whether the one way to `end` cuts at `at`. For the pieces that end at any one position, these
+// walks don't overlap, so together they go back over at most `longest_piece` bytes.
+fn cuts_at(ways: [Ways], end: Size, at: Int) -> Bool {
+  var cut: Int = end
+  while cut > at and ways[cut] is :one(size) { cut -= size }
+  cut == at
 }

@@ -71,30 +71,56 @@ internal spec fn is_piece(timing: Timing, timed: [TimedByte], start: Int, end: I
     and ends_in_its_crc(timed[start..end].map(byte => byte.value))
 }
 
-// How many ways there are to cut the bytes before `end` into pieces, if the last piece has to start
-// before `limit`.
-internal spec fn way_count(timing: Timing, timed: [TimedByte], end: Int, limit: Int) -> Int {
-  decreases limit
-  claim result >= 0
+// The bytes from `from` to `to` are pieces, end to end. A way is such a division of all of a
+// stretch.
+internal spec fn divides(timing: Timing, timed: [TimedByte], from: Int, to: Int) -> Bool {
+  decreases to
+  claim if result { from <= to }
 
-  if end <= 0 { return 1 }
-  if limit <= 0 { return 0 }
-  start = limit - 1
-  way_count(timing, timed, end, start)
-    + if is_piece(timing, timed, start, end) { way_count(timing, timed, start, start) } else { 0 }
+  from == to or any start in 0..to {
+    is_piece(timing, timed, start, to) and divides(timing, timed, from, start)
+  }
 }
 
-// The frames of one of those ways, if there are any.
-internal spec fn some_way(timing: Timing, timed: [TimedByte], end: Int, limit: Int) -> [RawFrame] {
-  decreases limit
+// Some way to divide the bytes before `end` cuts at `at`, or begins or ends there.
+internal spec fn is_cut(timing: Timing, timed: [TimedByte], end: Int, at: Int) -> Bool {
+  divides(timing, timed, 0, at) and divides(timing, timed, at, end)
+}
 
-  if end <= 0 or limit <= 0 { return [] }
-  start = limit - 1
-  if is_piece(timing, timed, start, end) and way_count(timing, timed, start, start) > 0 {
-    some_way(timing, timed, start, start) + [as_frame(timed[start..end])]
-  } else {
-    some_way(timing, timed, end, start)
+// One way to divide the bytes before `end` has the cuts of them all, so the others only join its
+// frames.
+internal spec fn has_finest_way(timing: Timing, timed: [TimedByte], end: Int) -> Bool {
+  divides(timing, timed, 0, end) and every earlier in 0..end, later in earlier..end {
+    if is_cut(timing, timed, end, earlier) and is_cut(timing, timed, end, later) {
+      divides(timing, timed, earlier, later)
+    }
   }
+}
+
+// Some way to divide the bytes before `end` has a last piece that begins at `start`.
+internal spec fn is_last_piece(timing: Timing, timed: [TimedByte], start: Int, end: Int) -> Bool {
+  is_piece(timing, timed, start, end) and divides(timing, timed, 0, start)
+}
+
+// The latest such start before `limit`, or -1 if there's none.
+internal spec fn last_cut(timing: Timing, timed: [TimedByte], end: Int, limit: Int) -> Int {
+  decreases limit
+  claim result == -1 or 0 <= result < limit and is_last_piece(timing, timed, result, end)
+  claim every start in result + 1..limit { not is_last_piece(timing, timed, start, end) }
+
+  if limit <= 0 { return -1 }
+  start = limit - 1
+  if is_last_piece(timing, timed, start, end) { start } else { last_cut(timing, timed, end, start) }
+}
+
+// The frames of the way that goes back from `end` by the shortest pieces. If there's a finest way,
+// it's this one.
+internal spec fn shortest_pieces(timing: Timing, timed: [TimedByte], end: Int) -> [RawFrame] {
+  decreases end
+
+  start = last_cut(timing, timed, end, end)
+  if start < 0 { return [] }
+  shortest_pieces(timing, timed, start) + [as_frame(timed[start..end])]
 }
 
 internal spec fn as_frame(piece: [TimedByte]) -> RawFrame {
@@ -108,10 +134,10 @@ internal spec fn as_frame(piece: [TimedByte]) -> RawFrame {
   }
 }
 
-// A stretch is one frame, unless that's no good and there's exactly one way to cut it into pieces.
+// A stretch is the frames of its finest way, or one frame if it has none.
 internal spec fn frames_of(timing: Timing, timed: [TimedByte], stretch: Stretch) -> [RawFrame] {
-  if not is_good(stretch) and way_count(timing, timed, timed.size, timed.size) == 1 {
-    some_way(timing, timed, timed.size, timed.size)
+  if has_finest_way(timing, timed, timed.size) {
+    shortest_pieces(timing, timed, timed.size)
   } else {
     [stretch]
   }
@@ -124,7 +150,7 @@ internal spec fn has_stray(timing: Timing, timed: [TimedByte], stretch: Stretch)
     and 1 < timed.size == stretch.bytes.size
     and timed[0].value == 0
     and not is_good(stretch)
-    and way_count(timing, timed, timed.size, timed.size) == 0
+    and not divides(timing, timed, 0, timed.size)
 }
 
 // The stretch that these bytes would be if they had come alone.
@@ -348,7 +374,12 @@ proof fn later_bytes_change_no_frame(
   }
 }
 
-proof fn frames_in_both(timing: Timing, stream: [TimedByte], first: [Stretch], second: [Stretch]) {
+internal proof fn frames_in_both(
+  timing: Timing,
+  stream: [TimedByte],
+  first: [Stretch],
+  second: [Stretch],
+) {
   spec middle = size_of(first)
 
   require middle + size_of(second) <= stream.size
@@ -424,21 +455,49 @@ internal proof fn no_latency_cuts_nothing(
     no_latency_cuts_nothing(timing, stream, cuts, stretches, count - 1)
     stretch_is_in_place(timing, stream, cuts, stretches, count - 1)
     timed = stream[size_of(stretches[..count - 1])..size_of(stretches[..count])]
-    without_doubts_there_is_no_way(timing, timed, stretches[count - 1], timed.size)
+    without_doubts_nothing_is_cut(timing, timed, stretches[count - 1])
   }
 }
 
-// With no latency, there's no way to cut up a stretch that's no good as a whole.
-internal proof fn without_doubts_there_is_no_way(
+// With no latency, the only way that a stretch can have is to be one good frame.
+internal proof fn without_doubts_nothing_is_cut(
   timing: Timing,
   timed: [TimedByte],
   stretch: Stretch,
-  limit: Int,
 ) {
   require timing.latency == 0s, is_stretch_of(timing, timed, stretch)
-  claim is_good(stretch) or way_count(timing, timed, timed.size, limit) == 0
+  claim is_good(stretch) or not divides(timing, timed, 0, timed.size)
+  claim frames_of(timing, timed, stretch) == [stretch]
+}
 
-  if limit > 0 {
-    without_doubts_there_is_no_way(timing, timed, stretch, limit - 1)
+internal proof fn divisions_join(timing: Timing, timed: [TimedByte], from: Int, at: Int, to: Int) {
+  require divides(timing, timed, from, at), divides(timing, timed, at, to)
+  decreases to
+  claim divides(timing, timed, from, to)
+
+  prove every start in 0..to {
+    if is_piece(timing, timed, start, to) and divides(timing, timed, at, start) {
+      divides(timing, timed, from, start)
+    }
+  } by {
+    divisions_join(timing, timed, from, at, start)
   }
+}
+
+// If there's a finest way, it has one to each of its cuts, and goes through the latest.
+internal proof fn a_finest_way_goes_back(timing: Timing, timed: [TimedByte], end: Int, at: Int) {
+  spec latest = last_cut(timing, timed, end, end)
+
+  require has_finest_way(timing, timed, end), is_cut(timing, timed, end, at), at < end
+
+  claim has_finest_way(timing, timed, at)
+  claim is_last_piece(timing, timed, latest, end) and divides(timing, timed, at, latest)
+
+  prove every cut in 0..at {
+    if is_cut(timing, timed, at, cut) { is_cut(timing, timed, end, cut) }
+  } by {
+    divisions_join(timing, timed, cut, at, end)
+  }
+
+  prove is_cut(timing, timed, end, latest)
 }

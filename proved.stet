@@ -1,14 +1,15 @@
 // Laws that span several calls. This file is only here for its proofs.
 
-part stray_zero, whole_frames
+part stray_zero, ways, whole_frames
 
 import ./checksum { a_zero_in_front_is_caught, ends_in_its_crc }
 import ./framer { Framer }
 import ./framing {
-  History, all_frames_of, as_frame, as_list, as_stretch, frames_in, frames_of, has_no_silence_over,
-  has_stray, is_boundary, is_good, is_piece, is_splitting, is_stretch_of, no_latency_cuts_nothing,
-  silence, size_of, some_way, stretch_is_in_place, stretches_hold_every_byte, way_count,
-  without_doubts_there_is_no_way,
+  History, a_finest_way_goes_back, all_frames_of, as_frame, as_list, as_stretch, divides,
+  divisions_join, frames_in, frames_in_both, frames_of, has_finest_way, has_no_silence_over,
+  has_stray, is_boundary, is_cut, is_good, is_piece, is_splitting, is_stretch_of, last_cut,
+  no_latency_cuts_nothing, shortest_pieces, silence, size_of, stretch_is_in_place,
+  stretches_hold_every_byte, without_doubts_nothing_is_cut,
 }
 import ./splitter { RawFrame, Stretch, TimedByte }
 import ./timing { Line, Timing }
@@ -28,7 +29,7 @@ pub proof fn no_byte_is_lost(bus: Framer) {
   prove stretches[..past.ended.size] == past.ended
 }
 
-// The frames in the first `count` stretches have just their bytes, and include each good one whole.
+// The frames in the first `count` stretches have just their bytes.
 proof fn cutting_keeps_the_stretches(
   timing: Timing,
   stream: [TimedByte],
@@ -41,32 +42,13 @@ proof fn cutting_keeps_the_stretches(
   require is_splitting(timing, stream, cuts, stretches), 0 <= count <= stretches.size
 
   claim frames.flat_map(frame => frame.bytes) == stretches[..count].flat_map(frame => frame.bytes)
-  claim every i in 0..count {
-    if is_good(stretches[i]) { frames.has(stretches[i]) }
-  }
 
   if count > 0 {
     cutting_keeps_the_stretches(timing, stream, cuts, stretches, count - 1)
     stretch_is_in_place(timing, stream, cuts, stretches, count - 1)
     timed = stream[size_of(stretches[..count - 1])..size_of(stretches[..count])]
-    a_way_holds_every_byte(timing, timed, timed.size, timed.size)
-    a_way_holds_every_byte(timing, timed[1..], timed.size - 1, timed.size - 1)
-  }
-}
-
-proof fn a_way_holds_every_byte(timing: Timing, timed: [TimedByte], end: Int, limit: Int) {
-  require 0 <= end <= timed.size
-  decreases limit
-  claim if way_count(timing, timed, end, limit) > 0 {
-    some_way(timing, timed, end, limit).flat_map(frame => frame.bytes)
-        == timed[..end].map(byte => byte.value)
-      and size_of(some_way(timing, timed, end, limit)) == end
-  }
-
-  if end > 0 and limit > 0 {
-    start = limit - 1
-    a_way_holds_every_byte(timing, timed, end, start)
-    if is_piece(timing, timed, start, end) { a_way_holds_every_byte(timing, timed, start, start) }
+    shortest_pieces_are_a_way(timing, timed, timed.size)
+    shortest_pieces_are_a_way(timing, timed[1..], timed.size - 1)
   }
 }
 
@@ -86,19 +68,35 @@ pub proof fn every_subscriber_gets_every_good_frame(bus: Framer) {
 pub proof fn a_frame_that_was_sent_properly_is_delivered(bus: Framer, start: Int, end: Int) {
   spec (timing, past) = (bus.timing(), bus.history())
   spec sent = past.stream[start..end]
+  spec pieces = shortest_pieces(timing, sent, sent.size)
 
   require stands_alone(timing, past.stream, past.cuts, start, end)
   require end < past.stream.size or bus.open() is none
   require has_no_silence_over(timing, sent, timing.longest_pause)
   require ends_in_its_crc(sent.map(byte => byte.value))
 
+  // It's delivered whole, unless its own bytes are several good frames. Then it may be as those.
   claim any frame in bus.frames().filter(is_good) { is_stretch_of(timing, sent, frame) }
+    or pieces.size > 1
+      and is_way(timing, sent, sent.size, pieces)
+      and every piece in pieces { is_good(piece) and bus.frames().has(piece) }
 
   stretches = past.ended + as_list(bus.open())
+  at = position_of_stretch(past.stream.size, stretches, end)
   such_bytes_are_a_stretch(timing, past.stream, past.cuts, stretches, start, end)
-  cutting_keeps_the_stretches(timing, past.stream, past.cuts, stretches, past.ended.size)
-  found = stretches[position_of_stretch(past.stream.size, stretches, end)]
-  prove is_good(found) and bus.frames().has(found)
+  a_stretch_ends_at_its_position(timing, past.stream, past.cuts, stretches, start, end)
+  found = stretches[at]
+  frames = all_frames_of(timing, sent, found)
+  prove is_good(found) and stretches[..past.ended.size] == past.ended
+  prove every frame in frames { bus.frames().has(frame) } by {
+    a_stretchs_frame_is_counted(
+      timing, past.stream, past.cuts, stretches, past.ended.size, at, frame,
+    )
+  }
+
+  shortest_pieces_are_a_way(timing, sent, sent.size)
+  prove frames == [found] or frames == pieces and pieces.size > 1
+  prove if frames == [found] { bus.frames().filter(is_good).has(found) }
 }
 
 // There's a long silence or a cut on each side of these bytes, and neither among them.
@@ -171,133 +169,6 @@ pub proof fn with_no_latency_a_stretch_is_one_frame(bus: Framer) {
 
   stretches = past.ended + as_list(bus.open())
   no_latency_cuts_nothing(bus.timing(), past.stream, past.cuts, stretches, past.ended.size)
-}
-
-// A list of frames of any length, for a claim about every way to cut a stretch.
-spec data Way { frames: List<RawFrame> }
-
-// These frames are a way to cut the bytes before `end` into pieces.
-spec fn is_way(timing: Timing, timed: [TimedByte], end: Int, frames: [RawFrame]) -> Bool {
-  decreases frames.size
-
-  last = frames.last() else return end == 0
-  start = end - last.bytes.size
-  is_piece(timing, timed, start, end)
-    and last == as_frame(timed[start..end])
-    and is_way(timing, timed, start, frames[..frames.size - 1])
-}
-
-// If a stretch is no good as a whole and there's a way to cut it, it's cut that way unless there's
-// another.
-pub proof fn the_only_way_is_taken(
-  timing: Timing,
-  timed: [TimedByte],
-  stretch: Stretch,
-  way: [RawFrame],
-) {
-  spec size = timed.size
-  spec first = some_way(timing, timed, size, size)
-  spec other = if first == way { second_way(timing, timed, size, size) } else { first }
-
-  require not is_good(stretch), is_way(timing, timed, size, way)
-
-  claim frames_of(timing, timed, stretch) == way
-    or (is_way(timing, timed, size, other) and other != way)
-
-  each_way_is_counted(timing, timed, size, way)
-  counted_ways_are_real(timing, timed, size, size)
-}
-
-// No other stretch is cut up, and nothing is picked out of one.
-pub proof fn no_guess_is_made(
-  timing: Timing,
-  timed: [TimedByte],
-  stretch: Stretch,
-  other: [RawFrame],
-) {
-  spec (size, frames) = (timed.size, frames_of(timing, timed, stretch))
-
-  require frames != [stretch]
-
-  claim not is_good(stretch) and is_way(timing, timed, size, frames)
-  claim if is_way(timing, timed, size, other) { other == frames }
-
-  counted_ways_are_real(timing, timed, size, size)
-  if is_way(timing, timed, size, other) { each_way_is_counted(timing, timed, size, other) }
-}
-
-proof fn each_way_is_counted(timing: Timing, timed: [TimedByte], end: Int, way: [RawFrame]) {
-  require is_way(timing, timed, end, way)
-  decreases way.size
-  claim way_count(timing, timed, end, end) >= 1
-  claim if way_count(timing, timed, end, end) == 1 { way == some_way(timing, timed, end, end) }
-
-  if way.last() is some(last) {
-    start = end - last.bytes.size
-    each_way_is_counted(timing, timed, start, way[..way.size - 1])
-    a_piece_carries_ways_on(timing, timed, start, end, end)
-  }
-}
-
-proof fn a_piece_carries_ways_on(
-  timing: Timing,
-  timed: [TimedByte],
-  start: Int,
-  end: Int,
-  limit: Int,
-) {
-  require is_piece(timing, timed, start, end),
-    start < limit,
-    way_count(timing, timed, start, start) >= 1
-  decreases limit
-  claim way_count(timing, timed, end, limit) >= way_count(timing, timed, start, start)
-  claim if way_count(timing, timed, end, limit) == 1 {
-    some_way(timing, timed, end, limit)
-      == some_way(timing, timed, start, start) + [as_frame(timed[start..end])]
-  }
-
-  if start < limit - 1 {
-    a_piece_carries_ways_on(timing, timed, start, end, limit - 1)
-  }
-}
-
-// A way that differs from `some_way`, if there are two.
-spec fn second_way(timing: Timing, timed: [TimedByte], end: Int, limit: Int) -> [RawFrame] {
-  decreases limit
-
-  if end <= 0 or limit <= 0 { return [] }
-  start = limit - 1
-  count = if is_piece(timing, timed, start, end) {
-    way_count(timing, timed, start, start)
-  } else {
-    0
-  }
-
-  if count == 0 { return second_way(timing, timed, end, start) }
-  if count == 1 { return some_way(timing, timed, end, start) }
-  second_way(timing, timed, start, start) + [as_frame(timed[start..end])]
-}
-
-proof fn counted_ways_are_real(timing: Timing, timed: [TimedByte], end: Int, limit: Int) {
-  spec count = way_count(timing, timed, end, limit)
-  spec (first, second) =
-    (some_way(timing, timed, end, limit), second_way(timing, timed, end, limit))
-
-  require end >= 0
-  decreases limit
-
-  claim if count >= 1 { is_way(timing, timed, end, first) }
-  claim if count >= 1 and end > 0 {
-    first.size > 0 and end - first[first.size - 1].bytes.size < limit
-  }
-
-  claim if count >= 2 { is_way(timing, timed, end, second) and second != first }
-
-  if end > 0 and limit > 0 {
-    start = limit - 1
-    counted_ways_are_real(timing, timed, end, start)
-    if is_piece(timing, timed, start, end) { counted_ways_are_real(timing, timed, start, start) }
-  }
 }
 
 internal type Step = push(List<TimedByte>) | quiet_until(Duration)

@@ -25,10 +25,11 @@ pub proof fn a_frame_after_a_stray_zero_is_delivered(bus: Framer, start: Int, en
 
   // The 00 spoils the checksum, so it's never taken for the first byte of a longer frame.
   a_zero_in_front_is_caught(timed.map(byte => byte.value))
-  without_doubts_there_is_no_way(timing, timed, stretches[at], timed.size)
+  without_doubts_nothing_is_cut(timing, timed, stretches[at])
   prove timed[1..] == sent and has_stray(timing, timed, stretches[at])
 
   found = as_stretch(timing, sent)
+  without_doubts_nothing_is_cut(timing, sent, found)
   prove is_good(found) and all_frames_of(timing, timed, stretches[at]).has(found)
   a_stretchs_frame_is_counted(timing, past.stream, past.cuts, stretches, past.ended.size, at, found)
   prove stretches[..past.ended.size] == past.ended
@@ -49,7 +50,7 @@ pub proof fn only_a_stray_zero_is_skipped(
   claim frames_of(timing, timed, stretch) == [stretch] and not is_good(stretch)
   claim not is_way(timing, timed, timed.size, way)
 
-  if is_way(timing, timed, timed.size, way) { each_way_is_counted(timing, timed, timed.size, way) }
+  if is_way(timing, timed, timed.size, way) { a_way_divides(timing, timed, timed.size, way) }
 }
 
 // If the setting is on, a 00 in front of a stretch that's no good is cut off, unless there's a way
@@ -61,7 +62,7 @@ pub proof fn every_stray_zero_is_skipped(timing: Timing, timed: [TimedByte], str
   require timing.skips_stray_zero, is_stretch_of(timing, timed, stretch)
   require size > 1, timed[0].value == 0, not is_good(stretch)
 
-  claim if not is_way(timing, timed, size, some_way(timing, timed, size, size)) {
+  claim if not is_way(timing, timed, size, shortest_pieces(timing, timed, size)) {
     rest = as_stretch(timing, timed[1..])
     frames.size > 1
       and frames[0].bytes == [0]
@@ -71,8 +72,8 @@ pub proof fn every_stray_zero_is_skipped(timing: Timing, timed: [TimedByte], str
       and frames[1..] == frames_of(timing, timed[1..], rest)
   }
 
-  counted_ways_are_real(timing, timed, size, size)
-  counted_ways_are_real(timing, timed[1..], size - 1, size - 1)
+  shortest_pieces_are_a_way(timing, timed, size)
+  shortest_pieces_are_a_way(timing, timed[1..], size - 1)
 }
 
 // With no latency, the only place where a frame can end inside a stretch is after a stray 00.
@@ -89,14 +90,9 @@ pub proof fn with_no_latency_only_a_stray_zero_is_cut_off(
     or frames.size == 2 and frames[0].bytes == [0] and is_stretch_of(timing, timed[1..], frames[1])
 
   // Neither the stretch nor its rest has a doubtful silence to be cut at.
-  without_doubts_there_is_no_way(timing, timed, stretch, timed.size)
+  without_doubts_nothing_is_cut(timing, timed, stretch)
   if timed.size > 1 {
-    without_doubts_there_is_no_way(
-      timing,
-      timed[1..],
-      as_stretch(timing, timed[1..]),
-      timed.size - 1,
-    )
+    without_doubts_nothing_is_cut(timing, timed[1..], as_stretch(timing, timed[1..]))
   }
 }
 

@@ -4,7 +4,8 @@
 
 part of proved
 
-// Each frame that's been counted, whether delivered or not, begins and ends where the sender's do.
+// Each frame that's been counted, whether delivered or not, begins and ends where the sender's do,
+// unless it's cut from one whose own bytes are several good frames.
 pub proof fn no_frame_is_cut_in_two(bus: Framer, wire: [TimedByte], late: [TimedByte]) {
   spec (timing, past) = (bus.timing(), bus.history())
 
@@ -16,20 +17,10 @@ pub proof fn no_frame_is_cut_in_two(bus: Framer, wire: [TimedByte], late: [Timed
     is_between_frames(timing, wire, cut) or is_boundary(timing, late[..cut], late[cut].at)
   }
 
-  claim are_whole(timing, wire, 0, bus.frames())
+  claim are_whole_or_several(timing, wire, 0, bus.frames())
 
   stretches = past.ended + as_list(bus.open())
-  prove every cut in past.cuts { is_between_frames(timing, wire, cut) }
-  prove every count in 0..past.ended.size + 1 {
-    is_between_frames(timing, wire, size_of(past.ended[..count]))
-  } by {
-    if count < stretches.size {
-      stretch_is_in_place(timing, past.stream, past.cuts, stretches, count)
-    } else {
-      stretches_hold_every_byte(timing, past.stream, past.cuts, stretches)
-    }
-  }
-
+  stretches_end_between_frames(bus, wire, late)
   stretches_are_cut_between_frames(
     timing, wire, late, past.stream, past.cuts, stretches, past.ended.size,
   )
@@ -62,6 +53,28 @@ pub proof fn frames_are_delivered_as_sent(
 
   claim (frames_in(timing, past.stream, past.ended[..at]) + sent).is_prefix_of(bus.frames())
   claim every frame in sent { is_good(frame) }
+
+  stretches = past.ended + as_list(bus.open())
+  stretches_end_between_frames(bus, wire, late)
+  stretch_is_in_place(timing, past.stream, past.cuts, stretches, at)
+  prove stretches[..at] == past.ended[..at] and stretches[..at + 1] == past.ended[..at + 1]
+  (timed, size) = (late[start..end], end - start)
+  prove timed == past.stream[start..end]
+  prove is_between_frames(timing, wire, start) and is_between_frames(timing, wire, end)
+  prove every cut in 0..size + 1 {
+    if is_cut(timing, timed, size, cut) { is_between_frames(timing, wire, start + cut) }
+  } by {
+    each_cut_has_a_way(timing, timed, size, cut)
+    way = Way { frames: way_through(timing, timed, size, cut) }
+    prove are_whole(timing, wire, start, way.frames)
+  }
+
+  the_senders_way_is_finest(timing, wire, late, start, end, size)
+  shortest_pieces_are_a_way(timing, timed, size)
+  prove all_frames_of(timing, timed, past.ended[at]) == sent
+  prove frames_in(timing, past.stream, past.ended[..at + 1])
+    == frames_in(timing, past.stream, past.ended[..at]) + sent
+  frames_in_both(timing, past.stream, past.ended[..at + 1], past.ended[at + 1..])
 }
 
 // By the line's own frame gap, a sender's frame can't span this position.
@@ -81,6 +94,19 @@ spec fn frame_start(timing: Timing, wire: [TimedByte], end: Int) -> Int {
     end - 1
   } else {
     frame_start(timing, wire, end - 1)
+  }
+}
+
+// Where the sender's frame that holds the byte at `start` ends.
+spec fn frame_end(timing: Timing, wire: [TimedByte], start: Int) -> Int {
+  decreases wire.size - start
+  claim is_between_frames(timing, wire, result) and start < result
+  claim every at in start + 1..result { not is_between_frames(timing, wire, at) }
+
+  if is_between_frames(timing, wire, start + 1) {
+    start + 1
+  } else {
+    frame_end(timing, wire, start + 1)
   }
 }
 
@@ -120,23 +146,71 @@ spec fn keeps_within_latency(timing: Timing, wire: [TimedByte], late: [TimedByte
 
 // Laid end to end from `start`, the frames only meet between the sender's.
 spec fn are_whole(timing: Timing, wire: [TimedByte], start: Int, frames: [RawFrame]) -> Bool {
-  every count in 0..frames.size + 1 {
-    is_between_frames(timing, wire, start + size_of(frames[..count]))
-  }
+  every at in cuts_of(frames) { is_between_frames(timing, wire, start + at) }
+}
+
+// They may also meet inside a sender's frame, if its bytes on each side are good frames, end to
+// end.
+spec fn are_whole_or_several(
+  timing: Timing,
+  wire: [TimedByte],
+  start: Int,
+  frames: [RawFrame],
+) -> Bool {
+  every at in cuts_of(frames) { may_meet_at(timing, wire, start + at) }
+}
+
+spec fn may_meet_at(timing: Timing, wire: [TimedByte], at: Int) -> Bool {
+  is_between_frames(timing, wire, at)
+    or are_good_frames(wire, frame_start(timing, wire, at), at)
+      and are_good_frames(wire, at, frame_end(timing, wire, at))
+}
+
+spec fn are_good_frames(wire: [TimedByte], from: Int, to: Int) -> Bool {
+  decreases to
+
+  from == to
+    or to <= wire.size and any start in 0..to {
+      ends_in_its_crc(wire[start..to].map(byte => byte.value))
+        and are_good_frames(wire, from, start)
+    }
 }
 
 // The rest of this file is lemmas.
 
-proof fn both_are_whole(
-  timing: Timing,
-  wire: [TimedByte],
-  start: Int,
-  first: [RawFrame],
-  second: [RawFrame],
-) {
-  require are_whole(timing, wire, start, first),
-    are_whole(timing, wire, start + size_of(first), second)
-  claim are_whole(timing, wire, start, first + second)
+proof fn stretches_end_between_frames(bus: Framer, wire: [TimedByte], late: [TimedByte]) {
+  spec (timing, past) = (bus.timing(), bus.history())
+
+  require keeps_within_latency(timing, wire, late), past.stream.is_prefix_of(late)
+  require every cut in past.cuts {
+    is_between_frames(timing, wire, cut) or is_boundary(timing, late[..cut], late[cut].at)
+  }
+
+  claim every count in 0..past.ended.size + 1 {
+    is_between_frames(timing, wire, size_of(past.ended[..count]))
+  }
+
+  stretches = past.ended + as_list(bus.open())
+  prove every cut in past.cuts { is_between_frames(timing, wire, cut) }
+  prove every count in 0..past.ended.size + 1 {
+    is_between_frames(timing, wire, size_of(past.ended[..count]))
+  } by {
+    if count < stretches.size {
+      stretch_is_in_place(timing, past.stream, past.cuts, stretches, count)
+    } else {
+      stretches_hold_every_byte(timing, past.stream, past.cuts, stretches)
+    }
+  }
+}
+
+proof fn both_are_whole(timing: Timing, wire: [TimedByte], first: [RawFrame], second: [RawFrame]) {
+  require are_whole_or_several(timing, wire, 0, first),
+    are_whole_or_several(timing, wire, size_of(first), second)
+  claim are_whole_or_several(timing, wire, 0, first + second)
+
+  if second.size > 0 {
+    both_are_whole(timing, wire, first, second[..second.size - 1])
+  }
 }
 
 proof fn stretches_are_cut_between_frames(
@@ -156,25 +230,133 @@ proof fn stretches_are_cut_between_frames(
   require is_splitting(timing, stream, cuts, stretches), 0 <= count <= stretches.size
   require every n in 0..count + 1 { is_between_frames(timing, wire, size_of(stretches[..n])) }
 
-  claim are_whole(timing, wire, 0, frames) and size_of(frames) == size_of(stretches[..count])
+  claim are_whole_or_several(timing, wire, 0, frames)
+    and size_of(frames) == size_of(stretches[..count])
 
   if count > 0 {
     stretches_are_cut_between_frames(timing, wire, late, stream, cuts, stretches, count - 1)
     stretch_is_in_place(timing, stream, cuts, stretches, count - 1)
     (start, end) = (size_of(stretches[..count - 1]), size_of(stretches[..count]))
     timed = stream[start..end]
-    the_senders_way_is_counted(timing, wire, late, start, end, timed.size)
-    a_way_holds_every_byte(timing, timed, timed.size, timed.size)
+    a_stretch_is_cut_between_frames(timing, wire, late, start, end, stretches[count - 1])
     (earlier, added) = (
       frames_in(timing, stream, stretches[..count - 1]),
       all_frames_of(timing, timed, stretches[count - 1]),
     )
-    both_are_whole(timing, wire, 0, earlier, added)
+    both_are_whole(timing, wire, earlier, added)
   }
 }
 
-// The sender's frames are one way to cut a stretch, so if there's only one way then it's that.
-proof fn the_senders_way_is_counted(
+// A finest way has the sender's cuts too, so any other cut divides one of the sender's frames.
+proof fn a_stretch_is_cut_between_frames(
+  timing: Timing,
+  wire: [TimedByte],
+  late: [TimedByte],
+  from: Int,
+  to: Int,
+  stretch: Stretch,
+) {
+  spec (timed, size) = (late[from..to], to - from)
+  spec frames = all_frames_of(timing, timed, stretch)
+
+  require is_whole_stretch(timing, wire, late, from, to), stretch.bytes.size == size
+
+  claim are_whole_or_several(timing, wire, from, frames) and size_of(frames) == size
+
+  the_senders_frames_divide(timing, wire, late, from, to, 0, size)
+  if has_finest_way(timing, timed, size) {
+    shortest_pieces_are_a_way(timing, timed, size)
+    a_way_divides(timing, timed, size, frames)
+    prove every at in cuts_of(frames) { may_meet_at(timing, wire, from + at) } by {
+      if not is_between_frames(timing, wire, from + at) {
+        start = frame_start(timing, wire, from + at) - from
+        end = frame_end(timing, wire, from + at) - from
+        prove 0 <= start < at < end <= size
+        the_senders_frames_divide(timing, wire, late, from, to, 0, start)
+        the_senders_frames_divide(timing, wire, late, from, to, start, size)
+        the_senders_frames_divide(timing, wire, late, from, to, 0, end)
+        the_senders_frames_divide(timing, wire, late, from, to, end, size)
+        prove is_cut(timing, timed, size, at)
+          and is_cut(timing, timed, size, start)
+          and is_cut(timing, timed, size, end)
+        pieces_are_good_frames(timing, wire, late, from, to, start, at)
+        pieces_are_good_frames(timing, wire, late, from, to, at, end)
+      }
+    }
+  }
+}
+
+// The line has no noise, and the bytes from `from` to `to` are whole frames of the sender's.
+spec fn is_whole_stretch(
+  timing: Timing,
+  wire: [TimedByte],
+  late: [TimedByte],
+  from: Int,
+  to: Int,
+) -> Bool {
+  is_sent_properly(timing, wire)
+    and keeps_within_latency(timing, wire, late)
+    and 0 <= from <= to <= late.size
+    and is_between_frames(timing, wire, from)
+    and is_between_frames(timing, wire, to)
+}
+
+proof fn pieces_are_good_frames(
+  timing: Timing,
+  wire: [TimedByte],
+  late: [TimedByte],
+  from: Int,
+  to: Int,
+  start: Int,
+  end: Int,
+) {
+  require keeps_within_latency(timing, wire, late), 0 <= from <= to <= late.size
+  require divides(timing, late[from..to], start, end)
+  decreases end
+  claim are_good_frames(wire, from + start, from + end)
+
+  prove every at in 0..end {
+    if is_piece(timing, late[from..to], at, end) and divides(timing, late[from..to], start, at) {
+      are_good_frames(wire, from + start, from + end)
+    }
+  } by {
+    pieces_are_good_frames(timing, wire, late, from, to, start, at)
+    prove wire[from + at..from + end].map(byte => byte.value)
+      == late[from..to][at..end].map(byte => byte.value)
+  }
+}
+
+proof fn the_senders_frames_divide(
+  timing: Timing,
+  wire: [TimedByte],
+  late: [TimedByte],
+  from: Int,
+  to: Int,
+  start: Int,
+  end: Int,
+) {
+  spec timed = late[from..to]
+  spec last_start = frame_start(timing, wire, from + end) - from
+
+  require is_whole_stretch(timing, wire, late, from, to), 0 <= start <= end <= to - from
+  require is_between_frames(timing, wire, from + start), is_between_frames(timing, wire, from + end)
+  decreases end
+
+  claim divides(timing, timed, start, end)
+  claim if start < end {
+    is_piece(timing, timed, last_start, end) and divides(timing, timed, start, last_start)
+  }
+
+  if start < end {
+    the_senders_frames_divide(timing, wire, late, from, to, start, last_start)
+
+    // A latency changes no silence by more than itself. So the one before the sender's frame is
+    // still doubtful, and none inside it is over the wider pause limit.
+    prove is_piece(timing, timed, last_start, end)
+  }
+}
+
+proof fn the_senders_way_is_finest(
   timing: Timing,
   wire: [TimedByte],
   late: [TimedByte],
@@ -182,26 +364,35 @@ proof fn the_senders_way_is_counted(
   to: Int,
   end: Int,
 ) {
-  spec timed = late[from..to]
+  spec (timed, size) = (late[from..to], to - from)
 
-  require is_sent_properly(timing, wire), keeps_within_latency(timing, wire, late)
-  require 0 <= from <= from + end <= to <= late.size
-  require is_between_frames(timing, wire, from), is_between_frames(timing, wire, from + end)
-  decreases end
-
-  claim way_count(timing, timed, end, end) >= 1
-  claim if way_count(timing, timed, end, end) == 1 {
-    are_whole(timing, wire, from, some_way(timing, timed, end, end))
+  require is_whole_stretch(timing, wire, late, from, to)
+  require 0 <= end <= size, is_between_frames(timing, wire, from + end)
+  require every at in 0..size + 1 {
+    if is_cut(timing, timed, size, at) { is_between_frames(timing, wire, from + at) }
   }
 
-  if end > 0 {
-    start = frame_start(timing, wire, from + end) - from
-    the_senders_way_is_counted(timing, wire, late, from, to, start)
+  decreases end
 
-    // A latency changes no silence by more than itself. So the one before the sender's frame is
-    // still doubtful, and none inside it is over the wider pause limit.
-    prove is_piece(timing, timed, start, end)
-    a_piece_carries_ways_on(timing, timed, start, end, end)
-    a_way_holds_every_byte(timing, timed, start, start)
+  claim has_finest_way(timing, timed, size)
+  claim shortest_pieces(timing, timed, end) == frames_sent(timing, wire, late, from, from + end)
+
+  the_senders_frames_divide(timing, wire, late, from, to, 0, end)
+  the_senders_frames_divide(timing, wire, late, from, to, end, size)
+  if end > 0 {
+    (start, latest) =
+      (frame_start(timing, wire, from + end) - from, last_cut(timing, timed, end, end))
+    divisions_join(timing, timed, latest, end, size)
+    prove is_cut(timing, timed, size, latest)
+    prove latest == start
+    the_senders_way_is_finest(timing, wire, late, from, to, start)
+  } else {
+    prove every earlier in 0..size, later in earlier..size {
+      if is_cut(timing, timed, size, earlier) and is_cut(timing, timed, size, later) {
+        divides(timing, timed, earlier, later)
+      }
+    } by {
+      the_senders_frames_divide(timing, wire, late, from, to, earlier, later)
+    }
   }
 }

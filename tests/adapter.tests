@@ -119,23 +119,33 @@ test "a damaged frame takes the rest of its stretch with it" {
   expect Inbox.all == [(r, 48_000, 48_000)]
 }
 
-test "nothing is delivered from a stretch that can be cut in two ways" {
-  bytes = concat([p, [0x11], List.filled(25, 0x55), [0xe0, 0x94, 0xa8, 0xea, 0x11, 7, 0x4c, 0x22]])
+// Its ways are 8, 28 and 6 bytes, and 38 and 4, and neither only joins the other's frames.
+const two_ways: List<u8> =
+  concat([p, [0x11], List.filled(25, 0x55), [0xe0, 0x94, 0xa8, 0xea, 0x11, 7, 0x4c, 0x22]])
+
+test "nothing is delivered from a stretch that has two ways left" {
   for (start, end) in [(8, 36), (36, 42), (0, 38), (38, 42)] {
-    expect with_checksum(bytes[start..end - 2]) == bytes[start..end]
+    expect with_checksum(two_ways[start..end - 2]) == two_ways[start..end]
   }
 
   // The frames before and after the doubt are the same either way, and are lost too.
   (before, after) = (r[..each(0, r.size)], r[..each(0, r.size)])
-  expect counts_after([(before + bytes + after, 0)]) == Counts { bad_checksum: 1 }
+  expect counts_after([(before + two_ways + after, 0)], latency: each(16ms, 20ms))
+    == Counts { bad_checksum: 1 }
   expect Inbox.all == []
 }
 
-test "a stretch that's good as a whole is one frame, though it could be cut" {
+test "a stretch that has two ways left is one frame, if it's good as a whole" {
+  joined = two_ways + with_checksum(List.filled(50, 0x55)) + p + r
+  expect counts_after([(joined, 0)]) == Counts { delivered: 1 } and delivered() == [joined]
+}
+
+test "a frame whose own bytes are several good frames is cut into them" {
   // Any four good frames pass the checksum together if the middle two have 56 and 4 bytes.
-  joined = p + with_checksum(List.filled(54, each(0x55, 0x12))) + with_checksum([0x11, 7]) + r
-  expect counts_after([(joined, 0)]) == Counts { delivered: 1 }
-  expect delivered() == [joined]
+  parts = [p, with_checksum(List.filled(54, each(0x55, 0x12))), with_checksum([0x11, 7]), r]
+  frame = parts.join([])
+  expect frame == with_checksum(frame[..frame.size - 2])
+  expect counts_after([(frame, 0)]) == Counts { delivered: 4 } and delivered() == parts
 }
 
 fn in_turn(first: [u8], second: [u8], times: Size) -> List<List<u8>> {

@@ -84,6 +84,18 @@ fn Model.ways_to_cut(self, bytes: [TimedByte]) -> List<List<Int>> {
   ways
 }
 
+// Whether each of these frames is one of the other way's, or several of them joined.
+fn only_joins(way: [Int], other: [Int]) -> Bool {
+  way != other and every count in 0..way.size {
+    any other_count in 0..other.size { way[..count].sum() == other[..other_count].sum() }
+  }
+}
+
+fn Model.ways_left(self, bytes: [TimedByte]) -> List<List<Int>> {
+  ways = @ways_to_cut(bytes)
+  ways.filter(way => not ways.any(other => only_joins(way, other)))
+}
+
 fn Model.finish(edit self) {
   stretch = replace(edit @open, [])
   is_all_frames = @is_good(stretch) or not @ways_to_cut(stretch).is_empty()
@@ -98,14 +110,14 @@ fn Model.finish(edit self) {
 fn Model.judge(edit self, stretch: [TimedByte]) {
   if stretch.is_empty() { return }
 
-  if @is_good(stretch) {
-    @deliver(stretch)
-  } else if @ways_to_cut(stretch) is [sizes] {
+  if @ways_left(stretch) is [sizes] {
     var start = 0
     for size in sizes {
       @deliver(stretch[start..start + size])
       start += size
     }
+  } else if @is_good(stretch) {
+    @deliver(stretch)
   } else if @is_broken(stretch) {
     @counts.broken += 1
   } else {
@@ -163,11 +175,38 @@ table Spacing    | time: Duration | latencies: Int {
 
 fn Spacing.with_latency(self, latency: Duration) -> Duration { @time + @latencies * latency }
 
-// The first three put bytes on the wire, and the rest are calls. A report of quiet may be false,
+// Good frames that give a stretch more than one way. Those that join pass the checksum together
+// with any good frame on each side, and those that overlap can be cut elsewhere after any good
+// frame.
+type Pattern =
+  | eight_bytes
+  | four_that_join
+  | four_others_that_join
+  | two_that_overlap
+  | ends_in_zero
+  | broadcast
+
+fn Pattern.frames(self) -> List<List<u8>> {
+  match self {
+    :eight_bytes => of_sizes([8])
+    :four_that_join => of_sizes([3, 13, 12, 5])
+    :four_others_that_join => of_sizes([13, 3, 11, 4])
+    :two_that_overlap => of_sizes([28]) + [with_checksum([0xa8, 0xea, 0x11, 7])]
+    :ends_in_zero => [with_checksum([0x11]) + [0]]
+    :broadcast => [with_checksum([0, 6])]
+  }
+}
+
+fn of_sizes(sizes: [Size]) -> List<List<u8>> {
+  sizes.map(size => with_checksum(List.filled(size - 2, 0x55)))
+}
+
+// The first four put bytes on the wire, and the rest are calls. A report of quiet may be false,
 // since bytes that are still on the wire, or are sent later, may have earlier times.
 type Step =
   | good_frame(u8)
   | paused_frame(Spacing, u8, Spacing)
+  | pattern(Spacing, Pattern)
   | noise(Spacing, u8)
   | push_some
   | push_all
@@ -214,6 +253,9 @@ fn compare_with_model(
           bytes = with_checksum([address, 3])
           wire.send(before, bytes[..2])
           wire.send(inside, bytes[2..])
+        }
+        :pattern(before, pattern) => {
+          for frame in pattern.frames() { wire.send(before, frame) }
         }
         :noise(before, value) => wire.send(before, [value])
         :push_some => wire.push(Sim.below(wire.waiting.size + 1), edit bus, edit model)
@@ -262,6 +304,17 @@ test "it agrees where good frames lie close together" (frames: List<(Spacing, u8
   }
 
   _ = compare_with_model(steps + [:push_all, :finish], sim.one_of(latencies))
+}
+
+test "it agrees on stretches that have several ways" {
+  var steps: List<Step> = [:subscribe(:works), :good_frame(1)]
+  for _ in 0..3 { steps.push(:pattern(:shortest_doubt, each(Pattern.all))) }
+
+  // With the smaller latency, a cut can only fall between the frames that were sent.
+  _ = compare_with_model(
+    steps + [:pattern(:shortest_doubt, :eight_bytes), :push_all, :finish],
+    each(1001us, 16ms),
+  )
 }
 
 test "it agrees on three frames, with any silences between them and in the second" {
