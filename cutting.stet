@@ -5,7 +5,7 @@ import ./checksum { intact_sizes, is_intact }
 import ./framing {
   a_finest_way_goes_back, all_frames_of, are_in_place, as_stretch, divides, divisions_join,
   frames_in, frames_of, has_finest_way, has_stray, is_cut, is_last_piece, is_piece, is_stretch_of,
-  last_cut, shortest_pieces, size_of, without_doubts_nothing_is_cut,
+  last_cut, shortest_pieces, size_of, with_no_first_cut_it_is_whole, without_doubts_nothing_is_cut,
 }
 import ./splitter { RawFrame, Stretch, TimedByte, run_end }
 import ./timing { Timing }
@@ -126,6 +126,7 @@ fn cut_stretch(timing: Timing, timed: [TimedByte], take stretch: Stretch) -> Lis
 
   // Most stretches are one frame, and it's quicker to see that no shorter one begins them.
   if intact_sizes(stretch.bytes[..min(timed.size - 1, longest_piece)]).is_empty() {
+    proof with_no_first_cut_it_is_whole(timing, timed, stretch)
     return [stretch]
   }
 
@@ -137,6 +138,7 @@ fn cut_stretch(timing: Timing, timed: [TimedByte], take stretch: Stretch) -> Lis
     invariant shortest_pieces(timing, timed, timed.size)
       == shortest_pieces(timing, timed, end) + frames.reversed()
 
+    proof ways_are_settled(ways[end], timing, timed, end)
     :one(size) = ways[end] else return [stretch]
     piece = timed[end - size..end]
     frames.push(RawFrame {
@@ -157,6 +159,7 @@ fn cut_stretch(timing: Timing, timed: [TimedByte], take stretch: Stretch) -> Lis
 fn count_ways(timing: Timing, timed: [TimedByte]) -> List<Ways> {
   claim result.size == timed.size + 1
   claim every end in 0..result.size { result[end].are_right(timing, timed, end, end) }
+  claim (result[timed.size] is :no_way) == not divides(timing, timed, 0, timed.size)
 
   bytes = timed.map(byte => byte.value)
   var ways = List.filled(timed.size + 1, Ways.no_way)
@@ -164,11 +167,13 @@ fn count_ways(timing: Timing, timed: [TimedByte]) -> List<Ways> {
   for start in 0..timed.size {
     invariant every end in 0..ways.size { ways[end].are_right(timing, timed, end, min(start, end)) }
 
+    proof ways_are_settled(ways[start], timing, timed, start)
     if ways[start] is not :no_way {
-      add_pieces(edit ways, start, piece_sizes(timing, timed, bytes, start))
+      add_pieces(timing, timed, edit ways, start, piece_sizes(timing, timed, bytes, start))
     }
   }
 
+  proof ways_are_settled(ways[timed.size], timing, timed, timed.size)
   ways
 }
 
@@ -188,17 +193,74 @@ fn piece_sizes(timing: Timing, timed: [TimedByte], bytes: [u8], start: Size) -> 
   intact_sizes(bytes[start..reach])
 }
 
-// Carries the ways to `start` on to the end of each piece that begins there.
-fn add_pieces(edit ways: List<Ways>, start: Size, sizes: [Int]) {
-  for size in sizes { ways[start + size] = with_piece(ways, start, start + size) }
+// Carries the ways to `start` on to the end of each piece that begins there. From here down,
+// `timing` and `timed` are only for the proofs.
+fn add_pieces(
+  timing: Timing,
+  timed: [TimedByte],
+  edit ways: List<Ways>,
+  start: Size,
+  sizes: [Int],
+) {
+  proved require start < timed.size == ways.size - 1, ways[start] is not :no_way
+  proved require every end in 0..ways.size {
+    ways[end].are_right(timing, timed, end, min(start, end))
+  }
+
+  proved require every size: Int {
+    sizes.has(size) == is_piece(timing, timed, start, start + size)
+  }
+
+  proved require every i in 0..sizes.size, j in 0..i { sizes[j] < sizes[i] }
+  claim ways.size == (old ways).size
+  claim every end in 0..ways.size { ways[end].are_right(timing, timed, end, min(start + 1, end)) }
+
+  for i, size in sizes {
+    invariant every end in 0..ways.size {
+      if sizes[..i].has(end - start) {
+        ways[end].are_right(timing, timed, end, start + 1)
+      } else {
+        ways[end] == (old ways)[end]
+      }
+    }
+
+    prove is_piece(timing, timed, start, start + size) and not sizes[..i].has(size)
+    prove every end in 0..start + 1 { ways[end] == (old ways)[end] }
+    ways[start + size] = with_piece(timing, timed, ways, start, start + size)
+  }
+
+  prove every end in 0..ways.size {
+    sizes.has(end - start) == is_piece(timing, timed, start, end)
+  }
 }
 
 // Returns the ways to `end`, with those added whose last piece begins at `start`. Any so far have a
 // longer last piece, so they're set aside if the way to `start` cuts where that begins.
-fn with_piece(ways: [Ways], start: Size, end: Size) -> Ways {
+fn with_piece(timing: Timing, timed: [TimedByte], ways: [Ways], start: Size, end: Size) -> Ways {
+  proved require is_piece(timing, timed, start, end), end < ways.size
+  proved require every at in 0..start + 1 { ways[at].are_right(timing, timed, at, at) }
+  proved require ways[start] is not :no_way, ways[end].are_right(timing, timed, end, start)
+  claim result.are_right(timing, timed, end, start + 1)
+
+  spec earlier = last_cut(timing, timed, end, start)
+  proof {
+    ways_are_settled(ways[start], timing, timed, start)
+    prove is_last_piece(timing, timed, start, end) and is_cut(timing, timed, end, start)
+    prove last_cut(timing, timed, end, start + 1) == start
+    prove if earlier >= 0 { is_cut(timing, timed, end, earlier) }
+    if has_finest_way(timing, timed, end) { a_finest_way_goes_back(timing, timed, end, start) }
+    prove every at in 0..start {
+      if divides(timing, timed, at, earlier) and divides(timing, timed, earlier, start) {
+        divides(timing, timed, at, start)
+      }
+    } by {
+      divisions_join(timing, timed, at, earlier, start)
+    }
+  }
+
   is_only_way = ways[start] is :one(_) and match ways[end] {
     :no_way => true
-    :one(longer) => cuts_at(ways, start, end - longer)
+    :one(longer) => cuts_at(timing, timed, ways, start, end - longer)
     :many => false
   }
 
@@ -207,8 +269,48 @@ fn with_piece(ways: [Ways], start: Size, end: Size) -> Ways {
 
 // Whether the one way to `end` cuts at `at`. For the pieces that end at any one position, these
 // walks don't overlap, so together they go back over at most `longest_piece` bytes.
-fn cuts_at(ways: [Ways], end: Size, at: Int) -> Bool {
+fn cuts_at(timing: Timing, timed: [TimedByte], ways: [Ways], end: Size, at: Int) -> Bool {
+  proved require end < ways.size, at >= 0
+  proved require every cut in 0..end + 1 { ways[cut].are_right(timing, timed, cut, cut) }
+  proved require has_finest_way(timing, timed, end), divides(timing, timed, 0, at)
+  claim result == divides(timing, timed, at, end)
+
   var cut: Int = end
-  while cut > at and ways[cut] is :one(size) { cut -= size }
+  while cut > at {
+    invariant 0 <= cut <= end and has_finest_way(timing, timed, cut)
+    invariant divides(timing, timed, at, cut) == divides(timing, timed, at, end)
+
+    proof ways_are_settled(ways[cut], timing, timed, cut)
+    proof if divides(timing, timed, at, cut) { a_finest_way_goes_back(timing, timed, cut, at) }
+    :one(size) = ways[cut] else panic("one way is left to each cut of a finest way")
+    cut -= size
+  }
+
   cut == at
+}
+
+// Once every piece that ends at `end` has been added, its ways say whether there's a finest.
+proof fn ways_are_settled(ways: Ways, timing: Timing, timed: [TimedByte], end: Int) {
+  spec latest = last_cut(timing, timed, end, end)
+
+  require end >= 0, ways.are_right(timing, timed, end, end)
+
+  claim (ways is :no_way) == not divides(timing, timed, 0, end)
+  claim (ways is :one(_)) == has_finest_way(timing, timed, end)
+
+  if ways is :one(_) and end > 0 {
+    prove every at in 0..end {
+      if is_cut(timing, timed, end, at) { is_cut(timing, timed, latest, at) }
+    } by {
+      prove every start in 0..end {
+        if is_piece(timing, timed, start, end) and divides(timing, timed, at, start) {
+          divides(timing, timed, at, latest)
+        }
+      } by {
+        divisions_join(timing, timed, 0, at, start)
+        prove is_last_piece(timing, timed, start, end)
+        divisions_join(timing, timed, at, start, latest)
+      }
+    }
+  }
 }

@@ -470,6 +470,19 @@ internal proof fn without_doubts_nothing_is_cut(
   claim frames_of(timing, timed, stretch) == [stretch]
 }
 
+// If no shorter piece begins a stretch, its only way can be to stay whole.
+internal proof fn with_no_first_cut_it_is_whole(
+  timing: Timing,
+  timed: [TimedByte],
+  stretch: Stretch,
+) {
+  require is_stretch_of(timing, timed, stretch)
+  require every end in 1..timed.size { not is_piece(timing, timed, 0, end) }
+  claim frames_of(timing, timed, stretch) == [stretch]
+
+  prove every end in 1..timed.size { not divides(timing, timed, 0, end) }
+}
+
 internal proof fn divisions_join(timing: Timing, timed: [TimedByte], from: Int, at: Int, to: Int) {
   require divides(timing, timed, from, at), divides(timing, timed, at, to)
   decreases to
