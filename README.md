@@ -64,11 +64,11 @@ fn main() {
   })
 }
 ```
-The pause limit, the frame gap and the `deadline()` each grow by the latency, and nothing in a stretch is delivered or counted until it ends. A silence in it is *doubtful* if it plus the latency is over 3.5 character times, so that it may really have ended a frame. A frame is *good* if it has at least three bytes, a right checksum and no silence over the wider pause limit. When a stretch ends:
+The pause limit, the frame gap and the `deadline()` each grow by the latency, and nothing in a stretch is delivered or counted until it ends. A silence in it is *doubtful* if it plus the latency is over 3.5 character times, so that it may really have ended a frame. A frame is *good* if it has at least three bytes, a right checksum and no silence over the wider pause limit. A *way* divides all of a stretch, at doubtful silences, into one or more good frames of at most 256 bytes. When a stretch ends:
 
-1. If it's good as a whole, it's delivered as one frame, however long.
-2. Otherwise, if there's exactly one way to cut all of it, at doubtful silences, into good frames of at most 256 bytes, those are delivered in order.
-3. Otherwise it's one discarded frame, unless a stray `00` is skipped. That's broken if it has a silence over the wider pause limit, and else it has failed on its checksum.
+1. Each way that only joins frames of another way is set aside.
+2. If exactly one way is left, its frames are delivered in order, even if the stretch is good as a whole.
+3. Otherwise the stretch is one frame, however long, unless a stray `00` is skipped. That's delivered if it's good. If not, it's broken if it has a silence over the wider pause limit, and else it has failed on its checksum.
 
 ### Choosing a latency
 Count from a byte's last bit to the moment that you take its read's time. That includes the driver, and any wait for your program to run.
@@ -80,10 +80,11 @@ With too small a latency, frames are still broken or cut in two, and lost. Choos
 
 ### What it costs
 - **A short pause can go unseen.** A frame in which the sender stalled is delivered if its checksum is right, unless the silence is over the wider pause limit.
-- **A damaged frame takes the rest of its stretch with it,** and they all count as one discarded frame. So does a frame of over 256 bytes that shares its stretch, and a stretch that can be cut in two ways is lost too.
+- **A damaged frame takes the rest of its stretch with it,** and they all count as one discarded frame. So does a frame of over 256 bytes that shares its stretch, and a stretch with two ways left is lost too, unless it passes the checksum as a whole.
 - **A line that's never quiet for long enough delivers nothing until it is.** It takes a silence of over 3.5 character times plus the latency, between reads, so every frame comes later too. Calling `finish()` in the middle of a frame loses that whole stretch.
-- **Joined frames can pass the checksum by chance,** and are then delivered as one. With this CRC that depends only on their sizes, so a pattern of traffic that does it once will do it again. **A stray `00` after a good frame always passes,** and is delivered as part of it. So check that a payload has the size that you expect.
-- A stretch takes about 25 bytes of memory for each of its own while it's cut up, and each byte is looked at up to 256 times.
+- **A frame whose own bytes are several good frames, end to end, may be cut into them,** since it can't be told from them. That takes a right checksum in the data at each cut, so it's very unlikely by chance, but a payload that carries other frames can do it.
+- **Frames can still be delivered joined,** if they pass the checksum together and there isn't exactly one way left. That takes noise, a frame of over 256 bytes, a device that's later than its latency, or a way that cuts inside a frame. **A stray `00` after a good frame always passes,** and is delivered as part of it. So check that a payload has the size that you expect.
+- A stretch takes about 25 bytes of memory for each of its own while it's cut up, and each byte is looked at up to about 256 times.
 
 ## A stray 00 in front of a frame
 On an RS-485 line with weak biasing, a transmitter that switches on can put a `00` on the wire just before its frame, and the two are discarded together. Turn on `skips_stray_zero` if an instrument's frames keep failing their checksums or breaking, and a capture shows one `00` in front of them. Otherwise leave it off. Proper biasing is the real cure.
@@ -137,18 +138,18 @@ test "an instrument that stalls loses one frame" with Source = FakeSource(line) 
 ```
 
 ## What's proved
-These are about the `Framer` that you call, after any calls in any order, with any times. The claims are in framer.stet, proved.stet, whole_frames.stet and stray_zero.stet, and framing.stet defines their terms.
+These are about the `Framer` that you call, after any calls in any order, with any times. The claims are in framer.stet, proved.stet, ways.stet, whole_frames.stet and stray_zero.stet, and framing.stet defines their terms.
 
 - **The limits.** A character has a start bit, its data bits, a bit for any kind of parity, and its stop bits. The two limits are 1.5 and 3.5 character times, each plus the latency, in whole microseconds. Rounding never takes a silence that's within a limit to be over it, and never overlooks one that's over by a microsecond or more.
 - **No byte is lost.** Each byte that you push is in exactly one counted frame or in the open stretch, in order, and `open_size()` is the number in that stretch. That includes a `finish` in the middle of a stream, and a byte whose time is before an earlier `quiet_until`. When `run` returns or fails, no byte is left in an open stretch. `push_read` pushes each of its bytes with the read's time.
 - **Where stretches end.** However the bytes are batched, a stretch ends at each silence over the frame gap, at each `finish`, at each `quiet_until` from the `deadline()` on, and nowhere else. If you only `finish` at the end, and each `quiet_until` is true, that's just at those silences.
-- **Where frames end.** A stretch that's no good as a whole is cut up if there's exactly one way to cut it into good frames, as [described above](#a-device-that-holds-bytes-back). Each has the times of its own first and last bytes. Unless a stray `00` is skipped, any other stretch is one frame, which is broken exactly when it has a silence over the pause limit. With no latency, nothing but a stray `00` is ever cut off.
+- **Where frames end.** A stretch is cut up if exactly one way is left once those that only join another's frames are set aside, as [described above](#a-device-that-holds-bytes-back). Each has the times of its own first and last bytes. Unless a stray `00` is skipped, any other stretch is one frame, which is broken exactly when it has a silence over the pause limit. With no latency, nothing but a stray `00` is ever cut off.
 - **A stray `00`** is skipped exactly when the setting is on, and it's the first of several bytes in a stretch that's no good as a whole and has no way to be cut up. So skipping never costs a frame that would have been delivered. The `00` fails on its checksum, and the rest is judged as a stretch of its own, with nothing more skipped. With the setting on and no latency, a good frame with one `00` in front is delivered with its own bytes and times, if the two are a stretch.
-- **On a line with no noise, no frame is cut in two,** however the reads fall, and with `skips_stray_zero` on or off. A stray `00` counts as noise here. The proof needs all of these:
+- **On a line with no noise, a stretch's frames are delivered just as they were sent,** whatever their sizes, unless some way cuts inside one of them. Even then, **no frame is cut in two** unless its own bytes are several good frames. Both hold however the reads fall, and with `skips_stray_zero` on or off. A stray `00` counts as noise here. The proofs need all of these:
   - Every byte belongs to a frame of at most 256 bytes with a right checksum, and senders keep to the limits in whole microseconds.
   - Your device keeps within its latency.
   - Each `quiet_until` is true, and you only `finish`, or leave `run`, between frames.
-- **The counts.** Each frame that has ended is counted once: as broken, or else as failing its checksum, or else as delivered. A good one between two silences over the frame gap is delivered once it has ended, unless your own call cut it up.
+- **The counts.** Each frame that has ended is counted once: as broken, or else as failing its checksum, or else as delivered. A good one between two silences over the frame gap is delivered once it has ended, unless your own call cut it up. With a latency, one whose own bytes are several good frames may be delivered as those.
 - **The checksum** is Modbus's CRC-16, as checksum.stet defines it a bit at a time. Any payload of a byte or more passes after `with_checksum`, and a good frame with any one byte damaged no longer passes as a whole.
 - **Delivery.** Each subscriber is offered exactly the good frames that ended after it subscribed, each once and in order, however often it or any other has failed. Its report counts each offer as handled or failed, and has the last failure.
 - **Reading a `Source`.** `poll` and `listen` push every byte that they read, in order. They only call `finish` when it closes and `quiet_until` when it reports quiet, and only fail when a read does. `poll` reads once, with the current `deadline()`, and a failed read leaves the open stretch and the counts as they were.
@@ -156,7 +157,7 @@ These are about the `Framer` that you call, after any calls in any order, with a
 
 ### Where the proofs stop
 - **They don't say that a delivered frame is one that was sent,** only that it's good. A `00` after a frame passes as part of it, and a frame that has lost a last `00` passes too. With a latency, frames can be delivered joined, and noise can, rarely, get one cut into parts that pass. With `skips_stray_zero`, a damaged broadcast can, rarely, pass without its `00`. So check that a payload has the size and form that you expect.
-- **They don't say that frames which share a stretch are delivered,** even with no noise. With a latency, some patterns of frame sizes give a second way to cut the stretch, whatever the frames hold, and it's then discarded. That happens to seven or more Modbus polls of four registers and their replies, sent 5 ms apart on a line with a latency of `20ms`.
+- **They don't say how often a way cuts inside a frame.** That depends on the frames' data as well as their sizes, and the stretch can then be lost with no noise at all. That ordinary polls get through is only tested.
 - They're about calls that return or fail. They don't say that a call ends, so a subscriber that never returns holds up all the rest.
 - An offer is one isolated call of the stored action, which either gives the action's answer or is stopped and counts as a failure. That the call does start, even in a canceled task, is only tested.
 - They take std's claims as given, including those on its CRC tables. They're proved with this package's own subscribers and sources, so to rely on one in a proof of yours, put a claim on your function that makes the calls.
@@ -168,7 +169,7 @@ These are about the `Framer` that you call, after any calls in any order, with a
 - That subscribers take their turns in the order that they subscribed, each frame before the next.
 - That checksum.stet's definition gives Modbus's published values.
 - Which `ReadError` a failed read gives, and the fake.
-- Speed: test/large_captures.stet runs a million frames, one of 64 MB, and long stretches, including one of 140,000 frames, through the built package, and the like with stray `00`s. That the time grows in step with the bytes isn't proved.
+- Speed: test/large_captures.stet runs a million frames, one of 64 MB, and long stretches, including some of 140,000 frames, through the built package, and the like with stray `00`s. That the time grows in step with the bytes isn't proved.
 
 tests/model.tests also compares a `Framer` with a slow model of SPEC.md and NOTES.md, over generated calls and several latencies, with `skips_stray_zero` on and off.
 
