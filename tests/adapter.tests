@@ -200,6 +200,31 @@ test "a stray 00 after a good frame is delivered as part of it" {
   expect delivered() == [p + [0], p + [0], r]
 }
 
+test "idle noise is no frame, alone or between good ones" {
+  noise = concat([[0xff, 0xff], List.filled(each(0, 1, 3, 254, 300), 0)])
+  expect counts_after([(noise, 0)], latency: each(0s, 20ms)) == Counts { bad_checksum: 1 }
+  expect counts_after([(p + noise + r, 0)], latency: 20ms) == Counts { bad_checksum: 1 }
+  expect Inbox.all == []
+}
+
+test "idle noise with too long a pause is broken" {
+  expect counts_after([([0xff, 0xff], 0), ([0], 2865)], latency: 0s) == Counts { broken: 1 }
+}
+
+test "a frame that only resembles idle noise is delivered" {
+  frames: List<List<u8>> = [
+    [0xff, 0xff, 0, 1, 0xc1, 0xc0],
+    [0xff, 0, 0x40, 0x40],
+    [0xfe, 0x3e, 0xc0],
+  ]
+  for frame in frames {
+    expect counts_after([(frame, 0)], latency: 0s) == Counts { delivered: 1 }
+  }
+
+  expect counts_after([(frames.join([]), 0)], latency: 20ms) == Counts { delivered: 3 }
+  expect delivered() == frames + frames
+}
+
 test "a stretch is only cut at doubtful silences" {
   expect counts_after([(p + r, 0)], latency: 5157us) == Counts { delivered: 2 }
   expect counts_after([(p + r, 0)], latency: 5156us) == Counts { bad_checksum: 1 }

@@ -108,6 +108,11 @@ test "only a 00 is skipped, and only one" {
   expect counts_after(sent(p)) == Counts { delivered: 1 } and Inbox.all == [(p, 0, 8022)]
 }
 
+test "idle noise after a stray 00 is no frame" {
+  counts = counts_after_reads([([0, 0xff, 0xff, 0], 0)], on: each(line, late_line))
+  expect counts == Counts { bad_checksum: 2 } and Inbox.all == []
+}
+
 test "a frame of any size is delivered after a stray 00" {
   frame = with_checksum(List.filled(each(1, 254, 255, 1000), 0x55))
   expect counts_after(sent(zero + frame)) == Counts { delivered: 1, bad_checksum: 1 }
