@@ -60,6 +60,14 @@ internal spec fn ends_in_its_crc(bytes: [u8]) -> Bool {
   size > 0 and bytes[size] + 256 * bytes[size + 1] == modbus_crc(bytes[..size])
 }
 
+// Two spikes on an idle line, and any 00s after them. That's the checksum of nothing, and 00s never
+// spoil a checksum.
+internal spec fn is_idle_noise(bytes: [u8]) -> Bool {
+  bytes.size >= 2 and every at, byte in bytes {
+    byte == if at < 2 { 0xff } else { 0 }
+  }
+}
+
 spec fn modbus_crc(bytes: [u8]) -> u32 {
   claim result <= 0xffff
 

@@ -1,6 +1,6 @@
 // Sorts frames into the good, the broken and those that fail on their checksum, and counts them.
 
-import ./checksum { ends_in_its_crc, is_intact }
+import ./checksum { ends_in_its_crc, is_idle_noise, is_intact }
 import ./framing { is_good }
 import ./splitter { RawFrame }
 
@@ -11,6 +11,9 @@ pub type Frame {
   pub readonly last_at: Duration,
 }
   claim @bytes.size > 2
+
+  // Subscribers are only ever handed a Frame, so they never get noise from an idle line.
+  claim not is_idle_noise(@bytes)
 
 pub Frame is Equal
 
