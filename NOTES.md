@@ -5,7 +5,7 @@ A *stretch* is the bytes between two silences of more than 3.5 character times p
 
 1. A stretch ends exactly where the line is silent for more than that, in whole microseconds, however my bytes were batched. A frame ends there, and elsewhere only where rule 4 cuts a stretch, or after a stray `00` that rule 11 skips.
 2. Every byte that I pass in lands in exactly one frame, and that frame is counted once: as delivered, broken or failed on its checksum.
-3. I'm only handed a good frame. It has at least three bytes, a right checksum, and no silence of more than 1.5 character times plus the latency.
+3. I'm only handed a good frame. It has at least three bytes, a right checksum, and no silence of more than 1.5 character times plus the latency. It's never `ff ff` followed by nothing but `00`s, which is what noise on an idle line looks like.
 4. A *way* divides all of a stretch, at doubtful silences, into one or more good frames of at most 256 bytes. A silence is *doubtful* if it plus the latency exceeds 3.5 character times. Each way that only joins frames of another is set aside. If exactly one is left, its frames are delivered, even if the stretch is good as a whole. Otherwise, unless rule 11 applies, the stretch is one frame, however long, which is delivered if it's good and else discarded. Nothing is picked out of it.
 5. A frame that was sent properly is never thrown away, unless a latency puts it in a stretch with other bytes. Then rule 4 decides.
 6. If every frame is sent properly and has at most 256 bytes, my device keeps within its latency, and I only end a stretch between frames, then however the reads fall:
@@ -29,7 +29,7 @@ A *stretch* is the bytes between two silences of more than 3.5 character times p
 - The limits are computed at every baud rate. They aren't fixed above 19,200 baud, as Modbus advises.
 - A character has a start bit, 5 to 8 data bits, an optional parity bit, and 1 or 2 stop bits.
 - The checksum is Modbus's CRC-16, low byte first. That includes lines of under 8 data bits, where most frames can't carry it, though `FakeSource` carries all 8 bits on any line.
-- A frame of fewer than three bytes fails on its checksum. That includes `ff ff`, the checksum of nothing, which is what noise on an idle line looks like.
+- A frame of fewer than three bytes fails on its checksum. So does idle noise, unless it's broken, and a stretch has no way that would make a frame of it.
 - A good frame that's followed by `00` bytes, with no silence over the pause limit, still passes Modbus's checksum, and is delivered with a longer payload. One that's cut off just before a last byte of `00` passes too, with a shorter one.
 - There's no longest stretch. On a line that never goes quiet, it grows until the caller finishes it.
 - A byte whose time ties with the one before it, or goes backward, has a negative silence before it. It isn't refused, since real timestamps jitter, and the checksum catches two frames that were joined that way.

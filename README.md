@@ -39,7 +39,9 @@ A *stretch* is the bytes between two silences over the frame gap. With no latenc
 | `counts`, `open_size()` | How many frames were `delivered`, were `broken` or had a `bad_checksum`, and how many bytes are in the open stretch. |
 | `reports()` | How many frames each subscriber handled and failed on, and its last failure. That's the only place where a failure shows, so look at it. |
 | `line.timing()` | The character time and the two limits, in whole microseconds. Both limits include the latency. |
-| `framer.with_checksum(payload)` | A frame as a sender would put it on the wire. |
+| `framer.with_checksum(payload)` | A frame as a sender would put it on the wire. A few payloads can't be sent, as below. |
+
+Noise on an idle line looks like `ff ff` followed by nothing but `00`s. That's never a good frame, and counts as failing its checksum unless it's broken. So **the payloads that give those bytes can't be sent properly:** an empty one, `ff`, and `ff ff` with any number of `00`s.
 
 Actions count as tasks, so they can't edit your local variables. Keep their state in std's `shared_state`. A panic in a `shared type`'s `edit self` method ends the whole program, even if a subscriber called it.
 
@@ -64,7 +66,7 @@ fn main() {
   })
 }
 ```
-The pause limit, the frame gap and the `deadline()` each grow by the latency, and nothing in a stretch is delivered or counted until it ends. A silence in it is *doubtful* if it plus the latency is over 3.5 character times, so that it may really have ended a frame. A frame is *good* if it has at least three bytes, a right checksum and no silence over the wider pause limit. A *way* divides all of a stretch, at doubtful silences, into one or more good frames of at most 256 bytes. When a stretch ends:
+The pause limit, the frame gap and the `deadline()` each grow by the latency, and nothing in a stretch is delivered or counted until it ends. A silence in it is *doubtful* if it plus the latency is over 3.5 character times, so that it may really have ended a frame. A frame is *good* if it has at least three bytes, a right checksum and no silence over the wider pause limit, and isn't idle noise. A *way* divides all of a stretch, at doubtful silences, into one or more good frames of at most 256 bytes. When a stretch ends:
 
 1. Each way that only joins frames of another way is set aside.
 2. If exactly one way is left, its frames are delivered in order, even if the stretch is good as a whole.
@@ -146,11 +148,12 @@ These are about the `Framer` that you call, after any calls in any order, with a
 - **Where frames end.** A stretch is cut up if exactly one way is left once those that only join another's frames are set aside, as [described above](#a-device-that-holds-bytes-back). Each has the times of its own first and last bytes. Unless a stray `00` is skipped, any other stretch is one frame, which is broken exactly when it has a silence over the pause limit. With no latency, nothing but a stray `00` is ever cut off.
 - **A stray `00`** is skipped exactly when the setting is on, and it's the first of several bytes in a stretch that's no good as a whole and has no way to be cut up. So skipping never costs a frame that would have been delivered. The `00` fails on its checksum, and the rest is judged as a stretch of its own, with nothing more skipped. With the setting on and no latency, a good frame with one `00` in front is delivered with its own bytes and times, if the two are a stretch.
 - **On a line with no noise, a stretch's frames are delivered just as they were sent,** whatever their sizes, unless some way cuts inside one of them. Even then, **no frame is cut in two** unless its own bytes are several good frames. Both hold however the reads fall, and with `skips_stray_zero` on or off. A stray `00` counts as noise here. The proofs need all of these:
-  - Every byte belongs to a frame of at most 256 bytes with a right checksum, and senders keep to the limits in whole microseconds.
+  - Every byte belongs to a frame of at most 256 bytes with a right checksum, which isn't idle noise, and senders keep to the limits in whole microseconds.
   - Your device keeps within its latency.
   - Each `quiet_until` is true, and you only `finish`, or leave `run`, between frames.
 - **The counts.** Each frame that has ended is counted once: as broken, or else as failing its checksum, or else as delivered. A good one between two silences over the frame gap is delivered once it has ended, unless your own call cut it up. With a latency, one whose own bytes are several good frames may be delivered as those.
-- **The checksum** is Modbus's CRC-16, as checksum.stet defines it a bit at a time. Any payload of a byte or more passes after `with_checksum`, and a good frame with any one byte damaged no longer passes as a whole.
+- **The checksum** is Modbus's CRC-16, as checksum.stet defines it a bit at a time. A payload passes after `with_checksum` unless it's empty, `ff`, or `ff ff` and any number of `00`s, and a good frame with any one byte damaged no longer passes as a whole.
+- **Idle noise,** `ff ff` followed by nothing but `00`s, is never handed to a subscriber as a frame.
 - **Delivery.** Each subscriber is offered exactly the good frames that ended after it subscribed, each once and in order, however often it or any other has failed. Its report counts each offer as handled or failed, and has the last failure.
 - **Reading a `Source`.** `poll` and `listen` push every byte that they read, in order. They only call `finish` when it closes and `quiet_until` when it reports quiet, and only fail when a read does. `poll` reads once, with the current `deadline()`, and a failed read leaves the open stretch and the counts as they were.
 - The scan that takes a gap-free run at a time gives the same stretches as a byte-by-byte framer.

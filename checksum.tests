@@ -24,10 +24,19 @@ test "it matches a CRC that goes one bit at a time" (payload: List<u8>) {
 test "any one damaged byte is caught" (payload: List<u8>, position: u16, noise: u8) {
   var bytes = with_checksum(payload)
   bytes[Int(position) % bytes.size] ^= noise
-  expect is_intact(bytes) == (noise == 0 and not payload.is_empty())
+  is_idle = with_checksum(payload) == concat([[0xff, 0xff], List.filled(payload.size, 0)])
+  expect is_intact(bytes) == (noise == 0 and not is_idle)
 }
 
 expect intact_sizes([0xff, 0xff]) == []
+expect intact_sizes([0xff, 0xff, 0, 0, 1, 0xc1, 0xc0, 0]) == [7, 8]
+
+test "the payloads that give idle noise can't be sent" {
+  payload = concat([[0xff, 0xff], List.filled(300, 0)])[..each(0, 1, 2, 3, 302)]
+  bytes = with_checksum(payload)
+  expect bytes == concat([[0xff, 0xff], List.filled(payload.size, 0)])
+  expect not is_intact(bytes) and intact_sizes(bytes) == []
+}
 
 test "one pass finds every intact prefix" (payload: List<u8>, rest: List<u8>) {
   bytes = with_checksum(payload) + rest

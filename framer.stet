@@ -223,10 +223,12 @@ fn deliver(take frames: List<RawFrame>, edit counts: Counts, edit subscribers: S
   subscribers.deliver(tally.keep_good(edit counts, frames))
 }
 
-// Returns a payload followed by its checksum, as a sender puts it on the wire.
+// Returns a payload followed by its checksum, as a sender puts it on the wire. That's never a good
+// frame if the payload is empty, ff, or ff ff and any number of 00s, since it looks like idle
+// noise.
 pub fn with_checksum(payload: [u8]) -> List<u8> {
   claim result.size == payload.size + 2 and result[..payload.size] == payload
-  claim checksum.ends_in_its_crc(result) == not payload.is_empty()
+  claim checksum.passes_checksum(result) == checksum.can_be_sent(payload)
 
   checksum.with_checksum(payload)
 }

@@ -1,7 +1,7 @@
 // What it means to frame a stream correctly, in the terms of SPEC.md. None of this is compiled, and
 // it calls none of the code that it judges.
 
-import ./checksum { ends_in_its_crc }
+import ./checksum { passes_checksum }
 import ./splitter { RawFrame, Stretch, TimedByte }
 import ./tally { Counts }
 import ./timing { Timing }
@@ -54,7 +54,7 @@ internal spec fn is_splitting(
 }
 
 internal spec fn is_good(frame: RawFrame) -> Bool {
-  not frame.is_broken and ends_in_its_crc(frame.bytes)
+  not frame.is_broken and passes_checksum(frame.bytes)
 }
 
 // The silence between two bytes, plus the latency, exceeds the line's own frame gap.
@@ -68,7 +68,7 @@ internal spec fn is_piece(timing: Timing, timed: [TimedByte], start: Int, end: I
   0 <= start < end <= min(timed.size, start + 256)
     and (start == 0 or is_doubtful(timing, timed[start - 1].at, timed[start].at))
     and has_no_silence_over(timing, timed[start..end], timing.longest_pause)
-    and ends_in_its_crc(timed[start..end].map(byte => byte.value))
+    and passes_checksum(timed[start..end].map(byte => byte.value))
 }
 
 // The bytes from `from` to `to` are pieces, end to end. A way is such a division of all of a
@@ -204,7 +204,7 @@ internal spec fn is_count_of(counts: Counts, frames: [RawFrame]) -> Bool {
   counts.delivered == frames.count(is_good)
     and counts.broken == frames.count(frame => frame.is_broken)
     and counts.bad_checksum
-      == frames.count(frame => not frame.is_broken and not ends_in_its_crc(frame.bytes))
+      == frames.count(frame => not frame.is_broken and not passes_checksum(frame.bytes))
 }
 
 // What a splitter has been given so far, and the stretches that it has returned.

@@ -2,7 +2,7 @@
 
 part stray_zero, ways, whole_frames
 
-import ./checksum { a_zero_in_front_is_caught, ends_in_its_crc }
+import ./checksum { a_zero_in_front_is_caught, passes_checksum }
 import ./framer { Framer }
 import ./framing {
   History, a_finest_way_goes_back, all_frames_of, as_frame, as_list, as_stretch, divides,
@@ -73,7 +73,7 @@ pub proof fn a_frame_that_was_sent_properly_is_delivered(bus: Framer, start: Int
   require stands_alone(timing, past.stream, past.cuts, start, end)
   require end < past.stream.size or bus.open() is none
   require has_no_silence_over(timing, sent, timing.longest_pause)
-  require ends_in_its_crc(sent.map(byte => byte.value))
+  require passes_checksum(sent.map(byte => byte.value))
 
   // It's delivered whole, unless its own bytes are several good frames. Then it may be as those.
   claim any frame in bus.frames().filter(is_good) { is_stretch_of(timing, sent, frame) }

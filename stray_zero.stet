@@ -13,7 +13,7 @@ pub proof fn a_frame_after_a_stray_zero_is_delivered(bus: Framer, start: Int, en
   require stands_alone(timing, past.stream, past.cuts, start, end), past.stream[start].value == 0
   require end < past.stream.size or bus.open() is none
   require has_no_silence_over(timing, sent, timing.longest_pause)
-  require ends_in_its_crc(sent.map(byte => byte.value))
+  require passes_checksum(sent.map(byte => byte.value))
 
   claim any frame in bus.frames().filter(is_good) { is_stretch_of(timing, sent, frame) }
 

@@ -1,6 +1,6 @@
 // Sorts frames into the good, the broken and those that fail on their checksum, and counts them.
 
-import ./checksum { ends_in_its_crc, is_idle_noise, is_intact }
+import ./checksum { passes_checksum, is_idle_noise, is_intact }
 import ./framing { is_good }
 import ./splitter { RawFrame }
 
@@ -34,7 +34,7 @@ internal fn keep_good(edit counts: Counts, take frames: List<RawFrame>) -> List<
   claim counts.broken == old counts.broken + (old frames).count(frame => frame.is_broken)
   claim counts.bad_checksum
     == old counts.bad_checksum
-      + (old frames).count(frame => not frame.is_broken and not ends_in_its_crc(frame.bytes))
+      + (old frames).count(frame => not frame.is_broken and not passes_checksum(frame.bytes))
 
   // No frame goes uncounted, or is counted twice.
   claim counts.total() == (old counts).total() + (old frames).size

@@ -131,7 +131,7 @@ spec fn is_sent_properly(timing: Timing, wire: [TimedByte]) -> Bool {
     if is_between_frames(timing, wire, end) {
       frame = wire[frame_start(timing, wire, end)..end]
       frame.size <= 256
-        and ends_in_its_crc(frame.map(byte => byte.value))
+        and passes_checksum(frame.map(byte => byte.value))
         and has_no_silence_over(timing, frame, timing.longest_pause - timing.latency)
     }
   }
@@ -171,7 +171,7 @@ spec fn are_good_frames(wire: [TimedByte], from: Int, to: Int) -> Bool {
 
   from == to
     or to <= wire.size and any start in 0..to {
-      ends_in_its_crc(wire[start..to].map(byte => byte.value))
+      passes_checksum(wire[start..to].map(byte => byte.value))
         and are_good_frames(wire, from, start)
     }
 }

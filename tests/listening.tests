@@ -131,12 +131,16 @@ type Fate = sent_well | paused_inside | damaged
 
 test "the frames that were sent well arrive, and no others" (frames: List<(u8, List<u8>, Fate)>) {
   timing = line.timing()
-  var expected = List<List<u8>>()
+  var expected = List<List<u8>>(), noises = 0
   for (address, rest, fate) in frames {
     payload = concat([[address], rest])
     var bytes = with_checksum(payload)
     cut = 1 + Sim.below(bytes.size - 1)
-    if fate is :sent_well { expected.push(payload) }
+    is_noise = bytes == concat([[0xff, 0xff], List.filled(payload.size, 0)])
+    if fate is :sent_well {
+      if is_noise { noises += 1 } else { expected.push(payload) }
+    }
+
     if fate is :damaged { bytes[cut] ^= 0x10 }
 
     Source.send(bytes[..cut])
@@ -155,7 +159,7 @@ test "the frames that were sent well arrive, and no others" (frames: List<(u8, L
   expect listen_to_the_end() == Counts {
     delivered: expected.size,
     broken: frames.count(frame => frame.2 is :paused_inside),
-    bad_checksum: frames.count(frame => frame.2 is :damaged),
+    bad_checksum: frames.count(frame => frame.2 is :damaged) + noises,
   }
 
   expect Inbox.all == expected

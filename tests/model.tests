@@ -66,7 +66,10 @@ fn Model.is_broken(self, frame: [TimedByte]) -> Bool {
 
 fn Model.is_good(self, frame: [TimedByte]) -> Bool {
   bytes = frame.map(byte => byte.value)
-  bytes.size >= 3 and bytes == with_checksum(bytes[..bytes.size - 2]) and not @is_broken(frame)
+  bytes.size >= 3
+    and bytes == with_checksum(bytes[..bytes.size - 2])
+    and not (bytes[..2] == [0xff, 0xff] and bytes[2..].all(byte => byte == 0))
+    and not @is_broken(frame)
 }
 
 // Every way to cut the bytes into good frames, as the sizes of those frames.
@@ -363,7 +366,8 @@ test "it agrees on a long run, in which subscribers fail hundreds of times" {
     if n == 400 or n > 590 { steps.push(:push_all) }
   }
 
-  expect compare_with_model(steps + [:finish]) == Counts { delivered: 600 }
+  // The two whose payload is ff are idle noise.
+  expect compare_with_model(steps + [:finish]) == Counts { delivered: 598, bad_checksum: 2 }
 }
 
 type Ending = returned | failed | timed_out

@@ -22,11 +22,11 @@ fn got(name: Str) -> List<u8> { Inbox.by_name.get(name) else [] }
 
 fn numbers(count: Size) -> List<u8> { List.filled_by(count, n => u8.wrap(n)) }
 
-// Good frames with those numbers as their payloads, one every 100 ms.
+// Good frames whose payloads begin with those numbers, one every 100 ms.
 fn numbered_frames(count: Size) -> List<TimedByte> {
   var stream = List<TimedByte>()
   for n, number in numbers(count) {
-    for i, value in with_checksum([number]) {
+    for i, value in with_checksum([number, 3]) {
       stream.push(TimedByte { value, at: n * 100ms + i * 1ms })
     }
   }
