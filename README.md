@@ -47,7 +47,7 @@ Actions count as tasks, so they can't edit your local variables. Keep their stat
 
 Subscribers take turns, so put a time limit on any wait that could last, with `tasks.limit_waits`. After your task is canceled they share five more seconds, and then their waits and file writes fail. If one has to save every frame, do its work inside `tasks.uncanceled`.
 
-A stretch has no size limit, so if your line might never go quiet, call `finish()` when `open_size()` gets too large.
+A stretch has no size limit. With no latency, one that's longer than any frame of yours is no use, so you can call `finish()` when `open_size()` gets too large. **With a latency, that loses good frames,** so see [below](#a-line-that-never-goes-quiet).
 
 demo/main.stet replays a noisy capture. Run it with `stet run demo/main.stet`.
 
@@ -83,10 +83,18 @@ With too small a latency, frames are still broken or cut in two, and lost. Choos
 ### What it costs
 - **A short pause can go unseen.** A frame in which the sender stalled is delivered if its checksum is right, unless the silence is over the wider pause limit.
 - **A damaged frame takes the rest of its stretch with it,** and they all count as one discarded frame. So does a frame of over 256 bytes that shares its stretch, and a stretch with two ways left is lost too, unless it passes the checksum as a whole.
-- **A line that's never quiet for long enough delivers nothing until it is.** It takes a silence of over 3.5 character times plus the latency, between reads, so every frame comes later too. Calling `finish()` in the middle of a frame loses that whole stretch.
+- **A line that's never quiet for long enough delivers nothing until it is.** It takes a silence of over 3.5 character times plus the latency, between reads, so every frame comes later too.
 - **A frame whose own bytes are several good frames, end to end, may be cut into them,** since it can't be told from them. That takes a right checksum in the data at each cut, so it's very unlikely by chance, but a payload that carries other frames can do it.
 - **Frames can still be delivered joined,** if they pass the checksum together and there isn't exactly one way left. That takes noise, a frame of over 256 bytes, a device that's later than its latency, or a way that cuts inside a frame. **A stray `00` after a good frame always passes,** and is delivered as part of it. So check that a payload has the size that you expect.
 - A stretch takes about 25 bytes of memory for each of its own while it's cut up, and each byte is looked at up to about 256 times.
+
+### A line that never goes quiet
+If the latency hides every silence on a busy line, the open stretch grows and nothing is delivered. Don't cure that with `finish()`, since you can't tell whether you're between frames. **With a latency, finishing or starting to listen inside a frame loses that whole stretch,** and however many good frames it held, it counts as one discarded frame. After such a `finish()`, the next stretch begins inside a frame, and is lost too. So keep that for when you'd rather lose the frames than run out of memory.
+
+A silence on the wire is sure to end a stretch if it's over 3.5 character times plus twice the latency, since the bytes before it may be handed over late and those after it at once. So either of these works:
+
+- **A latency that's small enough for the line's own silences.** At 9,600 baud 8E1, frames that are 5 ms apart allow `494us`, and 20 ms apart, nearly `8ms`. Your device has to keep within it.
+- **A master that now and then leaves such a silence,** as after each round of polls. On that line, with a latency of `20ms`, it takes 44,011 µs or more. A stretch then holds at most one round.
 
 ## A stray 00 in front of a frame
 On an RS-485 line with weak biasing, a transmitter that switches on can put a `00` on the wire just before its frame, and the two are discarded together. Turn on `skips_stray_zero` if an instrument's frames keep failing their checksums or breaking, and a capture shows one `00` in front of them. Otherwise leave it off. Proper biasing is the real cure.
@@ -144,7 +152,7 @@ These are about the `Framer` that you call, after any calls in any order, with a
 
 - **The limits.** A character has a start bit, its data bits, a bit for any kind of parity, and its stop bits. The two limits are 1.5 and 3.5 character times, each plus the latency, in whole microseconds. Rounding never takes a silence that's within a limit to be over it, and never overlooks one that's over by a microsecond or more.
 - **No byte is lost.** Each byte that you push is in exactly one counted frame or in the open stretch, in order, and `open_size()` is the number in that stretch. That includes a `finish` in the middle of a stream, and a byte whose time is before an earlier `quiet_until`. When `run` returns or fails, no byte is left in an open stretch. `push_read` pushes each of its bytes with the read's time.
-- **Where stretches end.** However the bytes are batched, a stretch ends at each silence over the frame gap, at each `finish`, at each `quiet_until` from the `deadline()` on, and nowhere else. If you only `finish` at the end, and each `quiet_until` is true, that's just at those silences.
+- **Where stretches end.** However the bytes are batched, a stretch ends at each silence over the frame gap, at each `finish`, at each `quiet_until` from the `deadline()` on, and nowhere else. If you only `finish` at the end, and each `quiet_until` is true, that's just at those silences. If your device keeps within its latency, a silence on the wire of over 3.5 character times plus twice the latency is always one of them.
 - **Where frames end.** A stretch is cut up if exactly one way is left once those that only join another's frames are set aside, as [described above](#a-device-that-holds-bytes-back). Each has the times of its own first and last bytes. Unless a stray `00` is skipped, any other stretch is one frame, which is broken exactly when it has a silence over the pause limit. With no latency, nothing but a stray `00` is ever cut off.
 - **A stray `00`** is skipped exactly when the setting is on, and it's the first of several bytes in a stretch that's no good as a whole and has no way to be cut up. So skipping never costs a frame that would have been delivered. The `00` fails on its checksum, and the rest is judged as a stretch of its own, with nothing more skipped. With the setting on and no latency, a good frame with one `00` in front is delivered with its own bytes and times, if the two are a stretch.
 - **On a line with no noise, a stretch's frames are delivered just as they were sent,** whatever their sizes, unless some way cuts inside one of them. Even then, **no frame is cut in two** unless its own bytes are several good frames. Both hold however the reads fall, and with `skips_stray_zero` on or off. A stray `00` counts as noise here. The proofs need all of these:

@@ -77,6 +77,21 @@ pub proof fn frames_are_delivered_as_sent(
   frames_in_both(timing, past.stream, past.ended[..at + 1], past.ended[at + 1..])
 }
 
+// A silence of over 3.5 character times plus twice the latency ends a stretch, however the reads
+// fall. The frame gap includes the latency once.
+pub proof fn a_long_true_silence_ends_a_stretch(
+  timing: Timing,
+  wire: [TimedByte],
+  late: [TimedByte],
+  at: Int,
+) {
+  require keeps_within_latency(timing, wire, late), 0 < at < wire.size
+  require silence(timing, wire[at - 1].at, wire[at].at)
+    > timing.frame_gap.micros() + timing.latency.micros()
+
+  claim is_boundary(timing, late[..at], late[at].at)
+}
+
 // By the line's own frame gap, a sender's frame can't span this position.
 spec fn is_between_frames(timing: Timing, wire: [TimedByte], at: Int) -> Bool {
   at <= 0

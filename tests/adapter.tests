@@ -347,6 +347,61 @@ test "2,000 frames that were sent properly all get through an adapter" {
   expect counts_from_listening() == Counts { delivered: 2000 } and delivered() == sent
 }
 
+// Sends P and R in turn, ten times each and 5 ms apart, and then leaves this silence.
+fn send_rounds(edit source: FakeSource, rounds: Int, silence: Duration) {
+  for _ in 0..rounds {
+    for i, frame in in_turn(p, r, 10) {
+      source.send(frame)
+      source.pause(if i == 19 { silence } else { 5ms })
+    }
+  }
+}
+
+// Polls until the source closes, and expects the open stretch to stay within `largest_open`.
+fn counts_from_polling(latency: Latency, largest_open: Size) -> Counts {
+  framer.run(Line { ..line, latency }, (edit bus) => {
+    subscribe(edit bus)
+    while bus.poll() { expect bus.open_size() <= largest_open }
+    bus.counts
+  })
+}
+
+test "a busy line's stretches stay small if the master now and then leaves a long silence" {
+  var source = FakeSource(line, period: 16ms)
+  send_rounds(edit source, 500, silence: 44_011us)
+  with Source = edit source {
+    expect counts_from_polling(20ms, largest_open: 150) == Counts { delivered: 10_000 }
+  }
+
+  expect delivered() == in_turn(p, r, 5000)
+}
+
+test "they stay small too if the latency is small enough for the line's own silences" {
+  var source = FakeSource(line, period: 494us)
+  send_rounds(edit source, 50, silence: 5ms)
+  with Source = edit source {
+    expect counts_from_polling(494us, largest_open: 8) == Counts { delivered: 1000 }
+  }
+
+  expect delivered() == in_turn(p, r, 500)
+}
+
+test "finishing inside a frame loses its whole stretch, and the one that begins with its rest" {
+  framer.run(line, (edit bus) => {
+    bus.push_read(p + r + p[..3], 0s)
+    bus.finish()
+    bus.push_read(p[3..] + r + p, 16ms)
+    bus.finish()
+    expect bus.counts == Counts { bad_checksum: 2 }
+  })
+}
+
+test "starting to listen inside a frame loses that whole stretch" {
+  expect counts_after([(r[4..] + p + r, 0), (p, 48_000)])
+    == Counts { delivered: 1, bad_checksum: 1 }
+  expect Inbox.all == [(p, 48_000, 48_000)]
+}
+
 // Zeros are common here, since they make a checksum pass in more places than it should.
 test "no frame that's sent properly is cut in two, however the reads fall" (
   payloads: List<(u8, List<u8>)>,
