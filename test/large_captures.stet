@@ -95,6 +95,18 @@ fn check_stretches() {
     fail Wrong { capture: "frames that end in zeros" }
   }
 
+  // These pass the checksum together too, so several ways meet at each of the zeros.
+  joining = [3, 3, 13, 12, 5, 3].flat_map(size => with_checksum(List.filled(size - 2, 0x55)))
+  if counts_of_stretch(joining + List.filled(200, 0), 1024, 64)
+      != (Counts { delivered: 6 * 1024 }) {
+    fail Wrong { capture: "frames that join, and end in zeros" }
+  }
+
+  idle = concat([[0xff, 0xff], List.filled(8 << 20, 0)])
+  if counts_of_stretch(idle, 1, 16) != (Counts { bad_checksum: 1 }) {
+    fail Wrong { capture: "8 MB of idle noise" }
+  }
+
   if counts_of_stretch([0x55], 8 << 20, 16) != (Counts { bad_checksum: 1 }) {
     fail Wrong { capture: "8 MB of noise" }
   }
