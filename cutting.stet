@@ -91,8 +91,6 @@ fn starts_with_stray(timing: Timing, timed: [TimedByte], stretch: Stretch) -> Bo
   proved require is_stretch_of(timing, timed, stretch)
   claim result == has_stray(timing, timed, stretch)
 
-  proof if timing.latency == 0s { without_doubts_nothing_is_cut(timing, timed, stretch) }
-
   timing.skips_stray_zero
     and timed.size > 1
     and timed[0].value == 0
@@ -165,15 +163,14 @@ fn count_ways(timing: Timing, timed: [TimedByte]) -> List<Ways> {
   var ways = List.filled(timed.size + 1, Ways.no_way)
   ways[0] = :one(0)
   for start in 0..timed.size {
+    // Every piece that begins before `start` has been added, so the ways to `start` are settled.
     invariant every end in 0..ways.size { ways[end].are_right(timing, timed, end, min(start, end)) }
 
-    proof ways_are_settled(ways[start], timing, timed, start)
     if ways[start] is not :no_way {
       add_pieces(timing, timed, edit ways, start, piece_sizes(timing, timed, bytes, start))
     }
   }
 
-  proof ways_are_settled(ways[timed.size], timing, timed, timed.size)
   ways
 }
 
@@ -224,13 +221,7 @@ fn add_pieces(
       }
     }
 
-    prove is_piece(timing, timed, start, start + size) and not sizes[..i].has(size)
-    prove every end in 0..start + 1 { ways[end] == (old ways)[end] }
     ways[start + size] = with_piece(timing, timed, ways, start, start + size)
-  }
-
-  prove every end in 0..ways.size {
-    sizes.has(end - start) == is_piece(timing, timed, start, end)
   }
 }
 
@@ -246,7 +237,6 @@ fn with_piece(timing: Timing, timed: [TimedByte], ways: [Ways], start: Size, end
   proof {
     ways_are_settled(ways[start], timing, timed, start)
     prove is_last_piece(timing, timed, start, end) and is_cut(timing, timed, end, start)
-    prove last_cut(timing, timed, end, start + 1) == start
     prove if earlier >= 0 { is_cut(timing, timed, end, earlier) }
     if has_finest_way(timing, timed, end) { a_finest_way_goes_back(timing, timed, end, start) }
     prove every at in 0..start {
@@ -277,10 +267,8 @@ fn cuts_at(timing: Timing, timed: [TimedByte], ways: [Ways], end: Size, at: Int)
 
   var cut: Int = end
   while cut > at {
-    invariant 0 <= cut <= end and has_finest_way(timing, timed, cut)
     invariant divides(timing, timed, at, cut) == divides(timing, timed, at, end)
 
-    proof ways_are_settled(ways[cut], timing, timed, cut)
     proof if divides(timing, timed, at, cut) { a_finest_way_goes_back(timing, timed, cut, at) }
     :one(size) = ways[cut] else panic("one way is left to each cut of a finest way")
     cut -= size
@@ -308,8 +296,6 @@ proof fn ways_are_settled(ways: Ways, timing: Timing, timed: [TimedByte], end: I
         }
       } by {
         divisions_join(timing, timed, 0, at, start)
-        prove is_last_piece(timing, timed, start, end)
-        divisions_join(timing, timed, at, start, latest)
       }
     }
   }

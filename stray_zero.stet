@@ -26,13 +26,11 @@ pub proof fn a_frame_after_a_stray_zero_is_delivered(bus: Framer, start: Int, en
   // The 00 spoils the checksum, so it's never taken for the first byte of a longer frame.
   a_zero_in_front_is_caught(timed.map(byte => byte.value))
   without_doubts_nothing_is_cut(timing, timed, stretches[at])
-  prove timed[1..] == sent and has_stray(timing, timed, stretches[at])
 
   found = as_stretch(timing, sent)
   without_doubts_nothing_is_cut(timing, sent, found)
   prove is_good(found) and all_frames_of(timing, timed, stretches[at]).has(found)
   a_stretchs_frame_is_counted(timing, past.stream, past.cuts, stretches, past.ended.size, at, found)
-  prove stretches[..past.ended.size] == past.ended
   prove bus.frames().has(found)
 }
 
@@ -73,7 +71,6 @@ pub proof fn every_stray_zero_is_skipped(timing: Timing, timed: [TimedByte], str
   }
 
   shortest_pieces_are_a_way(timing, timed, size)
-  shortest_pieces_are_a_way(timing, timed[1..], size - 1)
 }
 
 // With no latency, the only place where a frame can end inside a stretch is after a stray 00.

@@ -66,12 +66,9 @@ pub proof fn the_only_way_is_taken(
   }
 
   a_way_divides(timing, timed, size, way)
-  prove has_finest_way(timing, timed, size)
 
-  finest = Way { frames: shortest_pieces(timing, timed, size) }
   shortest_pieces_are_a_way(timing, timed, size)
   every_way_joins_the_finest(timing, timed, way)
-  prove is_way(timing, timed, size, finest.frames) and joins(way, finest.frames)
 }
 
 // No other stretch is cut up, and nothing is picked out of one.
@@ -83,7 +80,6 @@ pub proof fn no_guess_is_made(timing: Timing, timed: [TimedByte], stretch: Stret
   if has_finest_way(timing, timed, timed.size) {
     finest = Way { frames }
     shortest_pieces_are_a_way(timing, timed, timed.size)
-    prove is_way(timing, timed, timed.size, finest.frames)
     prove every other: Way {
       if is_way(timing, timed, timed.size, other.frames) {
         joins(other.frames, finest.frames)
@@ -109,8 +105,6 @@ proof fn a_way_divides(timing: Timing, timed: [TimedByte], end: Int, way: [RawFr
   if way.last() is some(last) {
     (start, front) = (end - last.bytes.size, way[..way.size - 1])
     a_way_divides(timing, timed, start, front)
-    prove every from in cuts_of(front) { divides(timing, timed, from, start) }
-    prove every from in cuts_of(front) { divides(timing, timed, from, end) }
   }
 }
 
@@ -227,7 +221,4 @@ proof fn every_way_joins_the_last(
     joining_leaves_fewer(timing, timed, way, other.frames)
     every_way_joins_the_last(timing, timed, other.frames, left)
   }
-
-  this = Way { frames: way }
-  prove if is_left(timing, timed, this.frames) { way == left }
 }

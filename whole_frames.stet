@@ -54,26 +54,17 @@ pub proof fn frames_are_delivered_as_sent(
   claim (frames_in(timing, past.stream, past.ended[..at]) + sent).is_prefix_of(bus.frames())
   claim every frame in sent { is_good(frame) }
 
-  stretches = past.ended + as_list(bus.open())
   stretches_end_between_frames(bus, wire, late)
-  stretch_is_in_place(timing, past.stream, past.cuts, stretches, at)
-  prove stretches[..at] == past.ended[..at] and stretches[..at + 1] == past.ended[..at + 1]
   (timed, size) = (late[start..end], end - start)
-  prove timed == past.stream[start..end]
-  prove is_between_frames(timing, wire, start) and is_between_frames(timing, wire, end)
   prove every cut in 0..size + 1 {
     if is_cut(timing, timed, size, cut) { is_between_frames(timing, wire, start + cut) }
   } by {
     each_cut_has_a_way(timing, timed, size, cut)
-    way = Way { frames: way_through(timing, timed, size, cut) }
-    prove are_whole(timing, wire, start, way.frames)
   }
 
   the_senders_way_is_finest(timing, wire, late, start, end, size)
   shortest_pieces_are_a_way(timing, timed, size)
   prove all_frames_of(timing, timed, past.ended[at]) == sent
-  prove frames_in(timing, past.stream, past.ended[..at + 1])
-    == frames_in(timing, past.stream, past.ended[..at]) + sent
   frames_in_both(timing, past.stream, past.ended[..at + 1], past.ended[at + 1..])
 }
 
@@ -287,7 +278,6 @@ proof fn a_stretch_is_cut_between_frames(
         start = frame_start(timing, wire, from + at) - from
         end = frame_end(timing, wire, from + at) - from
         prove 0 <= start < at < end <= size
-        the_senders_frames_divide(timing, wire, late, from, to, 0, start)
         the_senders_frames_divide(timing, wire, late, from, to, start, size)
         the_senders_frames_divide(timing, wire, late, from, to, 0, end)
         the_senders_frames_divide(timing, wire, late, from, to, end, size)
@@ -336,8 +326,6 @@ proof fn pieces_are_good_frames(
     }
   } by {
     pieces_are_good_frames(timing, wire, late, from, to, start, at)
-    prove wire[from + at..from + end].map(byte => byte.value)
-      == late[from..to][at..end].map(byte => byte.value)
   }
 }
 
@@ -398,8 +386,6 @@ proof fn the_senders_way_is_finest(
     (start, latest) =
       (frame_start(timing, wire, from + end) - from, last_cut(timing, timed, end, end))
     divisions_join(timing, timed, latest, end, size)
-    prove is_cut(timing, timed, size, latest)
-    prove latest == start
     the_senders_way_is_finest(timing, wire, late, from, to, start)
   } else {
     prove every earlier in 0..size, later in earlier..size {
