@@ -85,7 +85,7 @@ With too small a latency, frames are still broken or cut in two, and lost. Choos
 - **A damaged frame takes the rest of its stretch with it,** and they all count as one discarded frame. So does a frame of over 256 bytes that shares its stretch, and a stretch with two ways left is lost too, unless it passes the checksum as a whole.
 - **A line that's never quiet for long enough delivers nothing until it is.** It takes a silence of over 3.5 character times plus the latency, between reads, so every frame comes later too.
 - **A frame whose own bytes are several good frames, end to end, may be cut into them,** since it can't be told from them. That takes a right checksum in the data at each cut, so it's very unlikely by chance, but a payload that carries other frames can do it.
-- **Frames can still be delivered joined,** if they pass the checksum together and there isn't exactly one way left. That takes noise, a frame of over 256 bytes, a device that's later than its latency, or a way that cuts inside a frame. **A stray `00` after a good frame always passes,** and is delivered as part of it. So check that a payload has the size that you expect.
+- **Frames can still be delivered joined,** if they pass the checksum together and there isn't exactly one way left. That takes a way that cuts inside a frame, or a fault such as noise, a frame of over 256 bytes or too small a latency. **A stray `00` after a good frame always passes,** and is delivered as part of it. So check that a payload has the size that you expect.
 - A stretch takes about 25 bytes of memory for each of its own while it's cut up, and each byte is looked at up to about 256 times.
 
 ### A line that never goes quiet

@@ -62,7 +62,7 @@ pub proof fn the_only_way_is_taken(
     if is_cut(timing, timed, size, at) { cuts_of(way).has(at) }
   } by {
     each_cut_has_a_way(timing, timed, size, at)
-    every_way_joins_the_last(timing, timed, way_through(timing, timed, size, at), way)
+    every_way_joins_the_one_left(timing, timed, way_through(timing, timed, size, at), way)
   }
 
   a_way_divides(timing, timed, size, way)
@@ -201,7 +201,7 @@ proof fn joining_leaves_fewer(
 }
 
 // Each way that's set aside joins one with more frames, which can't go on forever.
-proof fn every_way_joins_the_last(
+proof fn every_way_joins_the_one_left(
   timing: Timing,
   timed: [TimedByte],
   way: [RawFrame],
@@ -219,6 +219,6 @@ proof fn every_way_joins_the_last(
     }
   } by {
     joining_leaves_fewer(timing, timed, way, other.frames)
-    every_way_joins_the_last(timing, timed, other.frames, left)
+    every_way_joins_the_one_left(timing, timed, other.frames, left)
   }
 }

@@ -52,7 +52,7 @@ pub proof fn frames_are_delivered_as_sent(
   }
 
   claim (frames_in(timing, past.stream, past.ended[..at]) + sent).is_prefix_of(bus.frames())
-  claim every frame in sent { is_good(frame) }
+  claim size_of(sent) == end - start and every frame in sent { is_good(frame) }
 
   stretches_end_between_frames(bus, wire, late)
   (timed, size) = (late[start..end], end - start)
