@@ -1,6 +1,7 @@
 import shared_state { SharedState }
 import sim
 import tasks
+import ./tests/helpers { spaced_frames }
 
 // A character takes 1 ms on this line.
 const test_line = Line { baud: 10_000 }
@@ -19,23 +20,11 @@ with Journal = Entries {}
 
 fn note(name: Str, frame: Frame) { Journal.note("{name}:{frame.payload().utf8_lossy()}") }
 
-// Good frames with these payloads, one every 100 ms.
-fn sent(payloads: [Str], start: Duration = 0s) -> List<TimedByte> {
-  var stream = List<TimedByte>()
-  for n, payload in payloads {
-    for i, value in with_checksum(payload) {
-      stream.push(TimedByte { value, at: start + n * 100ms + i * 1ms })
-    }
-  }
-
-  stream
-}
-
 test "each frame goes to every subscriber before the next frame does" {
   run(test_line, (edit framer) => {
     framer.subscribe("log", frame => note("log", frame))
     framer.subscribe("disk", frame => note("disk", frame))
-    framer.push(sent(["a", "b", "c"]))
+    framer.push(spaced_frames(["a", "b", "c"]))
     expect Journal.entries == ["log:a", "disk:a", "log:b", "disk:b"]
     expect framer.open_size() == 3 and framer.deadline() == 206_501us
 
@@ -47,7 +36,7 @@ test "each frame goes to every subscriber before the next frame does" {
 
 test "a subscriber gets the frames that end after it subscribed" {
   run(test_line, (edit framer) => {
-    framer.push(sent(["a", "b"]))
+    framer.push(spaced_frames(["a", "b"]))
     framer.subscribe("late", frame => note("late", frame))
     framer.finish()
     expect Journal.entries == ["late:b"] and framer.counts.delivered == 2
@@ -57,9 +46,9 @@ test "a subscriber gets the frames that end after it subscribed" {
 test "a finish in the middle of a stream cuts it there, and loses no byte" {
   run(test_line, (edit framer) => {
     framer.subscribe("log", frame => note("log", frame))
-    framer.push(sent(["a"]))
+    framer.push(spaced_frames(["a"]))
     framer.finish()
-    framer.push(sent(["b"], start: 3ms))  // There's no silence before it.
+    framer.push(spaced_frames(["b"], start: 3ms))  // There's no silence before it.
     expect Journal.entries == ["log:a"] and framer.open_size() == 3
 
     framer.finish()
@@ -70,7 +59,7 @@ test "a finish in the middle of a stream cuts it there, and loses no byte" {
 
 test "a byte from before a report of quiet starts a frame, if that report ended one" {
   run(test_line, (edit framer) => {
-    bytes = sent(["abc"])
+    bytes = spaced_frames(["abc"])
     framer.push(bytes[..1])
     framer.quiet_until(4ms)
     framer.push(bytes[1..3])
@@ -94,7 +83,7 @@ test "a subscriber that fails or panics stops nobody, itself included" {
 
     framer.subscribe("panics", frame => Journal.note("panics:{Char(frame.payload()[1])}"))
     framer.subscribe("works", frame => note("works", frame))
-    framer.push(sent(["a", "bc"]))
+    framer.push(spaced_frames(["a", "bc"]))
     framer.finish()
     expect Journal.entries == ["works:a", "fails:bc", "panics:c", "works:bc"]
     expect framer.reports() == [
@@ -114,7 +103,7 @@ test "a subscriber that keeps failing or panicking is still offered every frame"
     })
 
     framer.subscribe("panics", frame => Journal.note("panics:{Char(frame.payload()[1])}"))
-    framer.push(sent(List.filled(50, "a") + ["bc"]))
+    framer.push(spaced_frames(List.filled(50, "a") + ["bc"]))
     framer.finish()
     expect Journal.entries == ["fails:bc", "panics:c"]
     expect framer.reports().map(report => (report.handled, report.failed)) == [(1, 50), (1, 50)]
@@ -133,7 +122,7 @@ test "a subscriber that panics in a change to shared_state loses only that chang
       }))
 
       framer.subscribe("next", frame => note("next", frame))
-      framer.push(sent(["a", "bc"]))
+      framer.push(spaced_frames(["a", "bc"]))
     })
 
     expect shared_state.read(Total, total => total) == 1000 + 'c'
@@ -148,7 +137,7 @@ test "a report has the last failure, even after a success" {
       if frame.payload()[0] == 'b' { fail Trouble.disk_missing }
     })
 
-    framer.push(sent(["a", "b", "c"]))
+    framer.push(spaced_frames(["a", "b", "c"]))
     framer.finish()
     expect framer.reports()
       == [SubscriberReport { name: "disk", handled: 1, failed: 2, last_failure: "disk_missing" }]
@@ -162,7 +151,10 @@ test "frames that have ended are still delivered once the task is canceled" {
     })
 
     framer.subscribe("next", frame => note("next", frame))
-    tasks.cancel_when(() => framer.push(sent(["a", "b", "c"])), () => { _ = tasks.sleep(100ms) })
+    tasks.cancel_when(
+      () => framer.push(spaced_frames(["a", "b", "c"])),
+      () => { _ = tasks.sleep(100ms) },
+    )
     expect Journal.entries == ["slow:a", "next:a", "slow:b", "next:b"]
   })
 }
@@ -171,7 +163,10 @@ test "a subscriber that uses up a canceled task's last seconds doesn't stop the 
   run(test_line, (edit framer) => {
     framer.subscribe("stuck", _ => { _ = tasks.sleep(1h) })
     framer.subscribe("next", frame => note("next", frame))
-    tasks.cancel_when(() => framer.push(sent(["a", "b", "c"])), () => { _ = tasks.sleep(100ms) })
+    tasks.cancel_when(
+      () => framer.push(spaced_frames(["a", "b", "c"])),
+      () => { _ = tasks.sleep(100ms) },
+    )
     expect Journal.entries == ["next:a", "next:b"]
   })
 }

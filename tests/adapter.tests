@@ -1,55 +1,19 @@
 // Reads from an adapter that holds bytes back, and hands several over at once.
 
-import framer { Counts, FakeSource, Framer, Latency, Line, Source, with_checksum }
+import framer { Counts, FakeSource, Latency, Line, Source, with_checksum }
 import random
 import sim
-
-// A character takes 1,146 microseconds, the pause limit is 1,718 and the frame gap is 4,010.
-const line = Line { baud: 9600, parity: :even, latency: 16ms }
-
-// Good frames.
-const p: List<u8> = [0x11, 0x03, 0x00, 0x00, 0x00, 0x01, 0x86, 0x9a]
-const r: List<u8> = [0x11, 0x03, 0x02, 0x00, 0xd7, 0x39, 0xd9]
-const z: List<u8> = [0x11, 0x03, 0x02, 0x00, 0xf4, 0x78, 0x00]
-const b: List<u8> = [0x00, 0x06, 0x00, 0x01, 0x00, 0x03, 0x99, 0xda]
-
-// A poll of four registers, and its reply.
-const q: List<u8> = [0x11, 0x03, 0x00, 0x00, 0x00, 0x04, 0x46, 0x99]
-const a: List<u8> = [0x11, 0x03, 0x08, 0x00, 0x01, 0x00, 0x02, 0x00, 0x03, 0x00, 0x04, 0x59, 0xd4]
-
-// A frame's bytes, and the times of its first and last in microseconds.
-type Seen = (List<u8>, Int, Int)
-
-port Inbox {
-  add(frame: Seen)
+import ./helpers {
+  Frames, Inbox, a, b, counts_after, counts_after_reads, delivered, in_turn, late_by, p, plain_line,
+  q, r, subscribe, z,
 }
 
-shared type Frames { all: List<Seen> = [] }
-
-Frames is Inbox {
-  fn add(edit self, frame: Seen) { @all.push(frame) }
-}
+const line = late_by(16ms)
 
 with Inbox = Frames {}
 
-fn subscribe(edit bus: Framer) {
-  bus.subscribe("inbox", frame => {
-    Inbox.add((frame.bytes, frame.first_at.micros(), frame.last_at.micros()))
-  })
-}
-
-// Passes in each read at its time in microseconds, and then finishes.
-fn counts_after(reads: [([u8], Int)], latency: Latency = line.latency) -> Counts {
-  framer.run(Line { ..line, latency }, (edit bus) => {
-    subscribe(edit bus)
-    for (bytes, at) in reads { bus.push_read(bytes, at * 1us) }
-    bus.finish()
-    bus.counts
-  })
-}
-
 test "each byte takes the time of its read" {
-  expect counts_after([(p[..3], 1000), (p[3..], 3000)]) == Counts { delivered: 1 }
+  expect counts_after_reads(line, [(p[..3], 1000), (p[3..], 3000)]) == Counts { delivered: 1 }
   expect Inbox.all == [(p, 1000, 3000)]
 }
 
@@ -66,7 +30,7 @@ test "an empty read changes nothing, however late it is" {
 
 test "with no latency, a frame that falls in two late reads is lost" {
   reads = [(p[..3], 16_000), (p[3..], 32_000)]
-  expect counts_after(reads, latency: 0s) == Counts { bad_checksum: 2 }
+  expect counts_after_reads(plain_line, reads) == Counts { bad_checksum: 2 }
 }
 
 test "the deadline comes later by the latency" {
@@ -85,37 +49,38 @@ test "the deadline comes later by the latency" {
 }
 
 test "the pause limit and the frame gap each grow by the latency" {
-  expect counts_after([(p[..3], 0), (p[3..], 18_864)]) == Counts { delivered: 1 }
-  expect counts_after([(p[..3], 0), (p[3..], each(18_865, 21_156))]) == Counts { broken: 1 }
-  expect counts_after([(p[..3], 0), (p[3..], 21_157)]) == Counts { bad_checksum: 2 }
+  expect counts_after_reads(line, [(p[..3], 0), (p[3..], 18_864)]) == Counts { delivered: 1 }
+  expect counts_after_reads(line, [(p[..3], 0), (p[3..], each(18_865, 21_156))])
+    == Counts { broken: 1 }
+  expect counts_after_reads(line, [(p[..3], 0), (p[3..], 21_157)]) == Counts { bad_checksum: 2 }
   expect Inbox.all == [(p, 0, 18_864)]
 }
 
-fn delivered() -> List<List<u8>> { Inbox.all.map(frame => frame.0) }
-
 test "frames that share a read are cut apart, each with the times of its own bytes" {
-  expect counts_after([(p + r[..2], 16_000), (r[2..], 32_000)]) == Counts { delivered: 2 }
+  expect counts_after_reads(line, [(p + r[..2], 16_000), (r[2..], 32_000)])
+    == Counts { delivered: 2 }
   expect Inbox.all == [(p, 16_000, 16_000), (r, 16_000, 32_000)]
 }
 
 test "a silence over the pause limit breaks nothing if the cut falls on it" {
-  expect counts_after([(p, 0), (r, 20_000)]) == Counts { delivered: 2 }
+  expect counts_after_reads(line, [(p, 0), (r, 20_000)]) == Counts { delivered: 2 }
   expect Inbox.all == [(p, 0, 0), (r, 20_000, 20_000)]
 }
 
 test "a silence over the pause limit inside one frame breaks its whole stretch" {
-  expect counts_after([(p + r[..2], 0), (r[2..] + p, 20_000)]) == Counts { broken: 1 }
+  expect counts_after_reads(line, [(p + r[..2], 0), (r[2..] + p, 20_000)]) == Counts { broken: 1 }
 }
 
 test "a checksum that passes too early or too late misleads no cut" {
   expect with_checksum(z[..4]) == z[..6] and with_checksum(z[..6]) == z + b[..1]
-  expect counts_after([(z + b + p, 0)]) == Counts { delivered: 3 }
+  expect counts_after_reads(line, [(z + b + p, 0)]) == Counts { delivered: 3 }
   expect delivered() == [z, b, p]
 }
 
 test "a damaged frame takes the rest of its stretch with it" {
   damaged = p + r[..6] + [0xd8] + p
-  expect counts_after([(damaged, 16_000), (r, 48_000)]) == Counts { delivered: 1, bad_checksum: 1 }
+  expect counts_after_reads(line, [(damaged, 16_000), (r, 48_000)])
+    == Counts { delivered: 1, bad_checksum: 1 }
   expect Inbox.all == [(r, 48_000, 48_000)]
 }
 
@@ -130,14 +95,15 @@ test "nothing is delivered from a stretch that has two ways left" {
 
   // The frames before and after the doubt are the same either way, and are lost too.
   (before, after) = (r[..each(0, r.size)], r[..each(0, r.size)])
-  expect counts_after([(before + two_ways + after, 0)], latency: each(16ms, 20ms))
+  expect counts_after_reads(late_by(each(16ms, 20ms)), [(before + two_ways + after, 0)])
     == Counts { bad_checksum: 1 }
   expect Inbox.all == []
 }
 
 test "a stretch that has two ways left is one frame, if it's good as a whole" {
   joined = two_ways + with_checksum(List.filled(50, 0x55)) + p + r
-  expect counts_after([(joined, 0)]) == Counts { delivered: 1 } and delivered() == [joined]
+  expect counts_after_reads(line, [(joined, 0)]) == Counts { delivered: 1 }
+    and delivered() == [joined]
 }
 
 test "a frame whose own bytes are several good frames is cut into them" {
@@ -145,31 +111,27 @@ test "a frame whose own bytes are several good frames is cut into them" {
   parts = [p, with_checksum(List.filled(54, each(0x55, 0x12))), with_checksum([0x11, 7]), r]
   frame = parts.join([])
   expect frame == with_checksum(frame[..frame.size - 2])
-  expect counts_after([(frame, 0)]) == Counts { delivered: 4 } and delivered() == parts
-}
-
-fn in_turn(first: [u8], second: [u8], times: Size) -> List<List<u8>> {
-  List.filled_by(2 * times, i => if i % 2 == 0 { copy first } else { copy second })
+  expect counts_after_reads(line, [(frame, 0)]) == Counts { delivered: 4 } and delivered() == parts
 }
 
 test "frames that pass the checksum together are still cut apart" {
   frames = in_turn(a, q, 6)
-  expect counts_after([(frames.join([]), 0)], latency: each(20ms, 5157us))
+  expect counts_after_reads(late_by(each(20ms, 5157us)), [(frames.join([]), 0)])
     == Counts { delivered: 12 }
   expect delivered() == frames
 }
 
 test "frames that pass the checksum together stay joined if no silence is doubtful" {
   joined = in_turn(a, q, 6).join([])
-  expect counts_after([(joined, 0)], latency: each(5156us, 0s)) == Counts { delivered: 1 }
+  expect counts_after_reads(late_by(each(5156us, 0s)), [(joined, 0)]) == Counts { delivered: 1 }
   expect delivered() == [joined] and joined.size == 126
 }
 
 test "a stretch that's good as a whole is cut up, if it has a way to be" {
   frames: List<List<u8>> = [p, concat([[0x11], List.filled(109, 0x55), [0x81, 0xaa]]), p, r]
   too_long = concat([[0x11], List.filled(254, 0x55), [0x9b, 0xea]])
-  expect counts_after([(frames.join([]), 0)], latency: 20ms) == Counts { delivered: 4 }
-  expect counts_after([(too_long, 0)], latency: 20ms) == Counts { delivered: 1 }
+  expect counts_after_reads(late_by(20ms), [(frames.join([]), 0)]) == Counts { delivered: 4 }
+  expect counts_after_reads(late_by(20ms), [(too_long, 0)]) == Counts { delivered: 1 }
   expect delivered() == frames + [too_long]
 }
 
@@ -183,32 +145,32 @@ test "long stretches of polls of mixed sizes come out as they were sent" {
     frames.push(with_checksum(concat([[0x11, 3, 2 * registers], values])))
   }
 
-  expect counts_after([(frames.join([]), 0)], latency: 20ms) == Counts { delivered: 200 }
+  expect counts_after_reads(late_by(20ms), [(frames.join([]), 0)]) == Counts { delivered: 200 }
   expect delivered() == frames
 }
 
 test "nothing is picked out of polls whose last byte is damaged" {
   var bytes = in_turn(q, a, 7).join([])
   bytes[bytes.size - 1] = 0xd5
-  expect counts_after([(bytes, 0)], latency: 20ms) == Counts { bad_checksum: 1 }
+  expect counts_after_reads(late_by(20ms), [(bytes, 0)]) == Counts { bad_checksum: 1 }
   expect Inbox.all == []
 }
 
 test "a stray 00 after a good frame is delivered as part of it" {
-  expect counts_after([(p, 0), ([0], 16_000)]) == Counts { delivered: 1 }
-  expect counts_after([(p + [0] + r, 0)]) == Counts { delivered: 2 }
+  expect counts_after_reads(line, [(p, 0), ([0], 16_000)]) == Counts { delivered: 1 }
+  expect counts_after_reads(line, [(p + [0] + r, 0)]) == Counts { delivered: 2 }
   expect delivered() == [p + [0], p + [0], r]
 }
 
 test "idle noise is no frame, alone or between good ones" {
   noise = concat([[0xff, 0xff], List.filled(each(0, 1, 3, 254, 300), 0)])
-  expect counts_after([(noise, 0)], latency: each(0s, 20ms)) == Counts { bad_checksum: 1 }
-  expect counts_after([(p + noise + r, 0)], latency: 20ms) == Counts { bad_checksum: 1 }
+  expect counts_after_reads(late_by(each(0s, 20ms)), [(noise, 0)]) == Counts { bad_checksum: 1 }
+  expect counts_after_reads(late_by(20ms), [(p + noise + r, 0)]) == Counts { bad_checksum: 1 }
   expect Inbox.all == []
 }
 
 test "idle noise with too long a pause is broken" {
-  expect counts_after([([0xff, 0xff], 0), ([0], 2865)], latency: 0s) == Counts { broken: 1 }
+  expect counts_after_reads(plain_line, [([0xff, 0xff], 0), ([0], 2865)]) == Counts { broken: 1 }
 }
 
 test "a frame that only resembles idle noise is delivered" {
@@ -218,25 +180,25 @@ test "a frame that only resembles idle noise is delivered" {
     [0xfe, 0x3e, 0xc0],
   ]
   for frame in frames {
-    expect counts_after([(frame, 0)], latency: 0s) == Counts { delivered: 1 }
+    expect counts_after_reads(plain_line, [(frame, 0)]) == Counts { delivered: 1 }
   }
 
-  expect counts_after([(frames.join([]), 0)], latency: 20ms) == Counts { delivered: 3 }
+  expect counts_after_reads(late_by(20ms), [(frames.join([]), 0)]) == Counts { delivered: 3 }
   expect delivered() == frames + frames
 }
 
 test "a stretch is only cut at doubtful silences" {
-  expect counts_after([(p + r, 0)], latency: 5157us) == Counts { delivered: 2 }
-  expect counts_after([(p + r, 0)], latency: 5156us) == Counts { bad_checksum: 1 }
+  expect counts_after_reads(late_by(5157us), [(p + r, 0)]) == Counts { delivered: 2 }
+  expect counts_after_reads(late_by(5156us), [(p + r, 0)]) == Counts { bad_checksum: 1 }
   expect delivered() == [p, r]
 }
 
 test "a frame of over 256 bytes is only delivered if it's a whole stretch" {
   longest = with_checksum(List.filled(254, 0x55))
   too_long = with_checksum(List.filled(255, 0x55))
-  expect counts_after([(p + longest, 0)]) == Counts { delivered: 2 }
-  expect counts_after([(p + too_long, 0)]) == Counts { bad_checksum: 1 }
-  expect counts_after([(too_long, 0)]) == Counts { delivered: 1 }
+  expect counts_after_reads(line, [(p + longest, 0)]) == Counts { delivered: 2 }
+  expect counts_after_reads(line, [(p + too_long, 0)]) == Counts { bad_checksum: 1 }
+  expect counts_after_reads(line, [(too_long, 0)]) == Counts { delivered: 1 }
   expect delivered() == [p, longest, too_long]
 }
 
@@ -275,13 +237,7 @@ fn remaining_reads() -> List<(List<u8>, Int)> {
   }
 }
 
-fn counts_from_listening(latency: Latency = line.latency) -> Counts {
-  framer.run(Line { ..line, latency }, (edit bus) => {
-    subscribe(edit bus)
-    bus.listen()
-    bus.counts
-  })
-}
+fn counts_after_listening(on: Line) -> Counts { counts_after(on, (edit bus) => bus.listen()) }
 
 fn send_p_and_r() {
   Source.send(p)
@@ -318,9 +274,9 @@ test "a failure splits no read, and a read that's been taken gets no more bytes"
 test "listening through an adapter only gets whole frames with a latency" {
   send_p_and_r()
   if each(true, false) {
-    expect counts_from_listening() == Counts { delivered: 2 } and delivered() == [p, r]
+    expect counts_after_listening(line) == Counts { delivered: 2 } and delivered() == [p, r]
   } else {
-    expect counts_from_listening(latency: 0s) == Counts { bad_checksum: 2 }
+    expect counts_after_listening(plain_line) == Counts { bad_checksum: 2 }
   }
 }
 
@@ -331,7 +287,7 @@ test "polls of four registers all get through an adapter" {
     Source.pause(5ms)
   }
 
-  expect counts_from_listening(latency: 20ms) == Counts { delivered: frames.size }
+  expect counts_after_listening(late_by(20ms)) == Counts { delivered: frames.size }
   expect delivered() == frames
   expect Inbox.all[1] == (a, 16_000, 32_000) and Inbox.all[13] == (a, 224_000, 240_000)
 }
@@ -344,7 +300,7 @@ test "2,000 frames that were sent properly all get through an adapter" {
     Source.pause(4011us + n * 7919 % 40_000 * 1us)
   }
 
-  expect counts_from_listening() == Counts { delivered: 2000 } and delivered() == sent
+  expect counts_after_listening(line) == Counts { delivered: 2000 } and delivered() == sent
 }
 
 // Sends P and R in turn, ten times each and 5 ms apart, and then leaves this silence.
@@ -358,11 +314,9 @@ fn send_rounds(edit source: FakeSource, rounds: Int, silence: Duration) {
 }
 
 // Polls until the source closes, and expects the open stretch to stay within `largest_open`.
-fn counts_from_polling(latency: Latency, largest_open: Size) -> Counts {
-  framer.run(Line { ..line, latency }, (edit bus) => {
-    subscribe(edit bus)
+fn counts_after_polling(on: Line, largest_open: Size) -> Counts {
+  counts_after(on, (edit bus) => {
     while bus.poll() { expect bus.open_size() <= largest_open }
-    bus.counts
   })
 }
 
@@ -370,7 +324,7 @@ test "a busy line's stretches stay small if the master now and then leaves a lon
   var source = FakeSource(line, period: 16ms)
   send_rounds(edit source, 500, silence: 44_011us)
   with Source = edit source {
-    expect counts_from_polling(20ms, largest_open: 150) == Counts { delivered: 10_000 }
+    expect counts_after_polling(late_by(20ms), largest_open: 150) == Counts { delivered: 10_000 }
   }
 
   expect delivered() == in_turn(p, r, 5000)
@@ -380,7 +334,7 @@ test "they stay small too if the latency is small enough for the line's own sile
   var source = FakeSource(line, period: 494us)
   send_rounds(edit source, 50, silence: 5ms)
   with Source = edit source {
-    expect counts_from_polling(494us, largest_open: 8) == Counts { delivered: 1000 }
+    expect counts_after_polling(late_by(494us), largest_open: 8) == Counts { delivered: 1000 }
   }
 
   expect delivered() == in_turn(p, r, 500)
@@ -397,7 +351,7 @@ test "finishing inside a frame loses its whole stretch, and the one that begins 
 }
 
 test "starting to listen inside a frame loses that whole stretch" {
-  expect counts_after([(r[4..] + p + r, 0), (p, 48_000)])
+  expect counts_after_reads(line, [(r[4..] + p + r, 0), (p, 48_000)])
     == Counts { delivered: 1, bad_checksum: 1 }
   expect Inbox.all == [(p, 48_000, 48_000)]
 }
@@ -423,7 +377,7 @@ test "no frame that's sent properly is cut in two, however the reads fall" (
     source.pause(sim.one_of([4011us, 4011us + latency, 4011us + 2 * latency]))
   }
 
-  with Source = edit source { _ = counts_from_listening(latency) }
+  with Source = edit source { _ = counts_after_listening(late_by(latency)) }
 
   // Each frame that's delivered is one or more whole frames, which come after the last one's.
   var next = 0

@@ -25,7 +25,7 @@ fn listen_to_the_end() -> Counts {
   })
 }
 
-table counts_after(pause: Int) -> Counts {
+table counts_for_pause(pause: Int) -> Counts {
   0..=1718    => Counts { delivered: 1 }
   1719..=4010 => Counts { broken: 1 }
   else        => Counts { bad_checksum: 2 }
@@ -37,8 +37,8 @@ test "a pause inside a frame leaves it whole, breaks it or cuts it in two" {
   Source.send(bytes[..3])
   Source.pause(pause * 1us)
   Source.send(bytes[3..])
-  expect listen_to_the_end() == counts_after(pause)
-  expect Inbox.all.size == counts_after(pause).delivered
+  expect listen_to_the_end() == counts_for_pause(pause)
+  expect Inbox.all.size == counts_for_pause(pause).delivered
 }
 
 test "the framer and the fake go by the whole of a line's format" {

@@ -1,8 +1,9 @@
 // What happens to frames when tasks overlap, are canceled or run out of time.
 
-import framer { Counts, Frame, Line, TimedByte, with_checksum }
+import framer { Counts, Frame, Line, TimedByte }
 import sim
 import tasks
+import ./helpers { spaced_frames }
 
 const line = Line { baud: 10_000 }
 
@@ -24,14 +25,8 @@ fn numbers(count: Size) -> List<u8> { List.filled_by(count, n => u8.wrap(n)) }
 
 // Good frames whose payloads begin with those numbers, one every 100 ms.
 fn numbered_frames(count: Size) -> List<TimedByte> {
-  var stream = List<TimedByte>()
-  for n, number in numbers(count) {
-    for i, value in with_checksum([number, 3]) {
-      stream.push(TimedByte { value, at: n * 100ms + i * 1ms })
-    }
-  }
-
-  stream
+  payloads = numbers(count).map(number => [number, 3])
+  spaced_frames(payloads.map(payload => payload[..]))
 }
 
 fn replay(name: Str, count: Size, wait: Duration) -> Counts {

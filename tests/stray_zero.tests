@@ -1,63 +1,28 @@
 // A line on which a transmitter puts a stray 00 in front of its frame.
 
-import framer { Counts, FakeSource, Framer, Line, Source, TimedByte, with_checksum }
+import framer { Counts, FakeSource, Line, Source, TimedByte, with_checksum }
+import ./helpers {
+  Frames, Inbox, a, b, counts_after, counts_after_reads, delivered, in_turn, p, plain_line, q, r,
+  subscribe,
+}
 
-// A character takes 1,146 microseconds, the pause limit is 1,718 and the frame gap is 4,010.
-const plain_line = Line { baud: 9600, parity: :even }
 const line = Line { ..plain_line, skips_stray_zero: true }
 const late_line = Line { ..line, latency: 16ms }
 
-// Good frames. The last is a broadcast, which begins with 00.
-const p: List<u8> = [0x11, 0x03, 0x00, 0x00, 0x00, 0x01, 0x86, 0x9a]
-const r: List<u8> = [0x11, 0x03, 0x02, 0x00, 0xd7, 0x39, 0xd9]
-const b: List<u8> = [0x00, 0x06, 0x00, 0x01, 0x00, 0x03, 0x99, 0xda]
-
 const zero: List<u8> = [0]
 
-// A frame's bytes, and the times of its first and last in microseconds.
-type Seen = (List<u8>, Int, Int)
-
-port Inbox {
-  add(frame: Seen)
-}
-
-shared type Frames { all: List<Seen> = [] }
-
-Frames is Inbox {
-  fn add(edit self, frame: Seen) { @all.push(frame) }
-}
-
 with Inbox = Frames {}
-
-fn subscribe(edit bus: Framer) {
-  bus.subscribe("inbox", frame => {
-    Inbox.add((frame.bytes, frame.first_at.micros(), frame.last_at.micros()))
-  })
-}
-
-fn delivered() -> List<List<u8>> { Inbox.all.map(frame => frame.0) }
 
 // Bytes with no silence between them, of which the first arrives at this time in microseconds.
 fn sent(bytes: [u8], first_at: Int = 0) -> List<TimedByte> {
   List.filled_by(bytes.size, i => TimedByte { value: bytes[i], at: (first_at + i * 1146) * 1us })
 }
 
-fn counts_after(stream: [TimedByte], on: Line = line) -> Counts {
-  framer.run(on, (edit bus) => {
-    subscribe(edit bus)
+// Pushes the stream as one batch, and then finishes.
+fn counts_after_push(on: Line, stream: [TimedByte]) -> Counts {
+  counts_after(on, (edit bus) => {
     bus.push(stream)
     bus.finish()
-    bus.counts
-  })
-}
-
-// Passes in each read at its time in microseconds, and then finishes.
-fn counts_after_reads(reads: [([u8], Int)], on: Line = late_line) -> Counts {
-  framer.run(on, (edit bus) => {
-    subscribe(edit bus)
-    for (bytes, at) in reads { bus.push_read(bytes, at * 1us) }
-    bus.finish()
-    bus.counts
   })
 }
 
@@ -80,84 +45,86 @@ test "a stray 00 is counted, and its frame is delivered, when their stretch ends
 }
 
 test "by default, the frame is lost along with the stray 00" {
-  expect counts_after(sent(zero + p), on: plain_line) == Counts { bad_checksum: 1 }
-  expect counts_after(sent(zero) + sent(p, 5156), on: plain_line) == Counts { broken: 1 }
+  expect counts_after_push(plain_line, sent(zero + p)) == Counts { bad_checksum: 1 }
+  expect counts_after_push(plain_line, sent(zero) + sent(p, 5156)) == Counts { broken: 1 }
   expect Inbox.all == []
 }
 
 test "the silence after a stray 00 breaks nothing" {
-  expect counts_after(sent(zero) + sent(p, 5156)) == Counts { delivered: 1, bad_checksum: 1 }
+  expect counts_after_push(line, sent(zero) + sent(p, 5156))
+    == Counts { delivered: 1, bad_checksum: 1 }
   expect Inbox.all == [(p, 5156, 13_178)]
 }
 
 test "a damaged or broken frame after a stray 00 is counted as it would be alone" {
-  expect counts_after(sent(zero + r[..6] + [0xd8])) == Counts { bad_checksum: 2 }
+  expect counts_after_push(line, sent(zero + r[..6] + [0xd8])) == Counts { bad_checksum: 2 }
 
   paused = sent(zero + p[..3]) + sent(p[3..], 4 * 1146 + 1719)
-  expect counts_after(paused) == Counts { broken: 1, bad_checksum: 1 }
+  expect counts_after_push(line, paused) == Counts { broken: 1, bad_checksum: 1 }
   expect Inbox.all == []
 }
 
 test "only a 00 is skipped, and only one" {
-  expect counts_after(sent(zero)) == Counts { bad_checksum: 1 }
-  expect counts_after(sent(concat([[0xff], p]))) == Counts { bad_checksum: 1 }
-  expect counts_after(sent(zero + zero)) == Counts { bad_checksum: 2 }
-  expect counts_after(sent(zero + zero + p)) == Counts { bad_checksum: 2 }
+  expect counts_after_push(line, sent(zero)) == Counts { bad_checksum: 1 }
+  expect counts_after_push(line, sent(concat([[0xff], p]))) == Counts { bad_checksum: 1 }
+  expect counts_after_push(line, sent(zero + zero)) == Counts { bad_checksum: 2 }
+  expect counts_after_push(line, sent(zero + zero + p)) == Counts { bad_checksum: 2 }
   expect Inbox.all == []
 
-  expect counts_after(sent(p)) == Counts { delivered: 1 } and Inbox.all == [(p, 0, 8022)]
+  expect counts_after_push(line, sent(p)) == Counts { delivered: 1 } and Inbox.all == [(p, 0, 8022)]
 }
 
 test "idle noise after a stray 00 is no frame" {
-  counts = counts_after_reads([([0, 0xff, 0xff, 0], 0)], on: each(line, late_line))
+  counts = counts_after_reads(each(line, late_line), [([0, 0xff, 0xff, 0], 0)])
   expect counts == Counts { bad_checksum: 2 } and Inbox.all == []
 }
 
 test "a frame of any size is delivered after a stray 00" {
   frame = with_checksum(List.filled(each(1, 254, 255, 1000), 0x55))
-  expect counts_after(sent(zero + frame)) == Counts { delivered: 1, bad_checksum: 1 }
-  expect counts_after_reads([(zero + frame, 0)]) == Counts { delivered: 1, bad_checksum: 1 }
+  expect counts_after_push(line, sent(zero + frame)) == Counts { delivered: 1, bad_checksum: 1 }
+  expect counts_after_reads(late_line, [(zero + frame, 0)])
+    == Counts { delivered: 1, bad_checksum: 1 }
   expect delivered() == [frame, frame]
 }
 
 test "with a latency, the rest of the stretch is cut up" {
-  counts = counts_after_reads([(zero, 16_000), (p + r, 32_000)])
+  counts = counts_after_reads(late_line, [(zero, 16_000), (p + r, 32_000)])
   expect counts == Counts { delivered: 2, bad_checksum: 1 }
   expect Inbox.all == [(p, 32_000, 32_000), (r, 32_000, 32_000)]
 }
 
 test "polls of four registers are delivered after a stray 00, if it's skipped" {
-  poll = [with_checksum([0x11, 3, 0, 0, 0, 4]), with_checksum([0x11, 3, 8, 0, 1, 0, 2, 0, 3, 0, 4])]
-  frames = List.filled_by(14, i => poll[i % 2])
+  frames = in_turn(q, a, 7)
   bytes = zero + frames.join([])
   on = Line { ..line, latency: 20ms }
-  expect counts_after_reads([(bytes, 0)], on) == Counts { delivered: 14, bad_checksum: 1 }
-  expect counts_after_reads([(bytes, 0)], Line { ..on, skips_stray_zero: false })
+  expect counts_after_reads(on, [(bytes, 0)]) == Counts { delivered: 14, bad_checksum: 1 }
+  expect counts_after_reads(Line { ..on, skips_stray_zero: false }, [(bytes, 0)])
     == Counts { bad_checksum: 1 }
   expect delivered() == frames
 }
 
 test "the silence after a stray 00 needn't be doubtful" {
-  counts = counts_after_reads([(zero + p, 0)], on: Line { ..line, latency: each(0s, 1ms) })
+  counts = counts_after_reads(Line { ..line, latency: each(0s, 1ms) }, [(zero + p, 0)])
   expect counts == Counts { delivered: 1, bad_checksum: 1 } and Inbox.all == [(p, 0, 0)]
 }
 
 test "a 00 later in a stretch isn't skipped" {
-  expect counts_after_reads([(p + zero + r, 0)]) == Counts { delivered: 2 }
-  expect counts_after_reads([(p, 0), (zero + r, 20_000)]) == Counts { broken: 1 }
+  expect counts_after_reads(late_line, [(p + zero + r, 0)]) == Counts { delivered: 2 }
+  expect counts_after_reads(late_line, [(p, 0), (zero + r, 20_000)]) == Counts { broken: 1 }
   expect delivered() == [p + zero, r]
 }
 
 test "a broadcast keeps its 00, with or without a stray one in front" {
   on = each(line, late_line)
-  expect counts_after(sent(b), on) == Counts { delivered: 1 }
-  expect counts_after(sent(zero + b), on) == Counts { delivered: 1, bad_checksum: 1 }
+  expect counts_after_push(on, sent(b)) == Counts { delivered: 1 }
+  expect counts_after_push(on, sent(zero + b)) == Counts { delivered: 1, bad_checksum: 1 }
   expect Inbox.all == [(b, 0, 8022), (b, 1146, 9168)]
 }
 
 test "a broadcast keeps its 00 when it shares a stretch" {
-  expect counts_after_reads([(b + r, 0)]) == Counts { delivered: 2 }
-  expect counts_after_reads([(zero + b + r, 0)]) == Counts { delivered: 2, bad_checksum: 1 }
+  expect counts_after_reads(late_line, [(b + r, 0)]) == Counts { delivered: 2 }
+  expect counts_after_reads(late_line, [(zero + b + r, 0)])
+    == Counts { delivered: 2, bad_checksum: 1 }
   expect delivered() == [b, r, b, r]
 }
 
@@ -166,7 +133,7 @@ test "a broadcast keeps its 00 even if the stretch would pass the checksum witho
   bytes = first + second + r
   expect with_checksum(bytes[1..bytes.size - 2]) == bytes[1..]
 
-  expect counts_after_reads([(bytes, 0)]) == Counts { delivered: 3 }
+  expect counts_after_reads(late_line, [(bytes, 0)]) == Counts { delivered: 3 }
   expect delivered() == [first, second, r]
 }
 
@@ -176,21 +143,24 @@ test "no 00 is cut off good frames that can be cut in two ways" {
     expect with_checksum(bytes[start..end - 2]) == bytes[start..end]
   }
 
-  expect counts_after_reads([(bytes, 0)]) == Counts { bad_checksum: 1 } and Inbox.all == []
+  expect counts_after_reads(late_line, [(bytes, 0)]) == Counts { bad_checksum: 1 }
+    and Inbox.all == []
 }
 
 test "a 00 that passes the checksum with the frames joined to it is taken for a broadcast's" {
   bytes = concat([zero, with_checksum(List.filled(39, 0x55)), with_checksum([0x11, 7]), r])
-  expect counts_after_reads([(bytes, 0)]) == Counts { delivered: 1 } and delivered() == [bytes]
+  expect counts_after_reads(late_line, [(bytes, 0)]) == Counts { delivered: 1 }
+    and delivered() == [bytes]
 }
 
 test "a 00 that comes too soon after one frame joins it to the next" {
   stream = sent(p) + sent(zero + r, 8 * 1146 + 4010)
-  expect counts_after(stream) == Counts { broken: 1 } and Inbox.all == []
+  expect counts_after_push(line, stream) == Counts { broken: 1 } and Inbox.all == []
 }
 
 test "a damaged broadcast counts as two frames" {
-  expect counts_after(sent(b[..7] + [0xdb])) == Counts { bad_checksum: 2 } and Inbox.all == []
+  expect counts_after_push(line, sent(b[..7] + [0xdb])) == Counts { bad_checksum: 2 }
+    and Inbox.all == []
 }
 
 test "listening skips the stray 00 before each reply" with Source = FakeSource(line) {
