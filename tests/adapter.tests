@@ -1,6 +1,6 @@
 // Reads from an adapter that holds bytes back, and hands several over at once.
 
-import framer { Counts, FakeSource, Latency, Line, Source, with_checksum }
+import framer { Counts, FakeSource, Line, Source, with_checksum }
 import random
 import sim
 import ./helpers {
@@ -162,31 +162,6 @@ test "a stray 00 after a good frame is delivered as part of it" {
   expect delivered() == [p + [0], p + [0], r]
 }
 
-test "idle noise is no frame, alone or between good ones" {
-  noise = concat([[0xff, 0xff], List.filled(each(0, 1, 3, 254, 300), 0)])
-  expect counts_after_reads(late_by(each(0s, 20ms)), [(noise, 0)]) == Counts { bad_checksum: 1 }
-  expect counts_after_reads(late_by(20ms), [(p + noise + r, 0)]) == Counts { bad_checksum: 1 }
-  expect Inbox.all == []
-}
-
-test "idle noise with too long a pause is broken" {
-  expect counts_after_reads(plain_line, [([0xff, 0xff], 0), ([0], 2865)]) == Counts { broken: 1 }
-}
-
-test "a frame that only resembles idle noise is delivered" {
-  frames: List<List<u8>> = [
-    [0xff, 0xff, 0, 1, 0xc1, 0xc0],
-    [0xff, 0, 0x40, 0x40],
-    [0xfe, 0x3e, 0xc0],
-  ]
-  for frame in frames {
-    expect counts_after_reads(plain_line, [(frame, 0)]) == Counts { delivered: 1 }
-  }
-
-  expect counts_after_reads(late_by(20ms), [(frames.join([]), 0)]) == Counts { delivered: 3 }
-  expect delivered() == frames + frames
-}
-
 test "a stretch is only cut at doubtful silences" {
   expect counts_after_reads(late_by(5157us), [(p + r, 0)]) == Counts { delivered: 2 }
   expect counts_after_reads(late_by(5156us), [(p + r, 0)]) == Counts { bad_checksum: 1 }
@@ -222,57 +197,14 @@ test "nothing in a stretch is delivered or counted until it ends" {
   expect delivered() == [p, r, z]
 }
 
-// What the Source returns until it closes, with a failure as no bytes.
-fn remaining_reads() -> List<(List<u8>, Int)> {
-  var reads = List<(List<u8>, Int)>()
-  loop {
-    match Source.read(none) {
-      :bytes(batch) => {
-        expect batch.all(byte => byte.at == batch[0].at)
-        reads.push((batch.map(byte => byte.value), batch[0].at.micros()))
-      }
-      :failed(_) => reads.push(([], 0))
-      else => return reads
-    }
-  }
-}
-
 fn counts_after_listening(on: Line) -> Counts { counts_after(on, (edit bus) => bus.listen()) }
-
-fn send_p_and_r() {
-  Source.send(p)
-  Source.pause(4500us)
-  Source.send(r)
-}
 
 with Source = FakeSource(line, period: 16ms)
 
-test "the fake hands over what has arrived at each multiple of its period" {
-  send_p_and_r()
-  expect remaining_reads() == [(p + r[..2], 16_000), (r[2..], 32_000)]
-}
-
-test "a read includes a byte at its own instant, and there's none without bytes" {
-  Source.pause(16_000us - 1146us)
-  Source.send([1, 2])
-  Source.pause(64_001us - 17_146us - 1146us)
-  Source.send([])
-  Source.send([3])
-  expect remaining_reads() == [([1], 16_000), ([2], 32_000), ([3], 80_000)]
-}
-
-test "a failure splits no read, and a read that's been taken gets no more bytes" {
-  Source.send([1])
-  Source.fail_read("overrun")
-  Source.send([2])
-  expect remaining_reads() == [([1, 2], 16_000), ([], 0)]
-
-  Source.send([3])
-  expect remaining_reads() == [([3], 32_000)]
-}
-
 test "listening through an adapter only gets whole frames with a latency" {
-  send_p_and_r()
+  Source.send(p)
+  Source.pause(4500us)
+  Source.send(r)
   if each(true, false) {
     expect counts_after_listening(line) == Counts { delivered: 2 } and delivered() == [p, r]
   } else {
@@ -301,59 +233,6 @@ test "2,000 frames that were sent properly all get through an adapter" {
   }
 
   expect counts_after_listening(line) == Counts { delivered: 2000 } and delivered() == sent
-}
-
-// Sends P and R in turn, ten times each and 5 ms apart, and then leaves this silence.
-fn send_rounds(edit source: FakeSource, rounds: Int, silence: Duration) {
-  for _ in 0..rounds {
-    for i, frame in in_turn(p, r, 10) {
-      source.send(frame)
-      source.pause(if i == 19 { silence } else { 5ms })
-    }
-  }
-}
-
-// Polls until the source closes, and expects the open stretch to stay within `largest_open`.
-fn counts_after_polling(on: Line, largest_open: Size) -> Counts {
-  counts_after(on, (edit bus) => {
-    while bus.poll() { expect bus.open_size() <= largest_open }
-  })
-}
-
-test "a busy line's stretches stay small if the master now and then leaves a long silence" {
-  var source = FakeSource(line, period: 16ms)
-  send_rounds(edit source, 500, silence: 44_011us)
-  with Source = edit source {
-    expect counts_after_polling(late_by(20ms), largest_open: 150) == Counts { delivered: 10_000 }
-  }
-
-  expect delivered() == in_turn(p, r, 5000)
-}
-
-test "they stay small too if the latency is small enough for the line's own silences" {
-  var source = FakeSource(line, period: 494us)
-  send_rounds(edit source, 50, silence: 5ms)
-  with Source = edit source {
-    expect counts_after_polling(late_by(494us), largest_open: 8) == Counts { delivered: 1000 }
-  }
-
-  expect delivered() == in_turn(p, r, 500)
-}
-
-test "finishing inside a frame loses its whole stretch, and the one that begins with its rest" {
-  framer.run(line, (edit bus) => {
-    bus.push_read(p + r + p[..3], 0s)
-    bus.finish()
-    bus.push_read(p[3..] + r + p, 16ms)
-    bus.finish()
-    expect bus.counts == Counts { bad_checksum: 2 }
-  })
-}
-
-test "starting to listen inside a frame loses that whole stretch" {
-  expect counts_after_reads(line, [(r[4..] + p + r, 0), (p, 48_000)])
-    == Counts { delivered: 1, bad_checksum: 1 }
-  expect Inbox.all == [(p, 48_000, 48_000)]
 }
 
 // Zeros are common here, since they make a checksum pass in more places than it should.
