@@ -177,6 +177,45 @@ test "a frame of over 256 bytes is only delivered if it's a whole stretch" {
   expect delivered() == [p, longest, too_long]
 }
 
+test "the 00s after a frame count toward its 256 bytes" {
+  (longest, too_long) = (p + List.filled(248, 0), p + List.filled(249, 0))
+  expect counts_after_reads(late_by(20ms), [(longest + r, 0)]) == Counts { delivered: 2 }
+  expect counts_after_reads(late_by(20ms), [(too_long + r, 0)]) == Counts { bad_checksum: 1 }
+  expect delivered() == [longest, r] and longest.size == 256
+}
+
+test "a read with an earlier time brings the deadline forward, and may still be cut off" {
+  counts = counts_after(late_by(20ms), (edit bus) => {
+    bus.push_read(p, 20_000us)
+    expect bus.deadline() == 45_157us
+
+    bus.push_read(r, 5157us)
+    expect bus.deadline() == 30_314us
+
+    bus.finish()
+  })
+
+  expect counts == Counts { delivered: 2 }
+
+  // A microsecond earlier, the silence before it isn't doubtful.
+  expect counts_after_reads(late_by(20ms), [(p, 20_000), (r, 5156)]) == Counts { bad_checksum: 1 }
+  expect delivered() == [p, r]
+}
+
+test "frames that pass the checksum together are lost if a long pause falls inside one" {
+  frames = in_turn(a, q, 6)
+  bytes = frames.join([])
+  on = late_by(20ms)
+
+  // The seventh frame begins after 63 bytes.
+  expect counts_after_reads(on, [(bytes[..64], 0), (bytes[64..], 22_865)]) == Counts { broken: 1 }
+  expect counts_after_reads(on, [(bytes[..64], 0), (bytes[64..], 22_864)])
+    == Counts { delivered: 12 }
+  expect counts_after_reads(on, [(bytes[..63], 0), (bytes[63..], 22_865)])
+    == Counts { delivered: 12 }
+  expect delivered() == frames + frames and Inbox.all[6] == (a, 0, 22_864)
+}
+
 test "nothing in a stretch is delivered or counted until it ends" {
   framer.run(line, (edit bus) => {
     subscribe(edit bus)
@@ -195,6 +234,33 @@ test "nothing in a stretch is delivered or counted until it ends" {
   })
 
   expect delivered() == [p, r, z]
+}
+
+test "a subscriber gets every frame of a stretch that ends after it subscribed" {
+  framer.run(late_by(20ms), (edit bus) => {
+    bus.push_read(p + r, 0s)
+    subscribe(edit bus)
+    bus.push_read(q, 16_000us)
+    bus.finish()
+  })
+
+  expect delivered() == [p, r, q]
+}
+
+type Trouble = no_route
+
+test "a subscriber that fails on some frames of a stretch is offered them all, and stops nobody" {
+  framer.run(late_by(20ms), (edit bus) => {
+    bus.subscribe("picky", frame => {
+      if frame.bytes[0] == 0x11 { fail Trouble.no_route }
+    })
+
+    subscribe(edit bus)
+    bus.push_read(p + b + r, 0s)
+    bus.finish()
+    expect bus.reports().map(report => (report.handled, report.failed)) == [(1, 2), (3, 0)]
+    expect bus.counts == Counts { delivered: 3 } and delivered() == [p, b, r]
+  })
 }
 
 fn counts_after_listening(on: Line) -> Counts { counts_after(on, (edit bus) => bus.listen()) }

@@ -128,6 +128,23 @@ test "a broadcast keeps its 00 when it shares a stretch" {
   expect delivered() == [b, r, b, r]
 }
 
+test "each stretch of one batch is judged by itself" {
+  reads = [(zero + p + r, 0), (b, 25_157), (zero + b + r, 50_314), (zero + p, 75_471)]
+  batch = reads.flat_map(((bytes, at)) => bytes.map(value => TimedByte { value, at: at * 1us }))
+  framer.run(Line { ..line, latency: 20ms }, (edit bus) => {
+    subscribe(edit bus)
+    bus.push(batch)
+    expect Inbox.all
+      == [(p, 0, 0), (r, 0, 0), (b, 25_157, 25_157), (b, 50_314, 50_314), (r, 50_314, 50_314)]
+    expect bus.counts == Counts { delivered: 5, bad_checksum: 2 }
+    expect bus.open_size() == 9 and bus.deadline() == 100_628us
+
+    bus.finish()
+    expect Inbox.all[5..] == [(p, 75_471, 75_471)]
+    expect bus.counts == Counts { delivered: 6, bad_checksum: 3 }
+  })
+}
+
 test "a broadcast keeps its 00 even if the stretch would pass the checksum without it" {
   (first, second) = (with_checksum(zero + List.filled(39, 0x55)), with_checksum([0x11, 7]))
   bytes = first + second + r
