@@ -77,7 +77,7 @@ internal spec fn Framer.offers(self) -> [Offers] { @subscribers.all.map(each => 
 
 spec fn Framer.history_after_quiet(self, now: Duration) -> History {
   if @open() is some(stretch) and is_boundary(@timing(), @history().stream, now) {
-    @history().then_cut([stretch])
+    @history().then_caller_ends([stretch])
   } else {
     @history()
   }
@@ -131,7 +131,7 @@ pub fn Framer.subscribe<E: Shown>(edit self, name: Str, action: concurrent fn(Fr
 // Takes the next bytes from the line, and delivers the frames that they show to have ended.
 pub fn Framer.push(edit self, batch: [TimedByte]) uses tasks {
   claim @history().stream == (old self).history().stream + batch
-  claim @history().cuts == (old self).history().cuts
+  claim @history().caller_ends == (old self).history().caller_ends
 
   @cutter.hold(batch)
   ended = @splitter.push(batch)
@@ -149,7 +149,7 @@ pub fn Framer.push(edit self, batch: [TimedByte]) uses tasks {
 pub fn Framer.push_read(edit self, bytes: [u8], at: Duration) uses tasks {
   claim @history().stream
     == (old self).history().stream + bytes.map(value => TimedByte { value, at })
-  claim @history().cuts == (old self).history().cuts
+  claim @history().caller_ends == (old self).history().caller_ends
 
   @push(bytes.map(value => TimedByte { value, at }))
 }
@@ -172,7 +172,7 @@ pub fn Framer.quiet_until(edit self, now: Duration) uses tasks {
 
 // Ends the open stretch as if the line had gone quiet. Any later byte starts a new one.
 pub fn Framer.finish(edit self) uses tasks {
-  claim @history() == (old self).history().then_cut(as_list((old self).open()))
+  claim @history() == (old self).history().then_caller_ends(as_list((old self).open()))
 
   ended = @splitter.finish()
   proof frames_carry_on(
@@ -202,7 +202,7 @@ pub fn Framer.open_size(self) -> Size {
   proof stretches_hold_every_byte(
     @timing(),
     @history().stream,
-    @history().cuts,
+    @history().caller_ends,
     @history().ended + as_list(@open()),
   )
   @splitter.open?.bytes.size else 0
@@ -266,7 +266,7 @@ pub fn Framer.poll(edit self) -> Bool fails ReadError uses Source, tasks {
       :bytes(batch) => succeeds
         and result
         and @history().stream == past.stream + batch
-        and @history().cuts == past.cuts
+        and @history().caller_ends == past.caller_ends
       :quiet(now) => succeeds and result and @history() == (old self).history_after_quiet(now)
       :closed => succeeds and not result and @history().stream == past.stream and @open() is none
       else => fails and @history() == past

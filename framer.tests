@@ -43,7 +43,7 @@ test "a subscriber gets the frames that end after it subscribed" {
   })
 }
 
-test "a finish in the middle of a stream cuts it there, and loses no byte" {
+test "a finish in the middle of a stream ends a stretch there, and loses no byte" {
   run(test_line, (edit framer) => {
     framer.subscribe("log", frame => note("log", frame))
     framer.push(spaced_frames(["a"]))
@@ -57,7 +57,7 @@ test "a finish in the middle of a stream cuts it there, and loses no byte" {
   })
 }
 
-test "a byte from before a report of quiet starts a frame, if that report ended one" {
+test "a byte from before a report of quiet starts a stretch, if that report ended one" {
   run(test_line, (edit framer) => {
     bytes = spaced_frames(["abc"])
     framer.push(bytes[..1])

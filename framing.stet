@@ -34,12 +34,13 @@ internal spec fn has_no_silence_over(timing: Timing, timed: [TimedByte], limit: 
   }
 }
 
-// The stretches lie end to end over the whole stream. Each one starts at a boundary or a cut, and
-// has no cut inside it. A cut is a position at which the caller has said that a stretch is over.
+// The stretches lie end to end over the whole stream. Each one starts at a boundary or at one of
+// `caller_ends`, and has none of those inside it. They're the positions at which the caller ended a
+// stretch, by `finish` or `quiet_until`.
 internal spec fn is_splitting(
   timing: Timing,
   stream: [TimedByte],
-  cuts: [Int],
+  caller_ends: [Int],
   stretches: [Stretch],
 ) -> Bool {
   decreases stretches.size
@@ -48,9 +49,9 @@ internal spec fn is_splitting(
   start = stream.size - last.bytes.size
   0 <= start < stream.size
     and is_stretch_of(timing, stream[start..], last)
-    and (is_boundary(timing, stream[..start], stream[start].at) or cuts.has(start))
-    and (every cut in cuts { not (start < cut < stream.size) })
-    and is_splitting(timing, stream[..start], cuts, stretches[..stretches.size - 1])
+    and (is_boundary(timing, stream[..start], stream[start].at) or caller_ends.has(start))
+    and (every at in caller_ends { not (start < at < stream.size) })
+    and is_splitting(timing, stream[..start], caller_ends, stretches[..stretches.size - 1])
 }
 
 internal spec fn is_good(frame: RawFrame) -> Bool {
@@ -210,7 +211,7 @@ internal spec fn is_count_of(counts: Counts, frames: [RawFrame]) -> Bool {
 // What a splitter has been given so far, and the stretches that it has returned.
 internal spec data History {
   stream: List<TimedByte> = [],
-  cuts: List<Int> = [],
+  caller_ends: List<Int> = [],
   ended: List<Stretch> = [],
 }
 
@@ -219,20 +220,20 @@ internal spec fn History.frames(self, timing: Timing) -> [RawFrame] {
 }
 
 internal spec fn History.then(self, batch: [TimedByte], ended: [Stretch]) -> History {
-  History { stream: @stream + batch, cuts: @cuts, ended: @ended + ended }
+  History { stream: @stream + batch, caller_ends: @caller_ends, ended: @ended + ended }
 }
 
-// The history after a cut at the end of the stream, which ends these stretches.
-internal spec fn History.then_cut(self, ended: [Stretch]) -> History {
-  History { stream: @stream, cuts: @cuts + [@stream.size], ended: @ended + ended }
+// The history after the caller ends these stretches, at the end of the stream.
+internal spec fn History.then_caller_ends(self, ended: [Stretch]) -> History {
+  History { stream: @stream, caller_ends: @caller_ends + [@stream.size], ended: @ended + ended }
 }
 
 // The stretches that were returned, and then the open one, are the stream's stretches. One is open
-// unless the stream is empty or ends at a cut.
+// unless the stream is empty, or the caller has ended it since its last byte.
 internal spec fn History.is_right(self, timing: Timing, open: Stretch?) -> Bool {
-  is_splitting(timing, @stream, @cuts, @ended + as_list(open))
-    and (open is none) == (@stream.size == 0 or @cuts.has(@stream.size))
-    and every cut in @cuts { cut <= @stream.size }
+  is_splitting(timing, @stream, @caller_ends, @ended + as_list(open))
+    and (open is none) == (@stream.size == 0 or @caller_ends.has(@stream.size))
+    and every at in @caller_ends { at <= @stream.size }
 }
 
 internal spec fn as_list(open: Stretch?) -> [Stretch] {
@@ -297,36 +298,42 @@ internal proof fn carries_on_twice(
   claim carries_on(timing, before, front + back, front_ended + back_ended, after)
 }
 
-// A cut at the end of the stream, or beyond it, changes none of its stretches.
-internal proof fn a_later_cut_changes_nothing(
+// A caller's end at the end of the stream, or beyond it, changes none of its stretches.
+internal proof fn a_later_caller_end_changes_nothing(
   timing: Timing,
   stream: [TimedByte],
-  cuts: [Int],
+  caller_ends: [Int],
   stretches: [Stretch],
-  cut: Int,
+  at: Int,
 ) {
-  require is_splitting(timing, stream, cuts, stretches), cut >= stream.size
-  claim is_splitting(timing, stream, cuts + [cut], stretches)
+  require is_splitting(timing, stream, caller_ends, stretches), at >= stream.size
+  claim is_splitting(timing, stream, caller_ends + [at], stretches)
 
   if stretches.last() is some(last) {
     start = stream.size - last.bytes.size
-    a_later_cut_changes_nothing(timing, stream[..start], cuts, stretches[..stretches.size - 1], cut)
+    a_later_caller_end_changes_nothing(
+      timing,
+      stream[..start],
+      caller_ends,
+      stretches[..stretches.size - 1],
+      at,
+    )
   }
 }
 
 internal proof fn stretches_hold_every_byte(
   timing: Timing,
   stream: [TimedByte],
-  cuts: [Int],
+  caller_ends: [Int],
   stretches: [Stretch],
 ) {
-  require is_splitting(timing, stream, cuts, stretches)
+  require is_splitting(timing, stream, caller_ends, stretches)
   claim stretches.flat_map(stretch => stretch.bytes) == stream.map(byte => byte.value)
   claim stretches.sum(stretch => stretch.bytes.size) == stream.size
 
   if stretches.last() is some(last) {
     start = stream.size - last.bytes.size
-    stretches_hold_every_byte(timing, stream[..start], cuts, stretches[..stretches.size - 1])
+    stretches_hold_every_byte(timing, stream[..start], caller_ends, stretches[..stretches.size - 1])
   }
 }
 
@@ -349,13 +356,20 @@ internal proof fn frames_carry_on(
     == past.frames(timing)
       + if timing.may_cut() { frames_in(timing, now.stream[done..], ended) } else { ended }
 
-  later_stretches_are_in_place(timing, now.stream, now.cuts, past.ended, ended, as_list(open))
+  later_stretches_are_in_place(
+    timing,
+    now.stream,
+    now.caller_ends,
+    past.ended,
+    ended,
+    as_list(open),
+  )
   later_bytes_change_no_frame(timing, past.stream, now.stream, past.ended)
   frames_in_both(timing, now.stream, past.ended, ended)
   if not timing.may_cut() {
     stretches = now.ended + as_list(open)
-    no_latency_cuts_nothing(timing, now.stream, now.cuts, stretches, now.ended.size)
-    no_latency_cuts_nothing(timing, now.stream, now.cuts, stretches, past.ended.size)
+    no_latency_cuts_nothing(timing, now.stream, now.caller_ends, stretches, now.ended.size)
+    no_latency_cuts_nothing(timing, now.stream, now.caller_ends, stretches, past.ended.size)
   }
 }
 
@@ -397,34 +411,34 @@ internal proof fn frames_in_both(
 internal proof fn stretch_is_in_place(
   timing: Timing,
   stream: [TimedByte],
-  cuts: [Int],
+  caller_ends: [Int],
   stretches: [Stretch],
   at: Int,
 ) {
   spec (start, end) = (size_of(stretches[..at]), size_of(stretches[..at + 1]))
 
-  require is_splitting(timing, stream, cuts, stretches), 0 <= at < stretches.size
+  require is_splitting(timing, stream, caller_ends, stretches), 0 <= at < stretches.size
 
   claim 0 <= start < end <= stream.size and is_stretch_of(timing, stream[start..end], stretches[at])
-  claim is_boundary(timing, stream[..start], stream[start].at) or cuts.has(start)
+  claim is_boundary(timing, stream[..start], stream[start].at) or caller_ends.has(start)
 
   front = stretches[..stretches.size - 1]
   rest = stream[..stream.size - stretches[front.size].bytes.size]
-  stretches_hold_every_byte(timing, rest, cuts, front)
-  if at < front.size { stretch_is_in_place(timing, rest, cuts, front, at) }
+  stretches_hold_every_byte(timing, rest, caller_ends, front)
+  if at < front.size { stretch_is_in_place(timing, rest, caller_ends, front, at) }
 }
 
 proof fn later_stretches_are_in_place(
   timing: Timing,
   stream: [TimedByte],
-  cuts: [Int],
+  caller_ends: [Int],
   front: [Stretch],
   middle: [Stretch],
   back: [Stretch],
 ) {
   spec (stretches, done) = (front + middle + back, size_of(front))
 
-  require is_splitting(timing, stream, cuts, stretches), done <= stream.size
+  require is_splitting(timing, stream, caller_ends, stretches), done <= stream.size
 
   claim are_in_place(timing, stream[done..], middle)
 
@@ -433,7 +447,7 @@ proof fn later_stretches_are_in_place(
     0 <= start < end <= stream.size - done
       and is_stretch_of(timing, stream[done..][start..end], middle[at])
   } by {
-    stretch_is_in_place(timing, stream, cuts, stretches, front.size + at)
+    stretch_is_in_place(timing, stream, caller_ends, stretches, front.size + at)
   }
 }
 
@@ -441,19 +455,19 @@ proof fn later_stretches_are_in_place(
 internal proof fn no_latency_cuts_nothing(
   timing: Timing,
   stream: [TimedByte],
-  cuts: [Int],
+  caller_ends: [Int],
   stretches: [Stretch],
   count: Int,
 ) {
   require timing.latency == 0s,
     not timing.skips_stray_zero,
-    is_splitting(timing, stream, cuts, stretches),
+    is_splitting(timing, stream, caller_ends, stretches),
     0 <= count <= stretches.size
   claim frames_in(timing, stream, stretches[..count]) == stretches[..count]
 
   if count > 0 {
-    no_latency_cuts_nothing(timing, stream, cuts, stretches, count - 1)
-    stretch_is_in_place(timing, stream, cuts, stretches, count - 1)
+    no_latency_cuts_nothing(timing, stream, caller_ends, stretches, count - 1)
+    stretch_is_in_place(timing, stream, caller_ends, stretches, count - 1)
     timed = stream[size_of(stretches[..count - 1])..size_of(stretches[..count])]
     without_doubts_nothing_is_cut(timing, timed, stretches[count - 1])
   }

@@ -15,7 +15,7 @@ import ./splitter { RawFrame, Stretch, TimedByte }
 import ./timing { Line, Timing }
 
 // Whatever calls were made, and with whatever times, the bytes that were pushed are those of the
-// counted frames and then of the open one, in order.
+// counted frames and then of the open stretch, in order.
 pub proof fn no_byte_is_lost(bus: Framer) {
   spec past = bus.history()
   spec frames = bus.frames() + as_list(bus.open())
@@ -24,8 +24,14 @@ pub proof fn no_byte_is_lost(bus: Framer) {
   claim bus.counts.total() == bus.frames().size
 
   stretches = past.ended + as_list(bus.open())
-  stretches_hold_every_byte(bus.timing(), past.stream, past.cuts, stretches)
-  cutting_keeps_the_stretches(bus.timing(), past.stream, past.cuts, stretches, past.ended.size)
+  stretches_hold_every_byte(bus.timing(), past.stream, past.caller_ends, stretches)
+  cutting_keeps_the_stretches(
+    bus.timing(),
+    past.stream,
+    past.caller_ends,
+    stretches,
+    past.ended.size,
+  )
   prove stretches[..past.ended.size] == past.ended
 }
 
@@ -33,19 +39,19 @@ pub proof fn no_byte_is_lost(bus: Framer) {
 proof fn cutting_keeps_the_stretches(
   timing: Timing,
   stream: [TimedByte],
-  cuts: [Int],
+  caller_ends: [Int],
   stretches: [Stretch],
   count: Int,
 ) {
   spec frames = frames_in(timing, stream, stretches[..count])
 
-  require is_splitting(timing, stream, cuts, stretches), 0 <= count <= stretches.size
+  require is_splitting(timing, stream, caller_ends, stretches), 0 <= count <= stretches.size
 
   claim frames.flat_map(frame => frame.bytes) == stretches[..count].flat_map(frame => frame.bytes)
 
   if count > 0 {
-    cutting_keeps_the_stretches(timing, stream, cuts, stretches, count - 1)
-    stretch_is_in_place(timing, stream, cuts, stretches, count - 1)
+    cutting_keeps_the_stretches(timing, stream, caller_ends, stretches, count - 1)
+    stretch_is_in_place(timing, stream, caller_ends, stretches, count - 1)
     timed = stream[size_of(stretches[..count - 1])..size_of(stretches[..count])]
     shortest_pieces_are_a_way(timing, timed, timed.size)
     shortest_pieces_are_a_way(timing, timed[1..], timed.size - 1)
@@ -64,13 +70,14 @@ pub proof fn every_subscriber_gets_every_good_frame(bus: Framer) {
 }
 
 // A frame that was sent properly is never thrown away. These bytes have no long pause in them and
-// end in their CRC, the line was silent on both sides of them, and the caller didn't cut them up.
+// end in their CRC, the line was silent on both sides of them, and the caller ended no stretch
+// among them.
 pub proof fn a_frame_that_was_sent_properly_is_delivered(bus: Framer, start: Int, end: Int) {
   spec (timing, past) = (bus.timing(), bus.history())
   spec sent = past.stream[start..end]
   spec pieces = shortest_pieces(timing, sent, sent.size)
 
-  require stands_alone(timing, past.stream, past.cuts, start, end)
+  require stands_alone(timing, past.stream, past.caller_ends, start, end)
   require end < past.stream.size or bus.open() is none
   require has_no_silence_over(timing, sent, timing.longest_pause)
   require passes_checksum(sent.map(byte => byte.value))
@@ -83,14 +90,14 @@ pub proof fn a_frame_that_was_sent_properly_is_delivered(bus: Framer, start: Int
 
   stretches = past.ended + as_list(bus.open())
   at = position_of_stretch(past.stream.size, stretches, end)
-  such_bytes_are_a_stretch(timing, past.stream, past.cuts, stretches, start, end)
-  a_stretch_ends_at_its_position(timing, past.stream, past.cuts, stretches, start, end)
+  such_bytes_are_a_stretch(timing, past.stream, past.caller_ends, stretches, start, end)
+  a_stretch_ends_at_its_position(timing, past.stream, past.caller_ends, stretches, start, end)
   found = stretches[at]
   frames = all_frames_of(timing, sent, found)
   prove is_good(found) and stretches[..past.ended.size] == past.ended
   prove every frame in frames { bus.frames().has(frame) } by {
     a_stretchs_frame_is_counted(
-      timing, past.stream, past.cuts, stretches, past.ended.size, at, frame,
+      timing, past.stream, past.caller_ends, stretches, past.ended.size, at, frame,
     )
   }
 
@@ -99,19 +106,21 @@ pub proof fn a_frame_that_was_sent_properly_is_delivered(bus: Framer, start: Int
   prove if frames == [found] { bus.frames().filter(is_good).has(found) }
 }
 
-// There's a long silence or a cut on each side of these bytes, and neither among them.
+// There's a long silence or a caller's end on each side of these bytes, and neither among them.
 spec fn stands_alone(
   timing: Timing,
   stream: [TimedByte],
-  cuts: [Int],
+  caller_ends: [Int],
   start: Int,
   end: Int,
 ) -> Bool {
   0 <= start < end <= stream.size
-    and (is_boundary(timing, stream[..start], stream[start].at) or cuts.has(start))
-    and (end == stream.size or is_boundary(timing, stream[..end], stream[end].at) or cuts.has(end))
+    and (is_boundary(timing, stream[..start], stream[start].at) or caller_ends.has(start))
+    and (end == stream.size
+      or is_boundary(timing, stream[..end], stream[end].at)
+      or caller_ends.has(end))
     and has_no_silence_over(timing, stream[start..end], timing.frame_gap)
-    and every cut in cuts { not (start < cut < end) }
+    and every at in caller_ends { not (start < at < end) }
 }
 
 // Which of the stretches of a stream of this size holds the byte before `end`.
@@ -130,15 +139,15 @@ spec fn position_of_stretch(size: Int, stretches: [Stretch], end: Int) -> Int {
 proof fn such_bytes_are_a_stretch(
   timing: Timing,
   stream: [TimedByte],
-  cuts: [Int],
+  caller_ends: [Int],
   stretches: [Stretch],
   start: Int,
   end: Int,
 ) {
   spec at = position_of_stretch(stream.size, stretches, end)
 
-  require is_splitting(timing, stream, cuts, stretches),
-    stands_alone(timing, stream, cuts, start, end)
+  require is_splitting(timing, stream, caller_ends, stretches),
+    stands_alone(timing, stream, caller_ends, start, end)
 
   claim 0 <= at < stretches.size
     and is_stretch_of(timing, stream[start..end], stretches[at])
@@ -151,7 +160,7 @@ proof fn such_bytes_are_a_stretch(
     such_bytes_are_a_stretch(
       timing,
       stream[..last_start],
-      cuts,
+      caller_ends,
       stretches[..stretches.size - 1],
       start,
       end,
@@ -168,13 +177,13 @@ pub proof fn with_no_latency_a_stretch_is_one_frame(bus: Framer) {
   claim bus.frames() == past.ended
 
   stretches = past.ended + as_list(bus.open())
-  no_latency_cuts_nothing(bus.timing(), past.stream, past.cuts, stretches, past.ended.size)
+  no_latency_cuts_nothing(bus.timing(), past.stream, past.caller_ends, stretches, past.ended.size)
 }
 
 internal type Step = push(List<TimedByte>) | quiet_until(Duration)
 
-// However a stream is batched, and whenever the caller truly reports quiet, a new framer cuts it at
-// its long silences and nowhere else.
+// However a stream is batched, and whenever the caller truly reports quiet, a new framer splits it
+// at its long silences and nowhere else.
 internal fn split_whole_stream(edit bus: Framer, steps: [Step]) {
   proved require bus.history() == History {}
   proved require every i in 0..steps.size {
@@ -189,7 +198,7 @@ internal fn split_whole_stream(edit bus: Framer, steps: [Step]) {
     spec past = bus.history()
 
     invariant bus.timing() == timing and past.stream == stream_of(steps[..at])
-    invariant cuts_are_at_boundaries(timing, past.stream, past.cuts)
+    invariant are_at_boundaries(timing, past.stream, past.caller_ends)
     invariant if bus.open() is none and past.stream.size > 0 {
       is_boundary(timing, past.stream, quiet) and stays_quiet_until(steps, at, quiet)
     }
@@ -205,30 +214,35 @@ internal fn split_whole_stream(edit bus: Framer, steps: [Step]) {
 
   bus.finish()
   spec whole = bus.history()
-  proof such_cuts_change_nothing(timing, whole.stream, whole.cuts, whole.ended)
+  proof ends_at_boundaries_change_nothing(timing, whole.stream, whole.caller_ends, whole.ended)
 }
 
-spec fn cuts_are_at_boundaries(timing: Timing, stream: [TimedByte], cuts: [Int]) -> Bool {
-  every cut in cuts {
-    if 0 < cut < stream.size {
-      silence(timing, stream[cut - 1].at, stream[cut].at) > timing.frame_gap.micros()
+spec fn are_at_boundaries(timing: Timing, stream: [TimedByte], caller_ends: [Int]) -> Bool {
+  every at in caller_ends {
+    if 0 < at < stream.size {
+      silence(timing, stream[at - 1].at, stream[at].at) > timing.frame_gap.micros()
     }
   }
 }
 
-proof fn such_cuts_change_nothing(
+proof fn ends_at_boundaries_change_nothing(
   timing: Timing,
   stream: [TimedByte],
-  cuts: [Int],
+  caller_ends: [Int],
   stretches: [Stretch],
 ) {
-  require is_splitting(timing, stream, cuts, stretches),
-    cuts_are_at_boundaries(timing, stream, cuts)
+  require is_splitting(timing, stream, caller_ends, stretches),
+    are_at_boundaries(timing, stream, caller_ends)
   claim is_splitting(timing, stream, [], stretches)
 
   if stretches.last() is some(last) {
     start = stream.size - last.bytes.size
-    such_cuts_change_nothing(timing, stream[..start], cuts, stretches[..stretches.size - 1])
+    ends_at_boundaries_change_nothing(
+      timing,
+      stream[..start],
+      caller_ends,
+      stretches[..stretches.size - 1],
+    )
   }
 }
 

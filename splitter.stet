@@ -2,8 +2,8 @@
 // their times alone, and judges no checksums.
 
 import ./framing {
-  History, a_later_cut_changes_nothing, as_list, carries_on, carries_on_twice, has_no_silence_over,
-  run_carries_on, silence,
+  History, a_later_caller_end_changes_nothing, as_list, carries_on, carries_on_twice,
+  has_no_silence_over, run_carries_on, silence,
 }
 import ./timing { Timing }
 
@@ -43,7 +43,7 @@ internal fn Splitter.push(edit self, batch: [TimedByte]) -> List<Stretch> {
 internal fn Splitter.quiet_until(edit self, now: Duration) -> List<Stretch> {
   claim if old @open is some(stretch)
       and silence(@timing, stretch.last_at, now) > @timing.frame_gap.micros() {
-    result == [stretch] and @open is none and @history == (old @history).then_cut(result)
+    result == [stretch] and @open is none and @history == (old @history).then_caller_ends(result)
   } else {
     result.is_empty() and @open == old @open and @history == old @history
   }
@@ -64,20 +64,20 @@ internal fn Splitter.deadline(self) -> Duration? {
   Duration.checked_from_micros(stretch.last_at.micros() + wait.micros())
 }
 
-// Cuts the stream here, and returns the open stretch if there is one.
+// Ends the open stretch here, and returns it if there is one.
 internal fn Splitter.finish(edit self) -> List<Stretch> {
   claim result == as_list(old @open) and @open is none
-  claim @history == (old @history).then_cut(result)
+  claim @history == (old @history).then_caller_ends(result)
 
   spec past = @history
-  proof a_later_cut_changes_nothing(
+  proof a_later_caller_end_changes_nothing(
     @timing,
     past.stream,
-    past.cuts,
+    past.caller_ends,
     past.ended + as_list(@open),
     past.stream.size,
   )
-  @history = proof_only(past.then_cut(as_list(@open)))
+  @history = proof_only(past.then_caller_ends(as_list(@open)))
   stretch = @open.take() else return []
   [stretch]
 }

@@ -29,11 +29,11 @@ test "a pause breaks the whole stretch, and not the next" {
   expect splitter.finish() == [raw([5], 20_000, 20_000)]
 }
 
-test "it doesn't matter where a batch is cut" {
+test "it doesn't matter where one batch ends and the next begins" {
   stream = arriving([0, 1000, 4000, 9000, 10_000, 20_000])
-  cut = each(0..7)
+  first_size = each(0..7)
   var splitter = new_splitter()
-  stretches = splitter.push(stream[..cut]) + splitter.push(stream[cut..])
+  stretches = splitter.push(stream[..first_size]) + splitter.push(stream[first_size..])
   expect stretches == [raw([1, 2, 3], 0, 4000, is_broken: true), raw([4, 5], 9000, 10_000)]
 }
 

@@ -10,7 +10,8 @@ pub proof fn a_frame_after_a_stray_zero_is_delivered(bus: Framer, start: Int, en
   spec sent = past.stream[start + 1..end]
 
   require timing.skips_stray_zero, timing.latency == 0s
-  require stands_alone(timing, past.stream, past.cuts, start, end), past.stream[start].value == 0
+  require stands_alone(timing, past.stream, past.caller_ends, start, end),
+    past.stream[start].value == 0
   require end < past.stream.size or bus.open() is none
   require has_no_silence_over(timing, sent, timing.longest_pause)
   require passes_checksum(sent.map(byte => byte.value))
@@ -20,8 +21,8 @@ pub proof fn a_frame_after_a_stray_zero_is_delivered(bus: Framer, start: Int, en
   stretches = past.ended + as_list(bus.open())
   at = position_of_stretch(past.stream.size, stretches, end)
   timed = past.stream[start..end]
-  such_bytes_are_a_stretch(timing, past.stream, past.cuts, stretches, start, end)
-  a_stretch_ends_at_its_position(timing, past.stream, past.cuts, stretches, start, end)
+  such_bytes_are_a_stretch(timing, past.stream, past.caller_ends, stretches, start, end)
+  a_stretch_ends_at_its_position(timing, past.stream, past.caller_ends, stretches, start, end)
 
   // The 00 spoils the checksum, so it's never taken for the first byte of a longer frame.
   a_zero_in_front_is_caught(timed.map(byte => byte.value))
@@ -30,7 +31,9 @@ pub proof fn a_frame_after_a_stray_zero_is_delivered(bus: Framer, start: Int, en
   found = as_stretch(timing, sent)
   without_doubts_nothing_is_cut(timing, sent, found)
   prove is_good(found) and all_frames_of(timing, timed, stretches[at]).has(found)
-  a_stretchs_frame_is_counted(timing, past.stream, past.cuts, stretches, past.ended.size, at, found)
+  a_stretchs_frame_is_counted(
+    timing, past.stream, past.caller_ends, stretches, past.ended.size, at, found,
+  )
   prove bus.frames().has(found)
 }
 
@@ -98,27 +101,27 @@ pub proof fn with_no_latency_only_a_stray_zero_is_cut_off(
 proof fn a_stretch_ends_at_its_position(
   timing: Timing,
   stream: [TimedByte],
-  cuts: [Int],
+  caller_ends: [Int],
   stretches: [Stretch],
   start: Int,
   end: Int,
 ) {
   spec at = position_of_stretch(stream.size, stretches, end)
 
-  require is_splitting(timing, stream, cuts, stretches),
-    stands_alone(timing, stream, cuts, start, end)
+  require is_splitting(timing, stream, caller_ends, stretches),
+    stands_alone(timing, stream, caller_ends, start, end)
 
   claim 0 <= at < stretches.size
     and size_of(stretches[..at]) == start
     and size_of(stretches[..at + 1]) == end
 
-  stretches_hold_every_byte(timing, stream, cuts, stretches)
+  stretches_hold_every_byte(timing, stream, caller_ends, stretches)
   last_start = stream.size - stretches[stretches.size - 1].bytes.size
   if end <= last_start {
     a_stretch_ends_at_its_position(
       timing,
       stream[..last_start],
-      cuts,
+      caller_ends,
       stretches[..stretches.size - 1],
       start,
       end,
@@ -130,7 +133,7 @@ proof fn a_stretch_ends_at_its_position(
 proof fn a_stretchs_frame_is_counted(
   timing: Timing,
   stream: [TimedByte],
-  cuts: [Int],
+  caller_ends: [Int],
   stretches: [Stretch],
   count: Int,
   at: Int,
@@ -138,14 +141,14 @@ proof fn a_stretchs_frame_is_counted(
 ) {
   spec (start, end) = (size_of(stretches[..at]), size_of(stretches[..at + 1]))
 
-  require is_splitting(timing, stream, cuts, stretches), 0 <= at < count <= stretches.size
+  require is_splitting(timing, stream, caller_ends, stretches), 0 <= at < count <= stretches.size
   require 0 <= start <= end <= stream.size,
     all_frames_of(timing, stream[start..end], stretches[at]).has(frame)
 
   claim frames_in(timing, stream, stretches[..count]).has(frame)
 
-  stretch_is_in_place(timing, stream, cuts, stretches, count - 1)
+  stretch_is_in_place(timing, stream, caller_ends, stretches, count - 1)
   if at < count - 1 {
-    a_stretchs_frame_is_counted(timing, stream, cuts, stretches, count - 1, at, frame)
+    a_stretchs_frame_is_counted(timing, stream, caller_ends, stretches, count - 1, at, frame)
   }
 }

@@ -13,8 +13,8 @@ pub proof fn no_frame_is_cut_in_two(bus: Framer, wire: [TimedByte], late: [Timed
   require past.stream.is_prefix_of(late)
 
   // The caller may finish between two frames, and report quiet whenever that's true.
-  require every cut in past.cuts {
-    is_between_frames(timing, wire, cut) or is_boundary(timing, late[..cut], late[cut].at)
+  require every ended in past.caller_ends {
+    is_between_frames(timing, wire, ended) or is_boundary(timing, late[..ended], late[ended].at)
   }
 
   claim are_whole_or_several(timing, wire, 0, bus.frames())
@@ -22,7 +22,7 @@ pub proof fn no_frame_is_cut_in_two(bus: Framer, wire: [TimedByte], late: [Timed
   stretches = past.ended + as_list(bus.open())
   stretches_end_between_frames(bus, wire, late)
   stretches_are_cut_between_frames(
-    timing, wire, late, past.stream, past.cuts, stretches, past.ended.size,
+    timing, wire, late, past.stream, past.caller_ends, stretches, past.ended.size,
   )
 }
 
@@ -41,8 +41,8 @@ pub proof fn frames_are_delivered_as_sent(
   require 0 <= at < past.ended.size, end <= late.size
   require is_sent_properly(timing, wire), keeps_within_latency(timing, wire, late)
   require past.stream.is_prefix_of(late)
-  require every cut in past.cuts {
-    is_between_frames(timing, wire, cut) or is_boundary(timing, late[..cut], late[cut].at)
+  require every ended in past.caller_ends {
+    is_between_frames(timing, wire, ended) or is_boundary(timing, late[..ended], late[ended].at)
   }
 
   require every way: Way {
@@ -188,8 +188,8 @@ proof fn stretches_end_between_frames(bus: Framer, wire: [TimedByte], late: [Tim
   spec (timing, past) = (bus.timing(), bus.history())
 
   require keeps_within_latency(timing, wire, late), past.stream.is_prefix_of(late)
-  require every cut in past.cuts {
-    is_between_frames(timing, wire, cut) or is_boundary(timing, late[..cut], late[cut].at)
+  require every ended in past.caller_ends {
+    is_between_frames(timing, wire, ended) or is_boundary(timing, late[..ended], late[ended].at)
   }
 
   claim every count in 0..past.ended.size + 1 {
@@ -197,14 +197,14 @@ proof fn stretches_end_between_frames(bus: Framer, wire: [TimedByte], late: [Tim
   }
 
   stretches = past.ended + as_list(bus.open())
-  prove every cut in past.cuts { is_between_frames(timing, wire, cut) }
+  prove every ended in past.caller_ends { is_between_frames(timing, wire, ended) }
   prove every count in 0..past.ended.size + 1 {
     is_between_frames(timing, wire, size_of(past.ended[..count]))
   } by {
     if count < stretches.size {
-      stretch_is_in_place(timing, past.stream, past.cuts, stretches, count)
+      stretch_is_in_place(timing, past.stream, past.caller_ends, stretches, count)
     } else {
-      stretches_hold_every_byte(timing, past.stream, past.cuts, stretches)
+      stretches_hold_every_byte(timing, past.stream, past.caller_ends, stretches)
     }
   }
 }
@@ -224,7 +224,7 @@ proof fn stretches_are_cut_between_frames(
   wire: [TimedByte],
   late: [TimedByte],
   stream: [TimedByte],
-  cuts: [Int],
+  caller_ends: [Int],
   stretches: [Stretch],
   count: Int,
 ) {
@@ -233,15 +233,15 @@ proof fn stretches_are_cut_between_frames(
   require is_sent_properly(timing, wire),
     keeps_within_latency(timing, wire, late),
     stream.is_prefix_of(late)
-  require is_splitting(timing, stream, cuts, stretches), 0 <= count <= stretches.size
+  require is_splitting(timing, stream, caller_ends, stretches), 0 <= count <= stretches.size
   require every n in 0..count + 1 { is_between_frames(timing, wire, size_of(stretches[..n])) }
 
   claim are_whole_or_several(timing, wire, 0, frames)
     and size_of(frames) == size_of(stretches[..count])
 
   if count > 0 {
-    stretches_are_cut_between_frames(timing, wire, late, stream, cuts, stretches, count - 1)
-    stretch_is_in_place(timing, stream, cuts, stretches, count - 1)
+    stretches_are_cut_between_frames(timing, wire, late, stream, caller_ends, stretches, count - 1)
+    stretch_is_in_place(timing, stream, caller_ends, stretches, count - 1)
     (start, end) = (size_of(stretches[..count - 1]), size_of(stretches[..count]))
     timed = stream[start..end]
     a_stretch_is_cut_between_frames(timing, wire, late, start, end, stretches[count - 1])

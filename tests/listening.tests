@@ -69,7 +69,7 @@ test "a frame is delivered when the line goes quiet, before the next byte comes"
   })
 }
 
-test "a read that fails leaves the open frame for the next" {
+test "a read that fails leaves the open stretch for the next" {
   bytes = with_checksum("a")
   Source.send(bytes[..2])
   Source.fail_read("unplugged")
@@ -85,13 +85,13 @@ test "a read that fails leaves the open frame for the next" {
   })
 }
 
-test "an early report of quiet, or an empty batch, leaves the frame open" {
+test "an early report of quiet, or an empty batch, leaves the stretch open" {
   bytes = with_checksum("a")
   Source.send(bytes[..2])
   Source.send(bytes[2..])
   framer.run(line, (edit framer) => {
     expect framer.poll()
-    deadline = framer.deadline() else panic("a frame is open")
+    deadline = framer.deadline() else panic("a stretch is open")
     Source.read.answer_next(each(:quiet(deadline - 1us), :bytes([])))
     expect framer.poll() and framer.open_size() == 2
     expect Source.read.calls.map(call => call.args.deadline) == [none, deadline]

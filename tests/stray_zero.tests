@@ -28,11 +28,11 @@ fn counts_after_push(on: Line, stream: [TimedByte]) -> Counts {
 
 test "a stray 00 is counted, and its frame is delivered, when their stretch ends" {
   stream = sent(zero + p)
-  cut = each(0..10)
+  first_size = each(0..10)
   framer.run(line, (edit bus) => {
     subscribe(edit bus)
-    bus.push(stream[..cut])
-    bus.push(stream[cut..])
+    bus.push(stream[..first_size])
+    bus.push(stream[first_size..])
     expect bus.deadline() == 14_325us
 
     bus.quiet_until(14_324us)
