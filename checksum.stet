@@ -47,7 +47,8 @@ pub fn intact_sizes(bytes: [u8]) -> List<Int> {
   claim every size in 0..bytes.size + 1 { result.has(size) == passes_checksum(bytes[..size]) }
   claim every i in 0..result.size, j in 0..i { result[j] < result[i] }
 
-  too_short = max(2, noise_size(bytes))
+  // A prefix of up to this size is too short to be a frame, or is idle noise.
+  short_or_idle = max(2, noise_size(bytes))
   var sizes = List<Int>(), register: u32 = 0xffff
   for at in 0..bytes.size {
     invariant register == modbus_crc(bytes[..at])
@@ -60,7 +61,7 @@ pub fn intact_sizes(bytes: [u8]) -> List<Int> {
     register = modbus.update_raw(register, bytes[at..at + 1])
 
     // The CRC of a payload followed by its checksum is zero.
-    if register == 0 and at >= too_short { sizes.push(at + 1) }
+    if register == 0 and at >= short_or_idle { sizes.push(at + 1) }
   }
 
   sizes

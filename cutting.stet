@@ -3,11 +3,12 @@
 
 import ./checksum { intact_sizes, is_intact }
 import ./framing {
-  a_finest_way_goes_back, all_frames_of, are_in_place, as_stretch, divides, divisions_join,
-  frames_in, frames_of, has_finest_way, has_stray, is_cut, is_last_piece, is_piece, is_stretch_of,
-  last_cut, shortest_pieces, size_of, with_no_first_cut_it_is_whole, without_doubts_nothing_is_cut,
+  a_finest_way_goes_back, are_in_place, as_stretch, divides, divisions_join, frames_of_stream,
+  frames_of_stretch, frames_without_skipping, has_finest_way, has_stray, is_cut, is_last_piece,
+  is_piece, is_stretch_of, last_cut, shortest_pieces, size_of, with_no_first_cut_it_is_whole,
+  without_doubts_nothing_is_cut,
 }
-import ./splitter { RawFrame, Stretch, TimedByte, run_end }
+import ./splitter { Span, TimedByte, run_end }
 import ./timing { Timing }
 
 // The most bytes in a frame that's cut from a stretch. It also bounds the work for each byte.
@@ -16,10 +17,10 @@ const longest_piece = 256
 // How many ways are left to cut the bytes before some position into good frames, once those that
 // only join another's frames are set aside. If there's just one, this is the size of its last
 // frame.
-type Ways = no_way | one(u16) | many
+type WaysLeft = no_way | one(u16) | many
 
 // These are the ways to cut the bytes before `end`, if the last piece has to start before `limit`.
-spec fn Ways.are_right(self, timing: Timing, timed: [TimedByte], end: Int, limit: Int) -> Bool {
+spec fn WaysLeft.are_right(self, timing: Timing, timed: [TimedByte], end: Int, limit: Int) -> Bool {
   latest = last_cut(timing, timed, end, limit)
   match self {
     :no_way => end > 0 and latest < 0
@@ -33,7 +34,7 @@ spec fn Ways.are_right(self, timing: Timing, timed: [TimedByte], end: Int, limit
   }
 }
 
-// The bytes that aren't in a frame yet, each with its own time, which a Stretch doesn't keep. If no
+// The bytes that aren't in a frame yet, each with its own time, which a Span doesn't keep. If no
 // stretch of the line can be cut, it holds nothing.
 internal type Cutter { pub readonly timing: Timing, pub readonly held: List<TimedByte> }
 
@@ -47,7 +48,7 @@ internal fn Cutter.hold(edit self, batch: [TimedByte]) {
 }
 
 // Returns the frames in the next stretches, good or not, and lets go of their bytes.
-internal fn Cutter.cut(edit self, take stretches: List<Stretch>) -> List<RawFrame> {
+internal fn Cutter.cut(edit self, take stretches: List<Span>) -> List<Span> {
   spec all = old stretches
 
   proved require not @timing.may_cut()
@@ -55,14 +56,14 @@ internal fn Cutter.cut(edit self, take stretches: List<Stretch>) -> List<RawFram
 
   claim @timing == old @timing
   claim if @timing.may_cut() {
-    result == frames_in(@timing, old @held, all) and @held == (old @held)[size_of(all)..]
+    result == frames_of_stream(@timing, old @held, all) and @held == (old @held)[size_of(all)..]
   } else {
     result == all
   }
 
   if not @timing.may_cut() or stretches.is_empty() { return stretches }
 
-  var frames = List<RawFrame>(), start = 0
+  var frames = List<Span>(), start = 0
   for stretch in take stretches {
     end = start + stretch.bytes.size
     frames.append(find_frames(@timing, @held[start..end], stretch))
@@ -74,20 +75,20 @@ internal fn Cutter.cut(edit self, take stretches: List<Stretch>) -> List<RawFram
 }
 
 // Cuts off a stray 00 if there is one, and then cuts up the rest if it can.
-inline fn find_frames(timing: Timing, timed: [TimedByte], take stretch: Stretch) -> List<RawFrame> {
+inline fn find_frames(timing: Timing, timed: [TimedByte], take stretch: Span) -> List<Span> {
   proved require is_stretch_of(timing, timed, stretch)
-  claim result == all_frames_of(timing, timed, old stretch)
+  claim result == frames_of_stretch(timing, timed, old stretch)
 
   if not starts_with_stray(timing, timed, stretch) { return cut_stretch(timing, timed, stretch) }
 
   rest = timed[1..]
-  var frames: List<RawFrame> = [alone(timing, timed[..1])]
+  var frames: List<Span> = [alone(timing, timed[..1])]
   frames.append(cut_stretch(timing, rest, alone(timing, rest)))
   frames
 }
 
 // A broadcast begins with 00 too, so that's only stray if the stretch can't be good frames with it.
-fn starts_with_stray(timing: Timing, timed: [TimedByte], stretch: Stretch) -> Bool {
+fn starts_with_stray(timing: Timing, timed: [TimedByte], stretch: Span) -> Bool {
   proved require is_stretch_of(timing, timed, stretch)
   claim result == has_stray(timing, timed, stretch)
 
@@ -99,11 +100,11 @@ fn starts_with_stray(timing: Timing, timed: [TimedByte], stretch: Stretch) -> Bo
 }
 
 // Returns part of a stretch as if it had come alone.
-fn alone(timing: Timing, part: [TimedByte]) -> Stretch {
+fn alone(timing: Timing, part: [TimedByte]) -> Span {
   proved require not part.is_empty()
   claim result == as_stretch(timing, part)
 
-  Stretch {
+  Span {
     bytes: part.map(byte => byte.value),
     first_at: part[0].at,
     last_at: part[part.size - 1].at,
@@ -113,9 +114,9 @@ fn alone(timing: Timing, part: [TimedByte]) -> Stretch {
 
 // A stretch stays whole unless exactly one way to cut it is left. Its passing the checksum as a
 // whole settles nothing, since good frames of some sizes always pass it together.
-fn cut_stretch(timing: Timing, timed: [TimedByte], take stretch: Stretch) -> List<RawFrame> {
+fn cut_stretch(timing: Timing, timed: [TimedByte], take stretch: Span) -> List<Span> {
   proved require is_stretch_of(timing, timed, stretch)
-  claim result == frames_of(timing, timed, old stretch)
+  claim result == frames_without_skipping(timing, timed, old stretch)
 
   proof if timing.latency == 0s { without_doubts_nothing_is_cut(timing, timed, stretch) }
 
@@ -129,7 +130,7 @@ fn cut_stretch(timing: Timing, timed: [TimedByte], take stretch: Stretch) -> Lis
   }
 
   ways = count_ways(timing, timed)
-  var frames = List<RawFrame>(), end = timed.size
+  var frames = List<Span>(), end = timed.size
   while end > 0 {
     invariant end == timed.size and frames.is_empty()
       or has_finest_way(timing, timed, timed.size) and has_finest_way(timing, timed, end)
@@ -139,7 +140,7 @@ fn cut_stretch(timing: Timing, timed: [TimedByte], take stretch: Stretch) -> Lis
     proof ways_are_settled(ways[end], timing, timed, end)
     :one(size) = ways[end] else return [stretch]
     piece = timed[end - size..end]
-    frames.push(RawFrame {
+    frames.push(Span {
       bytes: piece.map(byte => byte.value),
       first_at: piece[0].at,
       last_at: piece[piece.size - 1].at,
@@ -154,13 +155,13 @@ fn cut_stretch(timing: Timing, timed: [TimedByte], take stretch: Stretch) -> Lis
 }
 
 // Returns the ways for each position, from 0 to the stretch's size.
-fn count_ways(timing: Timing, timed: [TimedByte]) -> List<Ways> {
+fn count_ways(timing: Timing, timed: [TimedByte]) -> List<WaysLeft> {
   claim result.size == timed.size + 1
   claim every end in 0..result.size { result[end].are_right(timing, timed, end, end) }
   claim (result[timed.size] is :no_way) == not divides(timing, timed, 0, timed.size)
 
   bytes = timed.map(byte => byte.value)
-  var ways = List.filled(timed.size + 1, Ways.no_way)
+  var ways = List.filled(timed.size + 1, WaysLeft.no_way)
   ways[0] = :one(0)
   for start in 0..timed.size {
     // Every piece that begins before `start` has been added, so the ways to `start` are settled.
@@ -195,7 +196,7 @@ fn piece_sizes(timing: Timing, timed: [TimedByte], bytes: [u8], start: Size) -> 
 fn add_pieces(
   timing: Timing,
   timed: [TimedByte],
-  edit ways: List<Ways>,
+  edit ways: List<WaysLeft>,
   start: Size,
   sizes: [Int],
 ) {
@@ -227,7 +228,13 @@ fn add_pieces(
 
 // Returns the ways to `end`, with those added whose last piece begins at `start`. Any so far have a
 // longer last piece, so they're set aside if the way to `start` cuts where that begins.
-fn with_piece(timing: Timing, timed: [TimedByte], ways: [Ways], start: Size, end: Size) -> Ways {
+fn with_piece(
+  timing: Timing,
+  timed: [TimedByte],
+  ways: [WaysLeft],
+  start: Size,
+  end: Size,
+) -> WaysLeft {
   proved require is_piece(timing, timed, start, end), end < ways.size
   proved require every at in 0..start + 1 { ways[at].are_right(timing, timed, at, at) }
   proved require ways[start] is not :no_way, ways[end].are_right(timing, timed, end, start)
@@ -259,7 +266,7 @@ fn with_piece(timing: Timing, timed: [TimedByte], ways: [Ways], start: Size, end
 
 // Whether the one way to `end` cuts at `at`. For the pieces that end at any one position, these
 // walks don't overlap, so together they go back over at most `longest_piece` bytes.
-fn cuts_at(timing: Timing, timed: [TimedByte], ways: [Ways], end: Size, at: Int) -> Bool {
+fn cuts_at(timing: Timing, timed: [TimedByte], ways: [WaysLeft], end: Size, at: Int) -> Bool {
   proved require end < ways.size, at >= 0
   proved require every cut in 0..end + 1 { ways[cut].are_right(timing, timed, cut, cut) }
   proved require has_finest_way(timing, timed, end), divides(timing, timed, 0, at)
@@ -278,7 +285,7 @@ fn cuts_at(timing: Timing, timed: [TimedByte], ways: [Ways], end: Size, at: Int)
 }
 
 // Once every piece that ends at `end` has been added, its ways say whether there's a finest.
-proof fn ways_are_settled(ways: Ways, timing: Timing, timed: [TimedByte], end: Int) {
+proof fn ways_are_settled(ways: WaysLeft, timing: Timing, timed: [TimedByte], end: Int) {
   spec latest = last_cut(timing, timed, end, end)
 
   require end >= 0, ways.are_right(timing, timed, end, end)

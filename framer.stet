@@ -15,7 +15,7 @@ import ./framing {
   History, as_list, frames_carry_on, is_boundary, is_count_of, is_good, size_of,
   stretches_hold_every_byte,
 }
-import ./splitter { RawFrame, Splitter, Stretch }
+import ./splitter { Span, Splitter }
 import ./subscribers { Offers, Subscribers }
 import ./tally
 import ./timing
@@ -52,7 +52,7 @@ pub unique type Framer {
   claim is_count_of(@counts, @splitter.history.frames(@splitter.timing))
 
   // Just the good ones are delivered. The claim on Subscribers says who is offered each of those.
-  claim @subscribers.delivered.map(frame => frame.as_raw())
+  claim @subscribers.delivered.map(frame => frame.as_span())
     == @splitter.history.frames(@splitter.timing).filter(is_good)
 
   // No call changes the line, takes back a byte or a frame, or drops a subscriber.
@@ -69,9 +69,9 @@ internal spec fn Framer.history(self) -> History { @splitter.history }
 internal spec fn Framer.timing(self) -> Timing { @splitter.timing }
 
 // The frames of the stretches that have ended.
-internal spec fn Framer.frames(self) -> [RawFrame] { @history().frames(@timing()) }
+internal spec fn Framer.frames(self) -> [Span] { @history().frames(@timing()) }
 
-internal spec fn Framer.open(self) -> Stretch? { @splitter.open }
+internal spec fn Framer.open(self) -> Span? { @splitter.open }
 
 internal spec fn Framer.offers(self) -> [Offers] { @subscribers.all.map(each => each.offers) }
 
@@ -219,7 +219,7 @@ pub fn Framer.reports(self) -> List<SubscriberReport> {
 }
 
 // This isn't a method, since the Framer's claims don't hold again until it has run.
-fn deliver(take frames: List<RawFrame>, edit counts: Counts, edit subscribers: Subscribers) {
+fn deliver(take frames: List<Span>, edit counts: Counts, edit subscribers: Subscribers) {
   subscribers.deliver(tally.keep_good(edit counts, frames))
 }
 

@@ -2,7 +2,7 @@
 // it calls none of the code that it judges.
 
 import ./checksum { passes_checksum }
-import ./splitter { RawFrame, Stretch, TimedByte }
+import ./splitter { Span, TimedByte }
 import ./tally { Counts }
 import ./timing { Timing }
 
@@ -19,7 +19,7 @@ internal spec fn is_boundary(timing: Timing, stream: [TimedByte], next_at: Durat
 
 // The stretch holds just these bytes, none of which should have started another, and it's broken
 // exactly if there's too long a pause between two of them.
-internal spec fn is_stretch_of(timing: Timing, timed: [TimedByte], stretch: Stretch) -> Bool {
+internal spec fn is_stretch_of(timing: Timing, timed: [TimedByte], stretch: Span) -> Bool {
   timed.size > 0
     and stretch.bytes == timed.map(byte => byte.value)
     and stretch.first_at == timed[0].at
@@ -41,7 +41,7 @@ internal spec fn is_splitting(
   timing: Timing,
   stream: [TimedByte],
   caller_ends: [Int],
-  stretches: [Stretch],
+  stretches: [Span],
 ) -> Bool {
   decreases stretches.size
 
@@ -54,7 +54,7 @@ internal spec fn is_splitting(
     and is_splitting(timing, stream[..start], caller_ends, stretches[..stretches.size - 1])
 }
 
-internal spec fn is_good(frame: RawFrame) -> Bool {
+internal spec fn is_good(frame: Span) -> Bool {
   not frame.is_broken and passes_checksum(frame.bytes)
 }
 
@@ -116,7 +116,7 @@ internal spec fn last_cut(timing: Timing, timed: [TimedByte], end: Int, limit: I
 
 // The frames of the way that goes back from `end` by the shortest pieces. If there's a finest way,
 // it's this one.
-internal spec fn shortest_pieces(timing: Timing, timed: [TimedByte], end: Int) -> [RawFrame] {
+internal spec fn shortest_pieces(timing: Timing, timed: [TimedByte], end: Int) -> [Span] {
   decreases end
 
   start = last_cut(timing, timed, end, end)
@@ -124,10 +124,10 @@ internal spec fn shortest_pieces(timing: Timing, timed: [TimedByte], end: Int) -
   shortest_pieces(timing, timed, start) + [as_frame(timed[start..end])]
 }
 
-internal spec fn as_frame(piece: [TimedByte]) -> RawFrame {
+internal spec fn as_frame(piece: [TimedByte]) -> Span {
   require 0 < piece.size <= 256
 
-  RawFrame {
+  Span {
     bytes: piece.map(byte => byte.value),
     first_at: piece[0].at,
     last_at: piece[piece.size - 1].at,
@@ -136,7 +136,11 @@ internal spec fn as_frame(piece: [TimedByte]) -> RawFrame {
 }
 
 // A stretch is the frames of its finest way, or one frame if it has none.
-internal spec fn frames_of(timing: Timing, timed: [TimedByte], stretch: Stretch) -> [RawFrame] {
+internal spec fn frames_without_skipping(
+  timing: Timing,
+  timed: [TimedByte],
+  stretch: Span,
+) -> [Span] {
   if has_finest_way(timing, timed, timed.size) {
     shortest_pieces(timing, timed, timed.size)
   } else {
@@ -146,7 +150,7 @@ internal spec fn frames_of(timing: Timing, timed: [TimedByte], stretch: Stretch)
 
 // The line skips a stray 00, and the stretch has a 00 in front of its other bytes. That may be the
 // first byte of a frame, so it's only stray if the stretch can't be good frames with it.
-internal spec fn has_stray(timing: Timing, timed: [TimedByte], stretch: Stretch) -> Bool {
+internal spec fn has_stray(timing: Timing, timed: [TimedByte], stretch: Span) -> Bool {
   timing.skips_stray_zero
     and 1 < timed.size == stretch.bytes.size
     and timed[0].value == 0
@@ -155,10 +159,10 @@ internal spec fn has_stray(timing: Timing, timed: [TimedByte], stretch: Stretch)
 }
 
 // The stretch that these bytes would be if they had come alone.
-internal spec fn as_stretch(timing: Timing, timed: [TimedByte]) -> Stretch {
+internal spec fn as_stretch(timing: Timing, timed: [TimedByte]) -> Span {
   require 0 < timed.size <= 1 << 48
 
-  Stretch {
+  Span {
     bytes: timed.map(byte => byte.value),
     first_at: timed[0].at,
     last_at: timed[timed.size - 1].at,
@@ -167,33 +171,34 @@ internal spec fn as_stretch(timing: Timing, timed: [TimedByte]) -> Stretch {
 }
 
 // A stray 00 is a frame of its own, and the rest of its stretch is judged as if it had come alone.
-internal spec fn all_frames_of(timing: Timing, timed: [TimedByte], stretch: Stretch) -> [RawFrame] {
+internal spec fn frames_of_stretch(timing: Timing, timed: [TimedByte], stretch: Span) -> [Span] {
   if has_stray(timing, timed, stretch) {
-    [as_frame(timed[..1])] + frames_of(timing, timed[1..], as_stretch(timing, timed[1..]))
+    [as_frame(timed[..1])]
+      + frames_without_skipping(timing, timed[1..], as_stretch(timing, timed[1..]))
   } else {
-    frames_of(timing, timed, stretch)
+    frames_without_skipping(timing, timed, stretch)
   }
 }
 
-internal spec fn size_of(frames: [RawFrame]) -> Int { frames.sum(frame => frame.bytes.size) }
+internal spec fn size_of(frames: [Span]) -> Int { frames.sum(frame => frame.bytes.size) }
 
 // The frames in stretches that lie end to end from the start of the stream.
-internal spec fn frames_in(
+internal spec fn frames_of_stream(
   timing: Timing,
   stream: [TimedByte],
-  stretches: [Stretch],
-) -> [RawFrame] {
+  stretches: [Span],
+) -> [Span] {
   decreases stretches.size
 
   last = stretches.last() else return []
   front = stretches[..stretches.size - 1]
   (start, end) = (size_of(front), size_of(stretches))
   if not (0 <= start <= end <= stream.size) { return [] }
-  frames_in(timing, stream, front) + all_frames_of(timing, stream[start..end], last)
+  frames_of_stream(timing, stream, front) + frames_of_stretch(timing, stream[start..end], last)
 }
 
 // The stretches lie end to end from the start of the stream, which may go on after them.
-internal spec fn are_in_place(timing: Timing, stream: [TimedByte], stretches: [Stretch]) -> Bool {
+internal spec fn are_in_place(timing: Timing, stream: [TimedByte], stretches: [Span]) -> Bool {
   every at in 0..stretches.size {
     (start, end) = (size_of(stretches[..at]), size_of(stretches[..at + 1]))
     0 <= start < end <= stream.size and is_stretch_of(timing, stream[start..end], stretches[at])
@@ -201,7 +206,7 @@ internal spec fn are_in_place(timing: Timing, stream: [TimedByte], stretches: [S
 }
 
 // Each of the frames is counted once, under what became of it.
-internal spec fn is_count_of(counts: Counts, frames: [RawFrame]) -> Bool {
+internal spec fn is_count_of(counts: Counts, frames: [Span]) -> Bool {
   counts.delivered == frames.count(is_good)
     and counts.broken == frames.count(frame => frame.is_broken)
     and counts.bad_checksum
@@ -212,31 +217,31 @@ internal spec fn is_count_of(counts: Counts, frames: [RawFrame]) -> Bool {
 internal spec data History {
   stream: List<TimedByte> = [],
   caller_ends: List<Int> = [],
-  ended: List<Stretch> = [],
+  ended: List<Span> = [],
 }
 
-internal spec fn History.frames(self, timing: Timing) -> [RawFrame] {
-  frames_in(timing, @stream, @ended)
+internal spec fn History.frames(self, timing: Timing) -> [Span] {
+  frames_of_stream(timing, @stream, @ended)
 }
 
-internal spec fn History.then(self, batch: [TimedByte], ended: [Stretch]) -> History {
+internal spec fn History.then(self, batch: [TimedByte], ended: [Span]) -> History {
   History { stream: @stream + batch, caller_ends: @caller_ends, ended: @ended + ended }
 }
 
 // The history after the caller ends these stretches, at the end of the stream.
-internal spec fn History.then_caller_ends(self, ended: [Stretch]) -> History {
+internal spec fn History.then_caller_ends(self, ended: [Span]) -> History {
   History { stream: @stream, caller_ends: @caller_ends + [@stream.size], ended: @ended + ended }
 }
 
 // The stretches that were returned, and then the open one, are the stream's stretches. One is open
 // unless the stream is empty, or the caller has ended it since its last byte.
-internal spec fn History.is_right(self, timing: Timing, open: Stretch?) -> Bool {
+internal spec fn History.is_right(self, timing: Timing, open: Span?) -> Bool {
   is_splitting(timing, @stream, @caller_ends, @ended + as_list(open))
     and (open is none) == (@stream.size == 0 or @caller_ends.has(@stream.size))
     and every at in @caller_ends { at <= @stream.size }
 }
 
-internal spec fn as_list(open: Stretch?) -> [Stretch] {
+internal spec fn as_list(open: Span?) -> [Span] {
   if open is some(stretch) { [stretch] } else { [] }
 }
 
@@ -244,10 +249,10 @@ internal spec fn as_list(open: Stretch?) -> [Stretch] {
 // stretch from `before` into `after`.
 internal spec fn carries_on(
   timing: Timing,
-  before: Stretch?,
+  before: Span?,
   batch: [TimedByte],
-  ended: [Stretch],
-  after: Stretch?,
+  ended: [Span],
+  after: Span?,
 ) -> Bool {
   every past: History {
     if past.is_right(timing, before) { past.then(batch, ended).is_right(timing, after) }
@@ -259,10 +264,10 @@ internal spec fn carries_on(
 // A gap-free run either joins the open stretch, or ends it and starts the next.
 internal proof fn run_carries_on(
   timing: Timing,
-  before: Stretch?,
+  before: Span?,
   run: [TimedByte],
-  ended: [Stretch],
-  after: Stretch,
+  ended: [Span],
+  after: Span,
 ) {
   require run.size > 0, has_no_silence_over(timing, run, timing.longest_pause)
   require after.last_at == run[run.size - 1].at
@@ -285,13 +290,13 @@ internal proof fn run_carries_on(
 // Two right steps in a row make one.
 internal proof fn carries_on_twice(
   timing: Timing,
-  before: Stretch?,
+  before: Span?,
   front: [TimedByte],
-  front_ended: [Stretch],
-  middle: Stretch?,
+  front_ended: [Span],
+  middle: Span?,
   back: [TimedByte],
-  back_ended: [Stretch],
-  after: Stretch?,
+  back_ended: [Span],
+  after: Span?,
 ) {
   require carries_on(timing, before, front, front_ended, middle),
     carries_on(timing, middle, back, back_ended, after)
@@ -303,7 +308,7 @@ internal proof fn a_later_caller_end_changes_nothing(
   timing: Timing,
   stream: [TimedByte],
   caller_ends: [Int],
-  stretches: [Stretch],
+  stretches: [Span],
   at: Int,
 ) {
   require is_splitting(timing, stream, caller_ends, stretches), at >= stream.size
@@ -325,7 +330,7 @@ internal proof fn stretches_hold_every_byte(
   timing: Timing,
   stream: [TimedByte],
   caller_ends: [Int],
-  stretches: [Stretch],
+  stretches: [Span],
 ) {
   require is_splitting(timing, stream, caller_ends, stretches)
   claim stretches.flat_map(stretch => stretch.bytes) == stream.map(byte => byte.value)
@@ -342,8 +347,8 @@ internal proof fn frames_carry_on(
   timing: Timing,
   past: History,
   now: History,
-  ended: [Stretch],
-  open: Stretch?,
+  ended: [Span],
+  open: Span?,
 ) {
   spec done = size_of(past.ended)
 
@@ -354,7 +359,7 @@ internal proof fn frames_carry_on(
   claim are_in_place(timing, now.stream[done..], ended)
   claim now.frames(timing)
     == past.frames(timing)
-      + if timing.may_cut() { frames_in(timing, now.stream[done..], ended) } else { ended }
+      + if timing.may_cut() { frames_of_stream(timing, now.stream[done..], ended) } else { ended }
 
   later_stretches_are_in_place(
     timing,
@@ -365,11 +370,15 @@ internal proof fn frames_carry_on(
     as_list(open),
   )
   later_bytes_change_no_frame(timing, past.stream, now.stream, past.ended)
-  frames_in_both(timing, now.stream, past.ended, ended)
+  later_frames_follow(timing, now.stream, past.ended, ended)
   if not timing.may_cut() {
     stretches = now.ended + as_list(open)
-    no_latency_cuts_nothing(timing, now.stream, now.caller_ends, stretches, now.ended.size)
-    no_latency_cuts_nothing(timing, now.stream, now.caller_ends, stretches, past.ended.size)
+    without_latency_or_skipping_nothing_is_cut(
+      timing, now.stream, now.caller_ends, stretches, now.ended.size,
+    )
+    without_latency_or_skipping_nothing_is_cut(
+      timing, now.stream, now.caller_ends, stretches, past.ended.size,
+    )
   }
 }
 
@@ -377,10 +386,10 @@ proof fn later_bytes_change_no_frame(
   timing: Timing,
   stream: [TimedByte],
   longer: [TimedByte],
-  stretches: [Stretch],
+  stretches: [Span],
 ) {
   require stream.is_prefix_of(longer), size_of(stretches) <= stream.size
-  claim frames_in(timing, longer, stretches) == frames_in(timing, stream, stretches)
+  claim frames_of_stream(timing, longer, stretches) == frames_of_stream(timing, stream, stretches)
 
   if stretches.size > 0 {
     front = stretches[..stretches.size - 1]
@@ -388,22 +397,22 @@ proof fn later_bytes_change_no_frame(
   }
 }
 
-internal proof fn frames_in_both(
+internal proof fn later_frames_follow(
   timing: Timing,
   stream: [TimedByte],
-  first: [Stretch],
-  second: [Stretch],
+  first: [Span],
+  second: [Span],
 ) {
   spec middle = size_of(first)
 
   require middle + size_of(second) <= stream.size
 
-  claim frames_in(timing, stream, first + second)
-    == frames_in(timing, stream, first) + frames_in(timing, stream[middle..], second)
+  claim frames_of_stream(timing, stream, first + second)
+    == frames_of_stream(timing, stream, first) + frames_of_stream(timing, stream[middle..], second)
 
   if second.size > 0 {
     front = second[..second.size - 1]
-    frames_in_both(timing, stream, first, front)
+    later_frames_follow(timing, stream, first, front)
   }
 }
 
@@ -412,7 +421,7 @@ internal proof fn stretch_is_in_place(
   timing: Timing,
   stream: [TimedByte],
   caller_ends: [Int],
-  stretches: [Stretch],
+  stretches: [Span],
   at: Int,
 ) {
   spec (start, end) = (size_of(stretches[..at]), size_of(stretches[..at + 1]))
@@ -432,9 +441,9 @@ proof fn later_stretches_are_in_place(
   timing: Timing,
   stream: [TimedByte],
   caller_ends: [Int],
-  front: [Stretch],
-  middle: [Stretch],
-  back: [Stretch],
+  front: [Span],
+  middle: [Span],
+  back: [Span],
 ) {
   spec (stretches, done) = (front + middle + back, size_of(front))
 
@@ -452,21 +461,21 @@ proof fn later_stretches_are_in_place(
 }
 
 // With no latency and no skipping, each of the first `count` stretches is one frame.
-internal proof fn no_latency_cuts_nothing(
+internal proof fn without_latency_or_skipping_nothing_is_cut(
   timing: Timing,
   stream: [TimedByte],
   caller_ends: [Int],
-  stretches: [Stretch],
+  stretches: [Span],
   count: Int,
 ) {
   require timing.latency == 0s,
     not timing.skips_stray_zero,
     is_splitting(timing, stream, caller_ends, stretches),
     0 <= count <= stretches.size
-  claim frames_in(timing, stream, stretches[..count]) == stretches[..count]
+  claim frames_of_stream(timing, stream, stretches[..count]) == stretches[..count]
 
   if count > 0 {
-    no_latency_cuts_nothing(timing, stream, caller_ends, stretches, count - 1)
+    without_latency_or_skipping_nothing_is_cut(timing, stream, caller_ends, stretches, count - 1)
     stretch_is_in_place(timing, stream, caller_ends, stretches, count - 1)
     timed = stream[size_of(stretches[..count - 1])..size_of(stretches[..count])]
     without_doubts_nothing_is_cut(timing, timed, stretches[count - 1])
@@ -474,25 +483,17 @@ internal proof fn no_latency_cuts_nothing(
 }
 
 // With no latency, the only way that a stretch can have is to be one good frame.
-internal proof fn without_doubts_nothing_is_cut(
-  timing: Timing,
-  timed: [TimedByte],
-  stretch: Stretch,
-) {
+internal proof fn without_doubts_nothing_is_cut(timing: Timing, timed: [TimedByte], stretch: Span) {
   require timing.latency == 0s, is_stretch_of(timing, timed, stretch)
   claim is_good(stretch) or not divides(timing, timed, 0, timed.size)
-  claim frames_of(timing, timed, stretch) == [stretch]
+  claim frames_without_skipping(timing, timed, stretch) == [stretch]
 }
 
 // If no shorter piece begins a stretch, its only way can be to stay whole.
-internal proof fn with_no_first_cut_it_is_whole(
-  timing: Timing,
-  timed: [TimedByte],
-  stretch: Stretch,
-) {
+internal proof fn with_no_first_cut_it_is_whole(timing: Timing, timed: [TimedByte], stretch: Span) {
   require is_stretch_of(timing, timed, stretch)
   require every end in 1..timed.size { not is_piece(timing, timed, 0, end) }
-  claim frames_of(timing, timed, stretch) == [stretch]
+  claim frames_without_skipping(timing, timed, stretch) == [stretch]
 
   prove every end in 1..timed.size { not divides(timing, timed, 0, end) }
 }

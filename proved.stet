@@ -5,13 +5,14 @@ part stray_zero, ways, whole_frames
 import ./checksum { a_zero_in_front_is_caught, passes_checksum }
 import ./framer { Framer }
 import ./framing {
-  History, a_finest_way_goes_back, all_frames_of, as_frame, as_list, as_stretch, divides,
-  divisions_join, frames_in, frames_in_both, frames_of, has_finest_way, has_no_silence_over,
+  History, a_finest_way_goes_back, as_frame, as_list, as_stretch, divides, divisions_join,
+  frames_of_stream, frames_of_stretch, frames_without_skipping, has_finest_way, has_no_silence_over,
   has_stray, is_boundary, is_cut, is_good, is_piece, is_splitting, is_stretch_of, last_cut,
-  no_latency_cuts_nothing, shortest_pieces, silence, size_of, stretch_is_in_place,
+  later_frames_follow, shortest_pieces, silence, size_of, stretch_is_in_place,
   stretches_hold_every_byte, without_doubts_nothing_is_cut,
+  without_latency_or_skipping_nothing_is_cut,
 }
-import ./splitter { RawFrame, Stretch, TimedByte }
+import ./splitter { Span, TimedByte }
 import ./timing { Line, Timing }
 
 // Whatever calls were made, and with whatever times, the bytes that were pushed are those of the
@@ -40,10 +41,10 @@ proof fn cutting_keeps_the_stretches(
   timing: Timing,
   stream: [TimedByte],
   caller_ends: [Int],
-  stretches: [Stretch],
+  stretches: [Span],
   count: Int,
 ) {
-  spec frames = frames_in(timing, stream, stretches[..count])
+  spec frames = frames_of_stream(timing, stream, stretches[..count])
 
   require is_splitting(timing, stream, caller_ends, stretches), 0 <= count <= stretches.size
 
@@ -65,7 +66,7 @@ pub proof fn every_subscriber_gets_every_good_frame(bus: Framer) {
 
   claim every offers in bus.offers() {
     0 <= offers.missed <= good.size
-      and offers.frames.map(frame => frame.as_raw()) == good[offers.missed..]
+      and offers.frames.map(frame => frame.as_span()) == good[offers.missed..]
   }
 }
 
@@ -93,7 +94,7 @@ pub proof fn a_frame_that_was_sent_properly_is_delivered(bus: Framer, start: Int
   such_bytes_are_a_stretch(timing, past.stream, past.caller_ends, stretches, start, end)
   a_stretch_ends_at_its_position(timing, past.stream, past.caller_ends, stretches, start, end)
   found = stretches[at]
-  frames = all_frames_of(timing, sent, found)
+  frames = frames_of_stretch(timing, sent, found)
   prove is_good(found) and stretches[..past.ended.size] == past.ended
   prove every frame in frames { bus.frames().has(frame) } by {
     a_stretchs_frame_is_counted(
@@ -124,7 +125,7 @@ spec fn stands_alone(
 }
 
 // Which of the stretches of a stream of this size holds the byte before `end`.
-spec fn position_of_stretch(size: Int, stretches: [Stretch], end: Int) -> Int {
+spec fn position_of_stretch(size: Int, stretches: [Span], end: Int) -> Int {
   decreases stretches.size
 
   last = stretches.last() else return 0
@@ -140,7 +141,7 @@ proof fn such_bytes_are_a_stretch(
   timing: Timing,
   stream: [TimedByte],
   caller_ends: [Int],
-  stretches: [Stretch],
+  stretches: [Span],
   start: Int,
   end: Int,
 ) {
@@ -169,7 +170,7 @@ proof fn such_bytes_are_a_stretch(
 }
 
 // With no latency, nothing is ever cut from a stretch unless the line skips a stray 00.
-pub proof fn with_no_latency_a_stretch_is_one_frame(bus: Framer) {
+pub proof fn without_latency_or_skipping_a_stretch_is_one_frame(bus: Framer) {
   spec past = bus.history()
 
   require bus.timing().latency == 0s, not bus.timing().skips_stray_zero
@@ -177,7 +178,13 @@ pub proof fn with_no_latency_a_stretch_is_one_frame(bus: Framer) {
   claim bus.frames() == past.ended
 
   stretches = past.ended + as_list(bus.open())
-  no_latency_cuts_nothing(bus.timing(), past.stream, past.caller_ends, stretches, past.ended.size)
+  without_latency_or_skipping_nothing_is_cut(
+    bus.timing(),
+    past.stream,
+    past.caller_ends,
+    stretches,
+    past.ended.size,
+  )
 }
 
 internal type Step = push(List<TimedByte>) | quiet_until(Duration)
@@ -229,7 +236,7 @@ proof fn ends_at_boundaries_change_nothing(
   timing: Timing,
   stream: [TimedByte],
   caller_ends: [Int],
-  stretches: [Stretch],
+  stretches: [Span],
 ) {
   require is_splitting(timing, stream, caller_ends, stretches),
     are_at_boundaries(timing, stream, caller_ends)

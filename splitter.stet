@@ -10,16 +10,14 @@ import ./timing { Timing }
 // `at` is when the byte's last bit arrived, counted from any moment that the caller likes.
 pub data TimedByte { value: u8, at: Duration }
 
-// A frame as it came off the line, with the arrival times of its first and last bytes.
-internal data RawFrame { bytes: List<u8>, first_at: Duration, last_at: Duration, is_broken: Bool }
-
-// A stretch is kept as the one frame that it is unless it's cut up.
-internal type Stretch = RawFrame
+// Bytes that came off the line one after another, with the arrival times of the first and last.
+// It's a whole stretch or a frame from one, and its checksum hasn't been judged.
+internal data Span { bytes: List<u8>, first_at: Duration, last_at: Duration, is_broken: Bool }
 
 // `open` is the stretch that the line hasn't gone quiet after yet.
 internal type Splitter {
   pub readonly timing: Timing,
-  pub readonly open: Stretch?,
+  pub readonly open: Span?,
   pub readonly history: ProofOnly<History>,
 }
   claim @history.is_right(@timing, @open)
@@ -31,7 +29,7 @@ internal fn Splitter.new(timing: Timing) -> Splitter {
 }
 
 // Takes the next bytes, and returns the stretches that a silence before one of them has ended.
-internal fn Splitter.push(edit self, batch: [TimedByte]) -> List<Stretch> {
+internal fn Splitter.push(edit self, batch: [TimedByte]) -> List<Span> {
   claim @history == (old @history).then(batch, result)
 
   ended = scan(@timing, edit @open, batch)
@@ -40,7 +38,7 @@ internal fn Splitter.push(edit self, batch: [TimedByte]) -> List<Stretch> {
 }
 
 // Takes word that nothing else arrived before `now`, and returns the open stretch if that ends it.
-internal fn Splitter.quiet_until(edit self, now: Duration) -> List<Stretch> {
+internal fn Splitter.quiet_until(edit self, now: Duration) -> List<Span> {
   claim if old @open is some(stretch)
       and silence(@timing, stretch.last_at, now) > @timing.frame_gap.micros() {
     result == [stretch] and @open is none and @history == (old @history).then_caller_ends(result)
@@ -65,7 +63,7 @@ internal fn Splitter.deadline(self) -> Duration? {
 }
 
 // Ends the open stretch here, and returns it if there is one.
-internal fn Splitter.finish(edit self) -> List<Stretch> {
+internal fn Splitter.finish(edit self) -> List<Span> {
   claim result == as_list(old @open) and @open is none
   claim @history == (old @history).then_caller_ends(result)
 
@@ -83,11 +81,11 @@ internal fn Splitter.finish(edit self) -> List<Stretch> {
 }
 
 // Takes a batch one gap-free run at a time, so a stretch is only looked at and grown once for each.
-fn scan(timing: Timing, edit open: Stretch?, batch: [TimedByte]) -> List<Stretch> {
+fn scan(timing: Timing, edit open: Span?, batch: [TimedByte]) -> List<Span> {
   claim same as plain_scan
   claim carries_on(timing, old open, batch, result, open)
 
-  var ended = List<Stretch>(), start = 0
+  var ended = List<Span>(), start = 0
   while start < batch.size {
     invariant ended == plain_scan.after(start).ended and open == plain_scan.after(start).open
     invariant carries_on(timing, old open, batch[..start], ended, open)
@@ -152,7 +150,7 @@ internal fn run_end(timing: Timing, batch: [TimedByte], start: Size) -> Size {
   batch.size
 }
 
-fn add_run(timing: Timing, edit ended: List<Stretch>, edit open: Stretch?, run: [TimedByte]) {
+fn add_run(timing: Timing, edit ended: List<Span>, edit open: Span?, run: [TimedByte]) {
   require not run.is_empty()
 
   (first_at, last_at) = (run[0].at, run[run.size - 1].at)
@@ -167,7 +165,7 @@ fn add_run(timing: Timing, edit ended: List<Stretch>, edit open: Stretch?, run: 
   }
 
   if open.take() is some(stretch) { ended.push(stretch) }
-  open = Stretch { bytes: run.map(byte => byte.value), first_at, last_at, is_broken: false }
+  open = Span { bytes: run.map(byte => byte.value), first_at, last_at, is_broken: false }
 }
 
 fn push_values(edit bytes: List<u8>, run: [TimedByte]) {
@@ -177,13 +175,13 @@ fn push_values(edit bytes: List<u8>, run: [TimedByte]) {
 }
 
 // The byte-by-byte framer that `scan` has to agree with. Only claims and tests call it.
-fn plain_scan(timing: Timing, edit open: Stretch?, batch: [TimedByte]) -> List<Stretch> {
-  var ended = List<Stretch>()
+fn plain_scan(timing: Timing, edit open: Span?, batch: [TimedByte]) -> List<Span> {
+  var ended = List<Span>()
   for byte in batch { add_byte(timing, edit ended, edit open, byte) }
   ended
 }
 
-fn add_byte(timing: Timing, edit ended: List<Stretch>, edit open: Stretch?, byte: TimedByte) {
+fn add_byte(timing: Timing, edit ended: List<Span>, edit open: Span?, byte: TimedByte) {
   if edit open is some(stretch) {
     gap = timing.gap(stretch.last_at, byte.at)
     if gap is not :ends {
@@ -195,5 +193,5 @@ fn add_byte(timing: Timing, edit ended: List<Stretch>, edit open: Stretch?, byte
   }
 
   if open.take() is some(stretch) { ended.push(stretch) }
-  open = Stretch { bytes: [byte.value], first_at: byte.at, last_at: byte.at, is_broken: false }
+  open = Span { bytes: [byte.value], first_at: byte.at, last_at: byte.at, is_broken: false }
 }

@@ -9,14 +9,14 @@ fn arriving(times: [Int]) -> List<TimedByte> {
   List.filled_by(times.size, i => TimedByte { value: u8.wrap(i + 1), at: times[i] * 1us })
 }
 
-fn raw(bytes: [u8], first: Int, last: Int, is_broken: Bool = false) -> Stretch {
-  Stretch { bytes, first_at: first * 1us, last_at: last * 1us, is_broken }
+fn span(bytes: [u8], first: Int, last: Int, is_broken: Bool = false) -> Span {
+  Span { bytes, first_at: first * 1us, last_at: last * 1us, is_broken }
 }
 
 test "a long silence ends a stretch, and the last one stays open" {
   var splitter = new_splitter()
-  expect splitter.push(arriving([0, 1000, 3500, 8001, 9001])) == [raw([1, 2, 3], 0, 3500)]
-  expect splitter.finish() == [raw([4, 5], 8001, 9001)]
+  expect splitter.push(arriving([0, 1000, 3500, 8001, 9001])) == [span([1, 2, 3], 0, 3500)]
+  expect splitter.finish() == [span([4, 5], 8001, 9001)]
   expect splitter.finish() == []
 }
 
@@ -24,9 +24,9 @@ test "a pause breaks the whole stretch, and not the next" {
   var splitter = new_splitter()
   second = 1000 + each(2501, 4500)
   expect splitter.push(arriving([0, 1000, second, 6000, 20_000]))
-    == [raw([1, 2, 3, 4], 0, 6000, is_broken: true)]
+    == [span([1, 2, 3, 4], 0, 6000, is_broken: true)]
 
-  expect splitter.finish() == [raw([5], 20_000, 20_000)]
+  expect splitter.finish() == [span([5], 20_000, 20_000)]
 }
 
 test "it doesn't matter where one batch ends and the next begins" {
@@ -34,7 +34,7 @@ test "it doesn't matter where one batch ends and the next begins" {
   first_size = each(0..7)
   var splitter = new_splitter()
   stretches = splitter.push(stream[..first_size]) + splitter.push(stream[first_size..])
-  expect stretches == [raw([1, 2, 3], 0, 4000, is_broken: true), raw([4, 5], 9000, 10_000)]
+  expect stretches == [span([1, 2, 3], 0, 4000, is_broken: true), span([4, 5], 9000, 10_000)]
 }
 
 test "quiet ends a stretch at its deadline, and no sooner" {
@@ -43,14 +43,14 @@ test "quiet ends a stretch at its deadline, and no sooner" {
   expect splitter.push(arriving([0, 1000])) == []
   expect splitter.deadline() == 5501us
   expect splitter.quiet_until(5500us) == []
-  expect splitter.quiet_until(5501us) == [raw([1, 2], 0, 1000)]
+  expect splitter.quiet_until(5501us) == [span([1, 2], 0, 1000)]
   expect splitter.deadline() is none
 }
 
 test "a time that ties or goes backward is no silence" {
   var splitter = new_splitter()
   expect splitter.push(arriving([9000, 9000, 0, 1000])) == []
-  expect splitter.finish() == [raw([1, 2, 3, 4], 9000, 1000)]
+  expect splitter.finish() == [span([1, 2, 3, 4], 9000, 1000)]
 }
 
 // How long after the byte before it a byte arrives. Most cases are at the edge of a limit.
@@ -65,7 +65,7 @@ table Spacing    | time: Duration {
 
 test "the batched scan agrees with the byte-by-byte one" (batches: List<List<(u8, Spacing)>>) {
   timing = new_splitter().timing
-  var open: Stretch? = none, plain_open: Stretch? = none, now = 0s
+  var open: Span? = none, plain_open: Span? = none, now = 0s
   for spaced in batches {
     var batch = List<TimedByte>()
     for (value, spacing) in spaced {

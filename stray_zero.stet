@@ -1,5 +1,6 @@
-// What skipping a stray 00 does, and the harm that it mustn't do. `frames_of` is what becomes of a
-// stretch with nothing skipped, which `the_only_way_is_taken` and `no_guess_is_made` describe.
+// What skipping a stray 00 does, and the harm that it mustn't do. `frames_without_skipping` is what
+// becomes of a stretch with nothing skipped, which `the_only_way_is_taken` and `no_guess_is_made`
+// describe.
 
 part of proved
 
@@ -30,7 +31,7 @@ pub proof fn a_frame_after_a_stray_zero_is_delivered(bus: Framer, start: Int, en
 
   found = as_stretch(timing, sent)
   without_doubts_nothing_is_cut(timing, sent, found)
-  prove is_good(found) and all_frames_of(timing, timed, stretches[at]).has(found)
+  prove is_good(found) and frames_of_stretch(timing, timed, stretches[at]).has(found)
   a_stretchs_frame_is_counted(
     timing, past.stream, past.caller_ends, stretches, past.ended.size, at, found,
   )
@@ -42,13 +43,14 @@ pub proof fn a_frame_after_a_stray_zero_is_delivered(bus: Framer, start: Int, en
 pub proof fn only_a_stray_zero_is_skipped(
   timing: Timing,
   timed: [TimedByte],
-  stretch: Stretch,
-  way: [RawFrame],
+  stretch: Span,
+  way: [Span],
 ) {
-  require all_frames_of(timing, timed, stretch) != frames_of(timing, timed, stretch)
+  require frames_of_stretch(timing, timed, stretch)
+    != frames_without_skipping(timing, timed, stretch)
 
   claim timing.skips_stray_zero and timed[0].value == 0
-  claim frames_of(timing, timed, stretch) == [stretch] and not is_good(stretch)
+  claim frames_without_skipping(timing, timed, stretch) == [stretch] and not is_good(stretch)
   claim not is_way(timing, timed, timed.size, way)
 
   if is_way(timing, timed, timed.size, way) { a_way_divides(timing, timed, timed.size, way) }
@@ -57,8 +59,8 @@ pub proof fn only_a_stray_zero_is_skipped(
 // If the setting is on, a 00 in front of a stretch that's no good is cut off, unless there's a way
 // to cut the stretch with it. It fails on its checksum, and the rest is judged as a stretch of its
 // own.
-pub proof fn every_stray_zero_is_skipped(timing: Timing, timed: [TimedByte], stretch: Stretch) {
-  spec (size, frames) = (timed.size, all_frames_of(timing, timed, stretch))
+pub proof fn every_stray_zero_is_skipped(timing: Timing, timed: [TimedByte], stretch: Span) {
+  spec (size, frames) = (timed.size, frames_of_stretch(timing, timed, stretch))
 
   require timing.skips_stray_zero, is_stretch_of(timing, timed, stretch)
   require size > 1, timed[0].value == 0, not is_good(stretch)
@@ -70,7 +72,7 @@ pub proof fn every_stray_zero_is_skipped(timing: Timing, timed: [TimedByte], str
       and not frames[0].is_broken
       and not is_good(frames[0])
       and is_stretch_of(timing, timed[1..], rest)
-      and frames[1..] == frames_of(timing, timed[1..], rest)
+      and frames[1..] == frames_without_skipping(timing, timed[1..], rest)
   }
 
   shortest_pieces_are_a_way(timing, timed, size)
@@ -80,9 +82,9 @@ pub proof fn every_stray_zero_is_skipped(timing: Timing, timed: [TimedByte], str
 pub proof fn with_no_latency_only_a_stray_zero_is_cut_off(
   timing: Timing,
   timed: [TimedByte],
-  stretch: Stretch,
+  stretch: Span,
 ) {
-  spec frames = all_frames_of(timing, timed, stretch)
+  spec frames = frames_of_stretch(timing, timed, stretch)
 
   require timing.latency == 0s, is_stretch_of(timing, timed, stretch)
 
@@ -102,7 +104,7 @@ proof fn a_stretch_ends_at_its_position(
   timing: Timing,
   stream: [TimedByte],
   caller_ends: [Int],
-  stretches: [Stretch],
+  stretches: [Span],
   start: Int,
   end: Int,
 ) {
@@ -134,18 +136,18 @@ proof fn a_stretchs_frame_is_counted(
   timing: Timing,
   stream: [TimedByte],
   caller_ends: [Int],
-  stretches: [Stretch],
+  stretches: [Span],
   count: Int,
   at: Int,
-  frame: RawFrame,
+  frame: Span,
 ) {
   spec (start, end) = (size_of(stretches[..at]), size_of(stretches[..at + 1]))
 
   require is_splitting(timing, stream, caller_ends, stretches), 0 <= at < count <= stretches.size
   require 0 <= start <= end <= stream.size,
-    all_frames_of(timing, stream[start..end], stretches[at]).has(frame)
+    frames_of_stretch(timing, stream[start..end], stretches[at]).has(frame)
 
-  claim frames_in(timing, stream, stretches[..count]).has(frame)
+  claim frames_of_stream(timing, stream, stretches[..count]).has(frame)
 
   stretch_is_in_place(timing, stream, caller_ends, stretches, count - 1)
   if at < count - 1 {

@@ -2,7 +2,7 @@
 
 import ./checksum { passes_checksum, is_idle_noise, is_intact }
 import ./framing { is_good }
-import ./splitter { RawFrame }
+import ./splitter { Span }
 
 // A good frame, with the arrival times of its first and last bytes.
 pub type Frame {
@@ -28,8 +28,8 @@ pub fn Frame.payload(self) -> [u8] {
 pub data Counts { delivered: Int = 0, broken: Int = 0, bad_checksum: Int = 0 }
 
 // Counts each frame, and returns the good ones in order.
-internal fn keep_good(edit counts: Counts, take frames: List<RawFrame>) -> List<Frame> {
-  claim result.map(frame => frame.as_raw()) == (old frames).filter(is_good)
+internal fn keep_good(edit counts: Counts, take frames: List<Span>) -> List<Frame> {
+  claim result.map(frame => frame.as_span()) == (old frames).filter(is_good)
   claim counts.delivered == old counts.delivered + result.size
   claim counts.broken == old counts.broken + (old frames).count(frame => frame.is_broken)
   claim counts.bad_checksum
@@ -56,6 +56,6 @@ internal fn keep_good(edit counts: Counts, take frames: List<RawFrame>) -> List<
 
 internal spec fn Counts.total(self) -> Int { @delivered + @broken + @bad_checksum }
 
-internal spec fn Frame.as_raw(self) -> RawFrame {
-  RawFrame { bytes: @bytes, first_at: @first_at, last_at: @last_at, is_broken: false }
+internal spec fn Frame.as_span(self) -> Span {
+  Span { bytes: @bytes, first_at: @first_at, last_at: @last_at, is_broken: false }
 }

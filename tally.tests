@@ -1,12 +1,12 @@
 import ./checksum { with_checksum }
 
-fn raw(bytes: [u8], is_broken: Bool = false) -> RawFrame {
-  RawFrame { bytes, first_at: 1s, last_at: 2s, is_broken }
+fn span(bytes: [u8], is_broken: Bool = false) -> Span {
+  Span { bytes, first_at: 1s, last_at: 2s, is_broken }
 }
 
 test "good frames are kept in order, and the rest are only counted" {
   var counts = Counts { delivered: 10 }
-  frames = [raw(with_checksum("b")), raw("noise"), raw([0xff, 0xff]), raw(with_checksum("a"))]
+  frames = [span(with_checksum("b")), span("noise"), span([0xff, 0xff]), span(with_checksum("a"))]
   good = keep_good(edit counts, frames.list())
   expect good.map(frame => frame.payload().utf8_lossy()) == ["b", "a"]
   expect good[0] == Frame { bytes: with_checksum("b"), first_at: 1s, last_at: 2s }
@@ -15,6 +15,6 @@ test "good frames are kept in order, and the rest are only counted" {
 
 test "a broken frame counts as broken, whatever its checksum" {
   var counts = Counts {}
-  expect keep_good(edit counts, [raw(with_checksum("a"), true), raw("noise", true)]) == []
+  expect keep_good(edit counts, [span(with_checksum("a"), true), span("noise", true)]) == []
   expect counts == Counts { broken: 2 }
 }

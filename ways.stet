@@ -3,10 +3,10 @@
 part of proved
 
 // A list of frames of any length, for a claim about every way to cut a stretch.
-spec data Way { frames: List<RawFrame> }
+spec data FrameList { frames: List<Span> }
 
 // These frames are a way to cut the bytes before `end` into pieces.
-spec fn is_way(timing: Timing, timed: [TimedByte], end: Int, frames: [RawFrame]) -> Bool {
+spec fn is_way(timing: Timing, timed: [TimedByte], end: Int, frames: [Span]) -> Bool {
   decreases frames.size
   claim if result { size_of(frames) == end and frames.size <= end }
 
@@ -18,7 +18,7 @@ spec fn is_way(timing: Timing, timed: [TimedByte], end: Int, frames: [RawFrame])
 }
 
 // Where the frames begin and end, if they're laid end to end from 0.
-spec fn cuts_of(frames: [RawFrame]) -> [Int] {
+spec fn cuts_of(frames: [Span]) -> [Int] {
   decreases frames.size
   claim result.has(0) and result.has(size_of(frames))
   claim every at in result { 0 <= at <= size_of(frames) }
@@ -27,35 +27,30 @@ spec fn cuts_of(frames: [RawFrame]) -> [Int] {
 }
 
 // `way` cuts nowhere that `other` doesn't. So it's the same way, or only joins the other's frames.
-spec fn joins(way: [RawFrame], other: [RawFrame]) -> Bool {
+spec fn joins(way: [Span], other: [Span]) -> Bool {
   every at in cuts_of(way) { cuts_of(other).has(at) }
 }
 
 // This is a way to cut the stretch, and isn't set aside for only joining frames of another.
-spec fn is_left(timing: Timing, timed: [TimedByte], way: [RawFrame]) -> Bool {
-  is_way(timing, timed, timed.size, way) and every other: Way {
+spec fn is_left(timing: Timing, timed: [TimedByte], way: [Span]) -> Bool {
+  is_way(timing, timed, timed.size, way) and every other: FrameList {
     if is_way(timing, timed, timed.size, other.frames) and joins(way, other.frames) {
       other.frames == way
     }
   }
 }
 
-spec fn is_only_way_left(timing: Timing, timed: [TimedByte], way: [RawFrame]) -> Bool {
-  is_left(timing, timed, way) and every other: Way {
+spec fn is_only_way_left(timing: Timing, timed: [TimedByte], way: [Span]) -> Bool {
+  is_left(timing, timed, way) and every other: FrameList {
     if is_left(timing, timed, other.frames) { other.frames == way }
   }
 }
 
 // If exactly one way is left, the stretch is cut that way, even if it's good as a whole.
-pub proof fn the_only_way_is_taken(
-  timing: Timing,
-  timed: [TimedByte],
-  stretch: Stretch,
-  way: [RawFrame],
-) {
+pub proof fn the_only_way_is_taken(timing: Timing, timed: [TimedByte], stretch: Span, way: [Span]) {
   require is_only_way_left(timing, timed, way)
 
-  claim frames_of(timing, timed, stretch) == way
+  claim frames_without_skipping(timing, timed, stretch) == way
 
   size = timed.size
   prove every at in 0..size + 1 {
@@ -72,15 +67,15 @@ pub proof fn the_only_way_is_taken(
 }
 
 // No other stretch is cut up, and nothing is picked out of one.
-pub proof fn no_guess_is_made(timing: Timing, timed: [TimedByte], stretch: Stretch) {
-  spec frames = frames_of(timing, timed, stretch)
+pub proof fn no_guess_is_made(timing: Timing, timed: [TimedByte], stretch: Span) {
+  spec frames = frames_without_skipping(timing, timed, stretch)
 
   claim frames == [stretch] or is_only_way_left(timing, timed, frames)
 
   if has_finest_way(timing, timed, timed.size) {
-    finest = Way { frames }
+    finest = FrameList { frames }
     shortest_pieces_are_a_way(timing, timed, timed.size)
-    prove every other: Way {
+    prove every other: FrameList {
       if is_way(timing, timed, timed.size, other.frames) {
         joins(other.frames, finest.frames)
           and (other.frames == frames or not joins(frames, other.frames))
@@ -95,7 +90,7 @@ pub proof fn no_guess_is_made(timing: Timing, timed: [TimedByte], stretch: Stret
 
 // The rest of this file is lemmas.
 
-proof fn a_way_divides(timing: Timing, timed: [TimedByte], end: Int, way: [RawFrame]) {
+proof fn a_way_divides(timing: Timing, timed: [TimedByte], end: Int, way: [Span]) {
   require is_way(timing, timed, end, way)
   decreases way.size
   claim every from in cuts_of(way), to in cuts_of(way) {
@@ -138,7 +133,7 @@ proof fn the_finest_way_has_every_cut(timing: Timing, timed: [TimedByte], end: I
   }
 }
 
-proof fn every_way_joins_the_finest(timing: Timing, timed: [TimedByte], way: [RawFrame]) {
+proof fn every_way_joins_the_finest(timing: Timing, timed: [TimedByte], way: [Span]) {
   spec finest = shortest_pieces(timing, timed, timed.size)
 
   require has_finest_way(timing, timed, timed.size), is_way(timing, timed, timed.size, way)
@@ -152,7 +147,7 @@ proof fn every_way_joins_the_finest(timing: Timing, timed: [TimedByte], way: [Ra
 }
 
 // A way to cut the bytes before `end` that cuts at `at`, if there is one.
-spec fn way_through(timing: Timing, timed: [TimedByte], end: Int, at: Int) -> [RawFrame] {
+spec fn way_through(timing: Timing, timed: [TimedByte], end: Int, at: Int) -> [Span] {
   decreases end
 
   if end <= max(at, 0) { return shortest_pieces(timing, timed, end) }
@@ -183,12 +178,7 @@ proof fn each_cut_has_a_way(timing: Timing, timed: [TimedByte], end: Int, at: In
 }
 
 // The two ways may end at different positions.
-proof fn joining_leaves_fewer(
-  timing: Timing,
-  timed: [TimedByte],
-  way: [RawFrame],
-  other: [RawFrame],
-) {
+proof fn joining_leaves_fewer(timing: Timing, timed: [TimedByte], way: [Span], other: [Span]) {
   require is_way(timing, timed, size_of(way), way), is_way(timing, timed, size_of(other), other)
   require joins(way, other)
   decreases other.size
@@ -204,14 +194,14 @@ proof fn joining_leaves_fewer(
 proof fn every_way_joins_the_one_left(
   timing: Timing,
   timed: [TimedByte],
-  way: [RawFrame],
-  left: [RawFrame],
+  way: [Span],
+  left: [Span],
 ) {
   require is_only_way_left(timing, timed, left), is_way(timing, timed, timed.size, way)
   decreases timed.size - way.size
   claim joins(way, left)
 
-  prove every other: Way {
+  prove every other: FrameList {
     if is_way(timing, timed, timed.size, other.frames)
         and joins(way, other.frames)
         and other.frames != way {

@@ -21,7 +21,7 @@ pub proof fn no_frame_is_cut_in_two(bus: Framer, wire: [TimedByte], late: [Timed
 
   stretches = past.ended + as_list(bus.open())
   stretches_end_between_frames(bus, wire, late)
-  stretches_are_cut_between_frames(
+  a_streams_frames_are_whole_or_several(
     timing, wire, late, past.stream, past.caller_ends, stretches, past.ended.size,
   )
 }
@@ -45,13 +45,13 @@ pub proof fn frames_are_delivered_as_sent(
     is_between_frames(timing, wire, ended) or is_boundary(timing, late[..ended], late[ended].at)
   }
 
-  require every way: Way {
+  require every way: FrameList {
     if is_way(timing, late[start..end], end - start, way.frames) {
       are_whole(timing, wire, start, way.frames)
     }
   }
 
-  claim (frames_in(timing, past.stream, past.ended[..at]) + sent).is_prefix_of(bus.frames())
+  claim (frames_of_stream(timing, past.stream, past.ended[..at]) + sent).is_prefix_of(bus.frames())
   claim size_of(sent) == end - start and every frame in sent { is_good(frame) }
 
   stretches_end_between_frames(bus, wire, late)
@@ -64,8 +64,8 @@ pub proof fn frames_are_delivered_as_sent(
 
   the_senders_way_is_finest(timing, wire, late, start, end, size)
   shortest_pieces_are_a_way(timing, timed, size)
-  prove all_frames_of(timing, timed, past.ended[at]) == sent
-  frames_in_both(timing, past.stream, past.ended[..at + 1], past.ended[at + 1..])
+  prove frames_of_stretch(timing, timed, past.ended[at]) == sent
+  later_frames_follow(timing, past.stream, past.ended[..at + 1], past.ended[at + 1..])
 }
 
 // A silence of over 3.5 character times plus twice the latency ends a stretch, however the reads
@@ -123,7 +123,7 @@ spec fn frames_sent(
   late: [TimedByte],
   from: Int,
   to: Int,
-) -> [RawFrame] {
+) -> [Span] {
   decreases to
 
   start = frame_start(timing, wire, to)
@@ -151,7 +151,7 @@ spec fn keeps_within_latency(timing: Timing, wire: [TimedByte], late: [TimedByte
 }
 
 // Laid end to end from `start`, the frames only meet between the sender's.
-spec fn are_whole(timing: Timing, wire: [TimedByte], start: Int, frames: [RawFrame]) -> Bool {
+spec fn are_whole(timing: Timing, wire: [TimedByte], start: Int, frames: [Span]) -> Bool {
   every at in cuts_of(frames) { is_between_frames(timing, wire, start + at) }
 }
 
@@ -161,7 +161,7 @@ spec fn are_whole_or_several(
   timing: Timing,
   wire: [TimedByte],
   start: Int,
-  frames: [RawFrame],
+  frames: [Span],
 ) -> Bool {
   every at in cuts_of(frames) { may_meet_at(timing, wire, start + at) }
 }
@@ -209,26 +209,31 @@ proof fn stretches_end_between_frames(bus: Framer, wire: [TimedByte], late: [Tim
   }
 }
 
-proof fn both_are_whole(timing: Timing, wire: [TimedByte], first: [RawFrame], second: [RawFrame]) {
+proof fn both_are_whole_or_several(
+  timing: Timing,
+  wire: [TimedByte],
+  first: [Span],
+  second: [Span],
+) {
   require are_whole_or_several(timing, wire, 0, first),
     are_whole_or_several(timing, wire, size_of(first), second)
   claim are_whole_or_several(timing, wire, 0, first + second)
 
   if second.size > 0 {
-    both_are_whole(timing, wire, first, second[..second.size - 1])
+    both_are_whole_or_several(timing, wire, first, second[..second.size - 1])
   }
 }
 
-proof fn stretches_are_cut_between_frames(
+proof fn a_streams_frames_are_whole_or_several(
   timing: Timing,
   wire: [TimedByte],
   late: [TimedByte],
   stream: [TimedByte],
   caller_ends: [Int],
-  stretches: [Stretch],
+  stretches: [Span],
   count: Int,
 ) {
-  spec frames = frames_in(timing, stream, stretches[..count])
+  spec frames = frames_of_stream(timing, stream, stretches[..count])
 
   require is_sent_properly(timing, wire),
     keeps_within_latency(timing, wire, late),
@@ -240,30 +245,38 @@ proof fn stretches_are_cut_between_frames(
     and size_of(frames) == size_of(stretches[..count])
 
   if count > 0 {
-    stretches_are_cut_between_frames(timing, wire, late, stream, caller_ends, stretches, count - 1)
+    a_streams_frames_are_whole_or_several(
+      timing,
+      wire,
+      late,
+      stream,
+      caller_ends,
+      stretches,
+      count - 1,
+    )
     stretch_is_in_place(timing, stream, caller_ends, stretches, count - 1)
     (start, end) = (size_of(stretches[..count - 1]), size_of(stretches[..count]))
     timed = stream[start..end]
-    a_stretch_is_cut_between_frames(timing, wire, late, start, end, stretches[count - 1])
+    a_stretchs_frames_are_whole_or_several(timing, wire, late, start, end, stretches[count - 1])
     (earlier, added) = (
-      frames_in(timing, stream, stretches[..count - 1]),
-      all_frames_of(timing, timed, stretches[count - 1]),
+      frames_of_stream(timing, stream, stretches[..count - 1]),
+      frames_of_stretch(timing, timed, stretches[count - 1]),
     )
-    both_are_whole(timing, wire, earlier, added)
+    both_are_whole_or_several(timing, wire, earlier, added)
   }
 }
 
 // A finest way has the sender's cuts too, so any other cut divides one of the sender's frames.
-proof fn a_stretch_is_cut_between_frames(
+proof fn a_stretchs_frames_are_whole_or_several(
   timing: Timing,
   wire: [TimedByte],
   late: [TimedByte],
   from: Int,
   to: Int,
-  stretch: Stretch,
+  stretch: Span,
 ) {
   spec (timed, size) = (late[from..to], to - from)
-  spec frames = all_frames_of(timing, timed, stretch)
+  spec frames = frames_of_stretch(timing, timed, stretch)
 
   require is_whole_stretch(timing, wire, late, from, to), stretch.bytes.size == size
 
