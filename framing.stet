@@ -1,6 +1,8 @@
 // What it means to frame a stream correctly, in the terms of SPEC.md. None of this is compiled, and
 // it calls none of the code that it judges.
 
+part lemmas/stretches, lemmas/ways, lemmas/frames, lemmas/history
+
 import ./checksum { passes_checksum }
 import ./splitter { Span, TimedByte }
 import ./tally { Counts }
@@ -257,275 +259,4 @@ internal spec fn carries_on(
   every past: History {
     if past.is_right(timing, before) { past.then(batch, ended).is_right(timing, after) }
   }
-}
-
-// The rest of this file is lemmas.
-
-// A gap-free run either joins the open stretch, or ends it and starts the next.
-internal proof fn run_carries_on(
-  timing: Timing,
-  before: Span?,
-  run: [TimedByte],
-  ended: [Span],
-  after: Span,
-) {
-  require run.size > 0, has_no_silence_over(timing, run, timing.longest_pause)
-  require after.last_at == run[run.size - 1].at
-  require if before is some(stretch)
-      and silence(timing, stretch.last_at, run[0].at) <= timing.frame_gap.micros() {
-    ended.size == 0
-      and after.bytes == stretch.bytes + run.map(byte => byte.value)
-      and after.first_at == stretch.first_at
-      and after.is_broken
-        == (stretch.is_broken
-          or silence(timing, stretch.last_at, run[0].at) > timing.longest_pause.micros())
-  } else {
-    is_stretch_of(timing, run, after)
-      and if before is some(stretch) { ended == [stretch] } else { ended.size == 0 }
-  }
-
-  claim carries_on(timing, before, run, ended, after)
-}
-
-// Two right steps in a row make one.
-internal proof fn carries_on_twice(
-  timing: Timing,
-  before: Span?,
-  front: [TimedByte],
-  front_ended: [Span],
-  middle: Span?,
-  back: [TimedByte],
-  back_ended: [Span],
-  after: Span?,
-) {
-  require carries_on(timing, before, front, front_ended, middle),
-    carries_on(timing, middle, back, back_ended, after)
-  claim carries_on(timing, before, front + back, front_ended + back_ended, after)
-}
-
-// A caller's end at the end of the stream, or beyond it, changes none of its stretches.
-internal proof fn a_later_caller_end_changes_nothing(
-  timing: Timing,
-  stream: [TimedByte],
-  caller_ends: [Int],
-  stretches: [Span],
-  at: Int,
-) {
-  require is_splitting(timing, stream, caller_ends, stretches), at >= stream.size
-  claim is_splitting(timing, stream, caller_ends + [at], stretches)
-
-  if stretches.last() is some(last) {
-    start = stream.size - last.bytes.size
-    a_later_caller_end_changes_nothing(
-      timing,
-      stream[..start],
-      caller_ends,
-      stretches[..stretches.size - 1],
-      at,
-    )
-  }
-}
-
-internal proof fn stretches_hold_every_byte(
-  timing: Timing,
-  stream: [TimedByte],
-  caller_ends: [Int],
-  stretches: [Span],
-) {
-  require is_splitting(timing, stream, caller_ends, stretches)
-  claim stretches.flat_map(stretch => stretch.bytes) == stream.map(byte => byte.value)
-  claim stretches.sum(stretch => stretch.bytes.size) == stream.size
-
-  if stretches.last() is some(last) {
-    start = stream.size - last.bytes.size
-    stretches_hold_every_byte(timing, stream[..start], caller_ends, stretches[..stretches.size - 1])
-  }
-}
-
-// When more stretches end, the frames so far stay as they were, and the new ones follow.
-internal proof fn frames_carry_on(
-  timing: Timing,
-  past: History,
-  now: History,
-  ended: [Span],
-  open: Span?,
-) {
-  spec done = size_of(past.ended)
-
-  require now.is_right(timing, open), now.ended == past.ended + ended
-  require past.stream.is_prefix_of(now.stream), done <= past.stream.size
-
-  claim size_of(now.ended) == done + size_of(ended) and size_of(now.ended) <= now.stream.size
-  claim are_in_place(timing, now.stream[done..], ended)
-  claim now.frames(timing)
-    == past.frames(timing)
-      + if timing.may_cut() { frames_of_stream(timing, now.stream[done..], ended) } else { ended }
-
-  later_stretches_are_in_place(
-    timing,
-    now.stream,
-    now.caller_ends,
-    past.ended,
-    ended,
-    as_list(open),
-  )
-  later_bytes_change_no_frame(timing, past.stream, now.stream, past.ended)
-  later_frames_follow(timing, now.stream, past.ended, ended)
-  if not timing.may_cut() {
-    stretches = now.ended + as_list(open)
-    without_latency_or_skipping_nothing_is_cut(
-      timing, now.stream, now.caller_ends, stretches, now.ended.size,
-    )
-    without_latency_or_skipping_nothing_is_cut(
-      timing, now.stream, now.caller_ends, stretches, past.ended.size,
-    )
-  }
-}
-
-proof fn later_bytes_change_no_frame(
-  timing: Timing,
-  stream: [TimedByte],
-  longer: [TimedByte],
-  stretches: [Span],
-) {
-  require stream.is_prefix_of(longer), size_of(stretches) <= stream.size
-  claim frames_of_stream(timing, longer, stretches) == frames_of_stream(timing, stream, stretches)
-
-  if stretches.size > 0 {
-    front = stretches[..stretches.size - 1]
-    later_bytes_change_no_frame(timing, stream, longer, front)
-  }
-}
-
-internal proof fn later_frames_follow(
-  timing: Timing,
-  stream: [TimedByte],
-  first: [Span],
-  second: [Span],
-) {
-  spec middle = size_of(first)
-
-  require middle + size_of(second) <= stream.size
-
-  claim frames_of_stream(timing, stream, first + second)
-    == frames_of_stream(timing, stream, first) + frames_of_stream(timing, stream[middle..], second)
-
-  if second.size > 0 {
-    front = second[..second.size - 1]
-    later_frames_follow(timing, stream, first, front)
-  }
-}
-
-// Each stretch lies in the stream just after those before it.
-internal proof fn stretch_is_in_place(
-  timing: Timing,
-  stream: [TimedByte],
-  caller_ends: [Int],
-  stretches: [Span],
-  at: Int,
-) {
-  spec (start, end) = (size_of(stretches[..at]), size_of(stretches[..at + 1]))
-
-  require is_splitting(timing, stream, caller_ends, stretches), 0 <= at < stretches.size
-
-  claim 0 <= start < end <= stream.size and is_stretch_of(timing, stream[start..end], stretches[at])
-  claim is_boundary(timing, stream[..start], stream[start].at) or caller_ends.has(start)
-
-  front = stretches[..stretches.size - 1]
-  rest = stream[..stream.size - stretches[front.size].bytes.size]
-  stretches_hold_every_byte(timing, rest, caller_ends, front)
-  if at < front.size { stretch_is_in_place(timing, rest, caller_ends, front, at) }
-}
-
-proof fn later_stretches_are_in_place(
-  timing: Timing,
-  stream: [TimedByte],
-  caller_ends: [Int],
-  front: [Span],
-  middle: [Span],
-  back: [Span],
-) {
-  spec (stretches, done) = (front + middle + back, size_of(front))
-
-  require is_splitting(timing, stream, caller_ends, stretches), done <= stream.size
-
-  claim are_in_place(timing, stream[done..], middle)
-
-  prove every at in 0..middle.size {
-    (start, end) = (size_of(middle[..at]), size_of(middle[..at + 1]))
-    0 <= start < end <= stream.size - done
-      and is_stretch_of(timing, stream[done..][start..end], middle[at])
-  } by {
-    stretch_is_in_place(timing, stream, caller_ends, stretches, front.size + at)
-  }
-}
-
-// With no latency and no skipping, each of the first `count` stretches is one frame.
-internal proof fn without_latency_or_skipping_nothing_is_cut(
-  timing: Timing,
-  stream: [TimedByte],
-  caller_ends: [Int],
-  stretches: [Span],
-  count: Int,
-) {
-  require timing.latency == 0s,
-    not timing.skips_stray_zero,
-    is_splitting(timing, stream, caller_ends, stretches),
-    0 <= count <= stretches.size
-  claim frames_of_stream(timing, stream, stretches[..count]) == stretches[..count]
-
-  if count > 0 {
-    without_latency_or_skipping_nothing_is_cut(timing, stream, caller_ends, stretches, count - 1)
-    stretch_is_in_place(timing, stream, caller_ends, stretches, count - 1)
-    timed = stream[size_of(stretches[..count - 1])..size_of(stretches[..count])]
-    without_doubts_nothing_is_cut(timing, timed, stretches[count - 1])
-  }
-}
-
-// With no latency, the only way that a stretch can have is to be one good frame.
-internal proof fn without_doubts_nothing_is_cut(timing: Timing, timed: [TimedByte], stretch: Span) {
-  require timing.latency == 0s, is_stretch_of(timing, timed, stretch)
-  claim is_good(stretch) or not divides(timing, timed, 0, timed.size)
-  claim frames_without_skipping(timing, timed, stretch) == [stretch]
-}
-
-// If no shorter piece begins a stretch, its only way can be to stay whole.
-internal proof fn with_no_first_cut_it_is_whole(timing: Timing, timed: [TimedByte], stretch: Span) {
-  require is_stretch_of(timing, timed, stretch)
-  require every end in 1..timed.size { not is_piece(timing, timed, 0, end) }
-  claim frames_without_skipping(timing, timed, stretch) == [stretch]
-
-  prove every end in 1..timed.size { not divides(timing, timed, 0, end) }
-}
-
-internal proof fn divisions_join(timing: Timing, timed: [TimedByte], from: Int, at: Int, to: Int) {
-  require divides(timing, timed, from, at), divides(timing, timed, at, to)
-  decreases to
-  claim divides(timing, timed, from, to)
-
-  prove every start in 0..to {
-    if is_piece(timing, timed, start, to) and divides(timing, timed, at, start) {
-      divides(timing, timed, from, start)
-    }
-  } by {
-    divisions_join(timing, timed, from, at, start)
-  }
-}
-
-// If there's a finest way, it has one to each of its cuts, and goes through the latest.
-internal proof fn a_finest_way_goes_back(timing: Timing, timed: [TimedByte], end: Int, at: Int) {
-  spec latest = last_cut(timing, timed, end, end)
-
-  require has_finest_way(timing, timed, end), is_cut(timing, timed, end, at), at < end
-
-  claim has_finest_way(timing, timed, at)
-  claim is_last_piece(timing, timed, latest, end) and divides(timing, timed, at, latest)
-
-  prove every cut in 0..at {
-    if is_cut(timing, timed, at, cut) { is_cut(timing, timed, end, cut) }
-  } by {
-    divisions_join(timing, timed, cut, at, end)
-  }
-
-  prove is_cut(timing, timed, end, latest)
 }

@@ -3,7 +3,7 @@
 
 import ./framing {
   History, a_later_caller_end_changes_nothing, as_list, carries_on, carries_on_twice,
-  has_no_silence_over, run_carries_on, silence,
+  run_carries_on, silence,
 }
 import ./timing { Timing }
 
