@@ -5,11 +5,11 @@ part stray_zero, ways, whole_frames
 import ./checksum { a_zero_in_front_is_caught, passes_checksum }
 import ./framer { Framer }
 import ./framing {
-  History, a_finest_way_goes_back, as_frame, as_list, as_stretch, divides, divisions_join,
-  frames_of_stream, frames_of_stretch, frames_without_skipping, has_finest_way, has_no_silence_over,
-  is_boundary, is_cut, is_good, is_piece, is_splitting, is_stretch_of, last_cut,
-  later_frames_follow, shortest_pieces, silence, size_of, stretch_is_in_place,
-  stretches_hold_every_byte, without_doubts_nothing_is_cut,
+  FrameList, History, a_finest_way_goes_back, as_frame, as_list, as_stretch, cuts_of, divides,
+  divisions_join, frames_of_stream, frames_of_stretch, frames_without_skipping, has_finest_way,
+  has_no_silence_over, is_boundary, is_cut, is_good, is_only_way_left, is_piece, is_splitting,
+  is_stretch_of, is_way, joins, last_cut, later_frames_follow, shortest_pieces, silence, size_of,
+  stretch_is_in_place, stretches_hold_every_byte, without_doubts_nothing_is_cut,
   without_latency_or_skipping_nothing_is_cut,
 }
 import ./splitter { Span, TimedByte }

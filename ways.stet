@@ -2,50 +2,6 @@
 
 part of proved
 
-// A list of frames of any length, for a claim about every way to cut a stretch.
-spec data FrameList { frames: List<Span> }
-
-// These frames are a way to cut the bytes before `end` into pieces.
-spec fn is_way(timing: Timing, timed: [TimedByte], end: Int, frames: [Span]) -> Bool {
-  decreases frames.size
-  claim if result { size_of(frames) == end and frames.size <= end }
-
-  last = frames.last() else return end == 0
-  start = end - last.bytes.size
-  is_piece(timing, timed, start, end)
-    and last == as_frame(timed[start..end])
-    and is_way(timing, timed, start, frames[..frames.size - 1])
-}
-
-// Where the frames begin and end, if they're laid end to end from 0.
-spec fn cuts_of(frames: [Span]) -> [Int] {
-  decreases frames.size
-  claim result.has(0) and result.has(size_of(frames))
-  claim every at in result { 0 <= at <= size_of(frames) }
-
-  if frames.size == 0 { [0] } else { cuts_of(frames[..frames.size - 1]) + [size_of(frames)] }
-}
-
-// `way` cuts nowhere that `other` doesn't. So it's the same way, or only joins the other's frames.
-spec fn joins(way: [Span], other: [Span]) -> Bool {
-  every at in cuts_of(way) { cuts_of(other).has(at) }
-}
-
-// This is a way to cut the stretch, and isn't set aside for only joining frames of another.
-spec fn is_left(timing: Timing, timed: [TimedByte], way: [Span]) -> Bool {
-  is_way(timing, timed, timed.size, way) and every other: FrameList {
-    if is_way(timing, timed, timed.size, other.frames) and joins(way, other.frames) {
-      other.frames == way
-    }
-  }
-}
-
-spec fn is_only_way_left(timing: Timing, timed: [TimedByte], way: [Span]) -> Bool {
-  is_left(timing, timed, way) and every other: FrameList {
-    if is_left(timing, timed, other.frames) { other.frames == way }
-  }
-}
-
 // If exactly one way is left, the stretch is cut that way, even if it's good as a whole.
 pub proof fn the_only_way_is_taken(timing: Timing, timed: [TimedByte], stretch: Span, way: [Span]) {
   require is_only_way_left(timing, timed, way)
