@@ -5,12 +5,15 @@ part stray_zero, ways, whole_frames
 import ./checksum { a_zero_in_front_is_caught, passes_checksum }
 import ./framer { Framer }
 import ./framing {
-  FrameList, History, a_finest_way_goes_back, as_frame, as_list, as_stretch, cuts_of, divides,
-  divisions_join, frames_of_stream, frames_of_stretch, frames_without_skipping, has_finest_way,
-  has_no_silence_over, is_boundary, is_cut, is_good, is_only_way_left, is_piece, is_splitting,
-  is_stretch_of, is_way, joins, last_cut, later_frames_follow, shortest_pieces, silence, size_of,
-  stretch_is_in_place, stretches_hold_every_byte, without_doubts_nothing_is_cut,
-  without_latency_or_skipping_nothing_is_cut,
+  FrameList, History, a_stretch_ends_at_its_position, a_stretchs_frame_is_counted, a_way_divides,
+  are_at_boundaries, as_frame, as_list, as_stretch, cuts_of, cutting_keeps_the_stretches, divides,
+  divisions_join, each_cut_has_a_way, ends_at_boundaries_change_nothing, every_way_joins_the_finest,
+  every_way_joins_the_one_left, frames_of_stream, frames_of_stretch, frames_without_skipping,
+  has_finest_way, has_no_silence_over, is_boundary, is_cut, is_good, is_only_way_left, is_piece,
+  is_splitting, is_stretch_of, is_way, joining_leaves_fewer, joins, last_cut, later_frames_follow,
+  position_of_stretch, shortest_pieces, shortest_pieces_are_a_way, silence, size_of, stands_alone,
+  stretch_is_in_place, stretches_hold_every_byte, such_bytes_are_a_stretch, way_through,
+  without_doubts_nothing_is_cut, without_latency_or_skipping_nothing_is_cut,
 }
 import ./splitter { Span, TimedByte }
 import ./timing { Line, Timing }
@@ -34,29 +37,6 @@ pub proof fn no_byte_is_lost(bus: Framer) {
     past.ended.size,
   )
   prove stretches[..past.ended.size] == past.ended
-}
-
-// The frames in the first `count` stretches have just their bytes.
-proof fn cutting_keeps_the_stretches(
-  timing: Timing,
-  stream: [TimedByte],
-  caller_ends: [Int],
-  stretches: [Span],
-  count: Int,
-) {
-  spec frames = frames_of_stream(timing, stream, stretches[..count])
-
-  require is_splitting(timing, stream, caller_ends, stretches), 0 <= count <= stretches.size
-
-  claim frames.flat_map(frame => frame.bytes) == stretches[..count].flat_map(frame => frame.bytes)
-
-  if count > 0 {
-    cutting_keeps_the_stretches(timing, stream, caller_ends, stretches, count - 1)
-    stretch_is_in_place(timing, stream, caller_ends, stretches, count - 1)
-    timed = stream[size_of(stretches[..count - 1])..size_of(stretches[..count])]
-    shortest_pieces_are_a_way(timing, timed, timed.size)
-    shortest_pieces_are_a_way(timing, timed[1..], timed.size - 1)
-  }
 }
 
 // Each subscriber has been offered the good frames that ended after it subscribed, each once and in
@@ -105,68 +85,6 @@ pub proof fn a_frame_that_was_sent_properly_is_delivered(bus: Framer, start: Int
   shortest_pieces_are_a_way(timing, sent, sent.size)
   prove frames == [found] or frames == pieces and pieces.size > 1
   prove if frames == [found] { bus.frames().filter(is_good).has(found) }
-}
-
-// There's a long silence or a caller's end on each side of these bytes, and neither among them.
-spec fn stands_alone(
-  timing: Timing,
-  stream: [TimedByte],
-  caller_ends: [Int],
-  start: Int,
-  end: Int,
-) -> Bool {
-  0 <= start < end <= stream.size
-    and (is_boundary(timing, stream[..start], stream[start].at) or caller_ends.has(start))
-    and (end == stream.size
-      or is_boundary(timing, stream[..end], stream[end].at)
-      or caller_ends.has(end))
-    and has_no_silence_over(timing, stream[start..end], timing.frame_gap)
-    and every at in caller_ends { not (start < at < end) }
-}
-
-// Which of the stretches of a stream of this size holds the byte before `end`.
-spec fn position_of_stretch(size: Int, stretches: [Span], end: Int) -> Int {
-  decreases stretches.size
-
-  last = stretches.last() else return 0
-  start = size - last.bytes.size
-  if end > start {
-    stretches.size - 1
-  } else {
-    position_of_stretch(start, stretches[..stretches.size - 1], end)
-  }
-}
-
-proof fn such_bytes_are_a_stretch(
-  timing: Timing,
-  stream: [TimedByte],
-  caller_ends: [Int],
-  stretches: [Span],
-  start: Int,
-  end: Int,
-) {
-  spec at = position_of_stretch(stream.size, stretches, end)
-
-  require is_splitting(timing, stream, caller_ends, stretches),
-    stands_alone(timing, stream, caller_ends, start, end)
-
-  claim 0 <= at < stretches.size
-    and is_stretch_of(timing, stream[start..end], stretches[at])
-    and (at == stretches.size - 1) == (end == stream.size)
-
-  // If they reach into the last stretch then they're that stretch, since neither can have an end
-  // inside the other.
-  last_start = stream.size - stretches[stretches.size - 1].bytes.size
-  if end <= last_start {
-    such_bytes_are_a_stretch(
-      timing,
-      stream[..last_start],
-      caller_ends,
-      stretches[..stretches.size - 1],
-      start,
-      end,
-    )
-  }
 }
 
 // With no latency, nothing is ever cut from a stretch unless the line skips a stray 00.
@@ -222,35 +140,6 @@ internal fn split_whole_stream(edit bus: Framer, steps: [Step]) {
   bus.finish()
   spec whole = bus.history()
   proof ends_at_boundaries_change_nothing(timing, whole.stream, whole.caller_ends, whole.ended)
-}
-
-spec fn are_at_boundaries(timing: Timing, stream: [TimedByte], caller_ends: [Int]) -> Bool {
-  every at in caller_ends {
-    if 0 < at < stream.size {
-      silence(timing, stream[at - 1].at, stream[at].at) > timing.frame_gap.micros()
-    }
-  }
-}
-
-proof fn ends_at_boundaries_change_nothing(
-  timing: Timing,
-  stream: [TimedByte],
-  caller_ends: [Int],
-  stretches: [Span],
-) {
-  require is_splitting(timing, stream, caller_ends, stretches),
-    are_at_boundaries(timing, stream, caller_ends)
-  claim is_splitting(timing, stream, [], stretches)
-
-  if stretches.last() is some(last) {
-    start = stream.size - last.bytes.size
-    ends_at_boundaries_change_nothing(
-      timing,
-      stream[..start],
-      caller_ends,
-      stretches[..stretches.size - 1],
-    )
-  }
 }
 
 spec fn stream_of(steps: [Step]) -> [TimedByte] {

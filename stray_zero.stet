@@ -97,60 +97,3 @@ pub proof fn with_no_latency_only_a_stray_zero_is_cut_off(
     without_doubts_nothing_is_cut(timing, timed[1..], as_stretch(timing, timed[1..]))
   }
 }
-
-// The rest of this file is lemmas.
-
-proof fn a_stretch_ends_at_its_position(
-  timing: Timing,
-  stream: [TimedByte],
-  caller_ends: [Int],
-  stretches: [Span],
-  start: Int,
-  end: Int,
-) {
-  spec at = position_of_stretch(stream.size, stretches, end)
-
-  require is_splitting(timing, stream, caller_ends, stretches),
-    stands_alone(timing, stream, caller_ends, start, end)
-
-  claim 0 <= at < stretches.size
-    and size_of(stretches[..at]) == start
-    and size_of(stretches[..at + 1]) == end
-
-  stretches_hold_every_byte(timing, stream, caller_ends, stretches)
-  last_start = stream.size - stretches[stretches.size - 1].bytes.size
-  if end <= last_start {
-    a_stretch_ends_at_its_position(
-      timing,
-      stream[..last_start],
-      caller_ends,
-      stretches[..stretches.size - 1],
-      start,
-      end,
-    )
-  }
-}
-
-// A frame in one of the first `count` stretches is among the frames of them all.
-proof fn a_stretchs_frame_is_counted(
-  timing: Timing,
-  stream: [TimedByte],
-  caller_ends: [Int],
-  stretches: [Span],
-  count: Int,
-  at: Int,
-  frame: Span,
-) {
-  spec (start, end) = (size_of(stretches[..at]), size_of(stretches[..at + 1]))
-
-  require is_splitting(timing, stream, caller_ends, stretches), 0 <= at < count <= stretches.size
-  require 0 <= start <= end <= stream.size,
-    frames_of_stretch(timing, stream[start..end], stretches[at]).has(frame)
-
-  claim frames_of_stream(timing, stream, stretches[..count]).has(frame)
-
-  stretch_is_in_place(timing, stream, caller_ends, stretches, count - 1)
-  if at < count - 1 {
-    a_stretchs_frame_is_counted(timing, stream, caller_ends, stretches, count - 1, at, frame)
-  }
-}

@@ -71,3 +71,32 @@ internal spec fn are_in_place(timing: Timing, stream: [TimedByte], stretches: [S
     0 <= start < end <= stream.size and is_stretch_of(timing, stream[start..end], stretches[at])
   }
 }
+
+// There's a long silence or a caller's end on each side of these bytes, and neither among them.
+internal spec fn stands_alone(
+  timing: Timing,
+  stream: [TimedByte],
+  caller_ends: [Int],
+  start: Int,
+  end: Int,
+) -> Bool {
+  0 <= start < end <= stream.size
+    and (is_boundary(timing, stream[..start], stream[start].at) or caller_ends.has(start))
+    and (end == stream.size
+      or is_boundary(timing, stream[..end], stream[end].at)
+      or caller_ends.has(end))
+    and has_no_silence_over(timing, stream[start..end], timing.frame_gap)
+    and every at in caller_ends { not (start < at < end) }
+}
+
+internal spec fn are_at_boundaries(
+  timing: Timing,
+  stream: [TimedByte],
+  caller_ends: [Int],
+) -> Bool {
+  every at in caller_ends {
+    if 0 < at < stream.size {
+      silence(timing, stream[at - 1].at, stream[at].at) > timing.frame_gap.micros()
+    }
+  }
+}

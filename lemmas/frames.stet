@@ -73,3 +73,50 @@ internal proof fn later_frames_follow(
     later_frames_follow(timing, stream, first, front)
   }
 }
+
+// The frames in the first `count` stretches have just their bytes.
+internal proof fn cutting_keeps_the_stretches(
+  timing: Timing,
+  stream: [TimedByte],
+  caller_ends: [Int],
+  stretches: [Span],
+  count: Int,
+) {
+  spec frames = frames_of_stream(timing, stream, stretches[..count])
+
+  require is_splitting(timing, stream, caller_ends, stretches), 0 <= count <= stretches.size
+
+  claim frames.flat_map(frame => frame.bytes) == stretches[..count].flat_map(frame => frame.bytes)
+
+  if count > 0 {
+    cutting_keeps_the_stretches(timing, stream, caller_ends, stretches, count - 1)
+    stretch_is_in_place(timing, stream, caller_ends, stretches, count - 1)
+    timed = stream[size_of(stretches[..count - 1])..size_of(stretches[..count])]
+    shortest_pieces_are_a_way(timing, timed, timed.size)
+    shortest_pieces_are_a_way(timing, timed[1..], timed.size - 1)
+  }
+}
+
+// A frame in one of the first `count` stretches is among the frames of them all.
+internal proof fn a_stretchs_frame_is_counted(
+  timing: Timing,
+  stream: [TimedByte],
+  caller_ends: [Int],
+  stretches: [Span],
+  count: Int,
+  at: Int,
+  frame: Span,
+) {
+  spec (start, end) = (size_of(stretches[..at]), size_of(stretches[..at + 1]))
+
+  require is_splitting(timing, stream, caller_ends, stretches), 0 <= at < count <= stretches.size
+  require 0 <= start <= end <= stream.size,
+    frames_of_stretch(timing, stream[start..end], stretches[at]).has(frame)
+
+  claim frames_of_stream(timing, stream, stretches[..count]).has(frame)
+
+  stretch_is_in_place(timing, stream, caller_ends, stretches, count - 1)
+  if at < count - 1 {
+    a_stretchs_frame_is_counted(timing, stream, caller_ends, stretches, count - 1, at, frame)
+  }
+}

@@ -25,6 +25,27 @@ internal proof fn a_later_caller_end_changes_nothing(
   }
 }
 
+internal proof fn ends_at_boundaries_change_nothing(
+  timing: Timing,
+  stream: [TimedByte],
+  caller_ends: [Int],
+  stretches: [Span],
+) {
+  require is_splitting(timing, stream, caller_ends, stretches),
+    are_at_boundaries(timing, stream, caller_ends)
+  claim is_splitting(timing, stream, [], stretches)
+
+  if stretches.last() is some(last) {
+    start = stream.size - last.bytes.size
+    ends_at_boundaries_change_nothing(
+      timing,
+      stream[..start],
+      caller_ends,
+      stretches[..stretches.size - 1],
+    )
+  }
+}
+
 internal proof fn stretches_hold_every_byte(
   timing: Timing,
   stream: [TimedByte],
@@ -82,5 +103,81 @@ proof fn later_stretches_are_in_place(
       and is_stretch_of(timing, stream[done..][start..end], middle[at])
   } by {
     stretch_is_in_place(timing, stream, caller_ends, stretches, front.size + at)
+  }
+}
+
+// Which of the stretches of a stream of this size holds the byte before `end`.
+internal spec fn position_of_stretch(size: Int, stretches: [Span], end: Int) -> Int {
+  decreases stretches.size
+
+  last = stretches.last() else return 0
+  start = size - last.bytes.size
+  if end > start {
+    stretches.size - 1
+  } else {
+    position_of_stretch(start, stretches[..stretches.size - 1], end)
+  }
+}
+
+internal proof fn such_bytes_are_a_stretch(
+  timing: Timing,
+  stream: [TimedByte],
+  caller_ends: [Int],
+  stretches: [Span],
+  start: Int,
+  end: Int,
+) {
+  spec at = position_of_stretch(stream.size, stretches, end)
+
+  require is_splitting(timing, stream, caller_ends, stretches),
+    stands_alone(timing, stream, caller_ends, start, end)
+
+  claim 0 <= at < stretches.size
+    and is_stretch_of(timing, stream[start..end], stretches[at])
+    and (at == stretches.size - 1) == (end == stream.size)
+
+  // If they reach into the last stretch then they're that stretch, since neither can have an end
+  // inside the other.
+  last_start = stream.size - stretches[stretches.size - 1].bytes.size
+  if end <= last_start {
+    such_bytes_are_a_stretch(
+      timing,
+      stream[..last_start],
+      caller_ends,
+      stretches[..stretches.size - 1],
+      start,
+      end,
+    )
+  }
+}
+
+internal proof fn a_stretch_ends_at_its_position(
+  timing: Timing,
+  stream: [TimedByte],
+  caller_ends: [Int],
+  stretches: [Span],
+  start: Int,
+  end: Int,
+) {
+  spec at = position_of_stretch(stream.size, stretches, end)
+
+  require is_splitting(timing, stream, caller_ends, stretches),
+    stands_alone(timing, stream, caller_ends, start, end)
+
+  claim 0 <= at < stretches.size
+    and size_of(stretches[..at]) == start
+    and size_of(stretches[..at + 1]) == end
+
+  stretches_hold_every_byte(timing, stream, caller_ends, stretches)
+  last_start = stream.size - stretches[stretches.size - 1].bytes.size
+  if end <= last_start {
+    a_stretch_ends_at_its_position(
+      timing,
+      stream[..last_start],
+      caller_ends,
+      stretches[..stretches.size - 1],
+      start,
+      end,
+    )
   }
 }
