@@ -4,8 +4,8 @@
 // framing/ defines the terms that claims use, so read it to judge what's proved. lemmas/ has the
 // steps that proofs need on the same subjects, and no claim's meaning depends on those.
 
-part framing/stretches, framing/ways, framing/frames, framing/history
-part lemmas/stretches, lemmas/ways, lemmas/frames, lemmas/history
+part framing/stretches, framing/ways, framing/frames, framing/history, framing/sender
+part lemmas/stretches, lemmas/ways, lemmas/frames, lemmas/history, lemmas/sender
 
 import ./checksum { passes_checksum }
 import ./splitter { Span, TimedByte }

@@ -5,14 +5,16 @@ part stray_zero, ways, whole_frames
 import ./checksum { a_zero_in_front_is_caught, passes_checksum }
 import ./framer { Framer }
 import ./framing {
-  FrameList, History, a_stretch_ends_at_its_position, a_stretchs_frame_is_counted, a_way_divides,
-  are_at_boundaries, as_frame, as_list, as_stretch, cuts_of, cutting_keeps_the_stretches, divides,
-  divisions_join, each_cut_has_a_way, ends_at_boundaries_change_nothing, every_way_joins_the_finest,
-  every_way_joins_the_one_left, frames_of_stream, frames_of_stretch, frames_without_skipping,
-  has_finest_way, has_no_silence_over, is_boundary, is_cut, is_good, is_only_way_left, is_piece,
-  is_splitting, is_stretch_of, is_way, joining_leaves_fewer, joins, last_cut, later_frames_follow,
-  position_of_stretch, shortest_pieces, shortest_pieces_are_a_way, silence, size_of, stands_alone,
-  stretch_is_in_place, stretches_hold_every_byte, such_bytes_are_a_stretch, way_through,
+  FrameList, History, a_streams_frames_are_whole_or_several, a_stretch_ends_at_its_position,
+  a_stretchs_frame_is_counted, a_way_divides, are_at_boundaries, are_whole, are_whole_or_several,
+  as_list, as_stretch, cuts_of, cutting_keeps_the_stretches, each_cut_has_a_way,
+  ends_at_boundaries_change_nothing, every_way_joins_the_finest, every_way_joins_the_one_left,
+  frames_of_stream, frames_of_stretch, frames_sent, frames_without_skipping, has_finest_way,
+  has_no_silence_over, is_between_frames, is_boundary, is_cut, is_good, is_only_way_left,
+  is_sent_properly, is_splitting, is_stretch_of, is_way, joining_leaves_fewer, joins,
+  keeps_within_latency, later_frames_follow, position_of_stretch, shortest_pieces,
+  shortest_pieces_are_a_way, silence, size_of, stands_alone, stretches_end_between_frames,
+  stretches_hold_every_byte, such_bytes_are_a_stretch, the_senders_way_is_finest, way_through,
   without_doubts_nothing_is_cut, without_latency_or_skipping_nothing_is_cut,
 }
 import ./splitter { Span, TimedByte }

@@ -17,7 +17,7 @@ internal spec fn is_piece(timing: Timing, timed: [TimedByte], start: Int, end: I
     and passes_checksum(timed[start..end].map(byte => byte.value))
 }
 
-internal spec fn as_frame(piece: [TimedByte]) -> Span {
+spec fn as_frame(piece: [TimedByte]) -> Span {
   require 0 < piece.size <= 256
 
   Span {

@@ -63,7 +63,7 @@ internal proof fn stretches_hold_every_byte(
 }
 
 // Each stretch lies in the stream just after those before it.
-internal proof fn stretch_is_in_place(
+proof fn stretch_is_in_place(
   timing: Timing,
   stream: [TimedByte],
   caller_ends: [Int],
