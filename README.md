@@ -148,7 +148,7 @@ test "an instrument that stalls loses one frame" with Source = FakeSource(line) 
 ```
 
 ## What's proved
-These are about the `Framer` that you call, after any calls in any order, with any times. The claims are in framer.stet, proved.stet, ways.stet, whole_frames.stet and stray_zero.stet, and framing.stet defines their terms.
+These are about the `Framer` that you call, after any calls in any order, with any times. The claims are in framer.stet and proved/, and framing/ defines their terms.
 
 - **The limits.** A character has a start bit, its data bits, a bit for any kind of parity, and its stop bits. The two limits are 1.5 and 3.5 character times, each plus the latency, in whole microseconds. Rounding never takes a silence that's within a limit to be over it, and never overlooks one that's over by a microsecond or more.
 - **No byte is lost.** Each byte that you push is in exactly one counted frame or in the open stretch, in order, and `open_size()` is the number in that stretch. That includes a `finish` in the middle of a stream, and a byte whose time is before an earlier `quiet_until`. When `run` returns or fails, no byte is left in an open stretch. `push_read` pushes each of its bytes with the read's time.

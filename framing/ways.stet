@@ -73,7 +73,7 @@ internal spec fn is_only_way_left(timing: Timing, timed: [TimedByte], way: [Span
 }
 
 // The second half says the same by positions, which is how the search works. Exactly one way is
-// left just when there's a finest way, as the laws in ways.stet show.
+// left just when there's a finest way, as the laws in proved/ways.stet show.
 
 // The bytes from `from` to `to` are pieces, end to end. A way is such a division of all of a
 // stretch.
