@@ -2,7 +2,7 @@
 // code that it judges.
 //
 // framing/ defines the terms that claims use, so read it to judge what's proved. lemmas/ has the
-// steps that proofs need on the same subjects, and no claim's meaning depends on those.
+// steps that proofs need on the same subjects, and no rule's meaning depends on those.
 
 part framing/stretches, framing/ways, framing/frames, framing/history, framing/sender
 part lemmas/stretches, lemmas/ways, lemmas/frames, lemmas/history, lemmas/sender

@@ -7,9 +7,9 @@ part proved/delivery
 import ./checksum { a_zero_in_front_is_caught, passes_checksum }
 import ./framer { Framer }
 import ./framing {
-  FrameList, History, a_streams_frames_are_whole_or_several, a_stretch_ends_at_its_position,
-  a_stretchs_frame_is_counted, a_way_divides, are_at_boundaries, are_whole, are_whole_or_several,
-  as_list, as_stretch, cuts_of, cutting_keeps_the_stretches, each_cut_has_a_way,
+  FrameList, History, a_streams_frames_are_whole_or_several, a_stretchs_frame_is_counted,
+  a_way_divides, are_at_boundaries, are_whole, are_whole_or_several, as_list, as_stretch,
+  caller_ends_between_frames, cuts_of, cutting_keeps_the_stretches, each_cut_has_a_way,
   ends_at_boundaries_change_nothing, every_way_joins_the_finest, every_way_joins_the_one_left,
   frames_of_stream, frames_of_stretch, frames_sent, frames_without_skipping, has_finest_way,
   has_no_silence_over, is_between_frames, is_boundary, is_cut, is_good, is_only_way_left,

@@ -74,6 +74,19 @@ internal spec fn keeps_within_latency(
   }
 }
 
+// The caller may finish between two frames, and report quiet whenever that's true.
+internal spec fn caller_ends_between_frames(
+  timing: Timing,
+  wire: [TimedByte],
+  late: [TimedByte],
+  caller_ends: [Int],
+) -> Bool {
+  every at in caller_ends {
+    is_between_frames(timing, wire, at)
+      or at < late.size and is_boundary(timing, late[..at], late[at].at)
+  }
+}
+
 // The line has no noise, and the bytes from `from` to `to` are whole frames of the sender's.
 spec fn is_whole_stretch(
   timing: Timing,

@@ -11,9 +11,7 @@ internal proof fn stretches_end_between_frames(
 ) {
   require past.is_right(timing, open)
   require keeps_within_latency(timing, wire, late), past.stream.is_prefix_of(late)
-  require every ended in past.caller_ends {
-    is_between_frames(timing, wire, ended) or is_boundary(timing, late[..ended], late[ended].at)
-  }
+  require caller_ends_between_frames(timing, wire, late, past.caller_ends)
 
   claim every count in 0..past.ended.size + 1 {
     is_between_frames(timing, wire, size_of(past.ended[..count]))

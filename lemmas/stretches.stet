@@ -119,6 +119,7 @@ internal spec fn position_of_stretch(size: Int, stretches: [Span], end: Int) -> 
   }
 }
 
+// Bytes that stand alone are one of the stretches, which lies just where they do.
 internal proof fn such_bytes_are_a_stretch(
   timing: Timing,
   stream: [TimedByte],
@@ -135,43 +136,16 @@ internal proof fn such_bytes_are_a_stretch(
   claim 0 <= at < stretches.size
     and is_stretch_of(timing, stream[start..end], stretches[at])
     and (at == stretches.size - 1) == (end == stream.size)
+    and size_of(stretches[..at]) == start
+    and size_of(stretches[..at + 1]) == end
+
+  stretches_hold_every_byte(timing, stream, caller_ends, stretches)
 
   // If they reach into the last stretch then they're that stretch, since neither can have an end
   // inside the other.
   last_start = stream.size - stretches[stretches.size - 1].bytes.size
   if end <= last_start {
     such_bytes_are_a_stretch(
-      timing,
-      stream[..last_start],
-      caller_ends,
-      stretches[..stretches.size - 1],
-      start,
-      end,
-    )
-  }
-}
-
-internal proof fn a_stretch_ends_at_its_position(
-  timing: Timing,
-  stream: [TimedByte],
-  caller_ends: [Int],
-  stretches: [Span],
-  start: Int,
-  end: Int,
-) {
-  spec at = position_of_stretch(stream.size, stretches, end)
-
-  require is_splitting(timing, stream, caller_ends, stretches),
-    stands_alone(timing, stream, caller_ends, start, end)
-
-  claim 0 <= at < stretches.size
-    and size_of(stretches[..at]) == start
-    and size_of(stretches[..at + 1]) == end
-
-  stretches_hold_every_byte(timing, stream, caller_ends, stretches)
-  last_start = stream.size - stretches[stretches.size - 1].bytes.size
-  if end <= last_start {
-    a_stretch_ends_at_its_position(
       timing,
       stream[..last_start],
       caller_ends,

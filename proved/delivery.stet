@@ -56,7 +56,6 @@ pub proof fn a_frame_that_was_sent_properly_is_delivered(bus: Framer, start: Int
   stretches = past.ended + as_list(bus.open())
   at = position_of_stretch(past.stream.size, stretches, end)
   such_bytes_are_a_stretch(timing, past.stream, past.caller_ends, stretches, start, end)
-  a_stretch_ends_at_its_position(timing, past.stream, past.caller_ends, stretches, start, end)
   found = stretches[at]
   frames = frames_of_stretch(timing, sent, found)
   prove is_good(found) and stretches[..past.ended.size] == past.ended

@@ -23,7 +23,6 @@ pub proof fn a_frame_after_a_stray_zero_is_delivered(bus: Framer, start: Int, en
   at = position_of_stretch(past.stream.size, stretches, end)
   timed = past.stream[start..end]
   such_bytes_are_a_stretch(timing, past.stream, past.caller_ends, stretches, start, end)
-  a_stretch_ends_at_its_position(timing, past.stream, past.caller_ends, stretches, start, end)
 
   // The 00 spoils the checksum, so it's never taken for the first byte of a longer frame.
   a_zero_in_front_is_caught(timed.map(byte => byte.value))

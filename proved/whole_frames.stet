@@ -1,6 +1,5 @@
-// The harm that a latency mustn't do: lose a sender's frames, join them or cut one in two. `wire`
-// is the bytes with their true times, and `late` is the same bytes with the times at which the
-// device hands them over.
+// The harm that a latency mustn't do: lose a sender's frames, join them or cut one in two.
+// framing/sender.stet says what `wire` and `late` are.
 
 part of proved
 
@@ -11,11 +10,7 @@ pub proof fn no_frame_is_cut_in_two(bus: Framer, wire: [TimedByte], late: [Timed
 
   require is_sent_properly(timing, wire), keeps_within_latency(timing, wire, late)
   require past.stream.is_prefix_of(late)
-
-  // The caller may finish between two frames, and report quiet whenever that's true.
-  require every ended in past.caller_ends {
-    is_between_frames(timing, wire, ended) or is_boundary(timing, late[..ended], late[ended].at)
-  }
+  require caller_ends_between_frames(timing, wire, late, past.caller_ends)
 
   claim are_whole_or_several(timing, wire, 0, bus.frames())
 
@@ -41,10 +36,7 @@ pub proof fn frames_are_delivered_as_sent(
   require 0 <= at < past.ended.size, end <= late.size
   require is_sent_properly(timing, wire), keeps_within_latency(timing, wire, late)
   require past.stream.is_prefix_of(late)
-  require every ended in past.caller_ends {
-    is_between_frames(timing, wire, ended) or is_boundary(timing, late[..ended], late[ended].at)
-  }
-
+  require caller_ends_between_frames(timing, wire, late, past.caller_ends)
   require every way: FrameList {
     if is_way(timing, late[start..end], end - start, way.frames) {
       are_whole(timing, wire, start, way.frames)
