@@ -133,16 +133,7 @@ pub fn Framer.push(edit self, batch: [TimedByte]) uses tasks {
   claim @history().stream == (old self).history().stream + batch
   claim @history().caller_ends == (old self).history().caller_ends
 
-  @cutter.hold(batch)
-  ended = @splitter.push(batch)
-  proof frames_carry_on(
-    @splitter.timing,
-    (old self).history(),
-    @splitter.history,
-    ended,
-    @splitter.open,
-  )
-  deliver(@cutter.cut(ended), edit @counts, edit @subscribers)
+  @advance(:bytes(batch))
 }
 
 // Takes one read from a device. Each of its bytes takes the time at which it was handed over.
@@ -159,22 +150,31 @@ pub fn Framer.push_read(edit self, bytes: [u8], at: Duration) uses tasks {
 pub fn Framer.quiet_until(edit self, now: Duration) uses tasks {
   claim @history() == (old self).history_after_quiet(now)
 
-  ended = @splitter.quiet_until(now)
-  proof frames_carry_on(
-    @splitter.timing,
-    (old self).history(),
-    @splitter.history,
-    ended,
-    @splitter.open,
-  )
-  deliver(@cutter.cut(ended), edit @counts, edit @subscribers)
+  @advance(:quiet(now))
 }
 
 // Ends the open stretch as if the line had gone quiet. Any later byte starts a new one.
 pub fn Framer.finish(edit self) uses tasks {
   claim @history() == (old self).history().then_caller_ends(as_list((old self).open()))
 
-  ended = @splitter.finish()
+  @advance(:finish)
+}
+
+// What the caller can say about the line.
+type Input = bytes([TimedByte]) | quiet(Duration) | finish
+
+// Passes the input to the splitter. Each stretch that it ends is cut into frames, which are
+// counted, and the good ones are delivered.
+inline fn Framer.advance(edit self, input: Input) uses tasks {
+  ended = match input {
+    :bytes(batch) => {
+      @cutter.hold(batch)
+      @splitter.push(batch)
+    }
+    :quiet(now) => @splitter.quiet_until(now)
+    :finish => @splitter.finish()
+  }
+
   proof frames_carry_on(
     @splitter.timing,
     (old self).history(),
@@ -182,7 +182,8 @@ pub fn Framer.finish(edit self) uses tasks {
     ended,
     @splitter.open,
   )
-  deliver(@cutter.cut(ended), edit @counts, edit @subscribers)
+  frames = @cutter.cut(ended)
+  @subscribers.deliver(tally.keep_good(edit @counts, frames))
 }
 
 // When to call `quiet_until` if no more bytes come. It's none if no stretch is open.
@@ -216,11 +217,6 @@ pub fn Framer.reports(self) -> List<SubscriberReport> {
   }
 
   @subscribers.reports()
-}
-
-// This isn't a method, since the Framer's claims don't hold again until it has run.
-fn deliver(take frames: List<Span>, edit counts: Counts, edit subscribers: Subscribers) {
-  subscribers.deliver(tally.keep_good(edit counts, frames))
 }
 
 // Returns a payload followed by its checksum, as a sender puts it on the wire. That's never a good
