@@ -14,6 +14,17 @@ pub data TimedByte { value: u8, at: Duration }
 // It's a whole stretch or a frame from one, and its checksum hasn't been judged.
 internal data Span { bytes: List<u8>, first_at: Duration, last_at: Duration, is_broken: Bool }
 
+internal inline fn Span.of(timed: [TimedByte], is_broken: Bool) -> Span {
+  require not timed.is_empty()
+
+  Span {
+    bytes: timed.map(byte => byte.value),
+    first_at: timed[0].at,
+    last_at: timed[timed.size - 1].at,
+    is_broken,
+  }
+}
+
 // `open` is the stretch that the line hasn't gone quiet after yet.
 internal type Splitter {
   pub readonly timing: Timing,

@@ -68,8 +68,11 @@ pub fn Line.timing(self) -> Timing {
   }
 }
 
+// With no latency, a silence that's long enough to be doubtful ends its stretch, so none is in one.
+internal fn Timing.may_have_doubts(self) -> Bool { @latency > 0s }
+
 // Whether a stretch can ever be more than one frame.
-internal fn Timing.may_cut(self) -> Bool { @latency > 0s or @skips_stray_zero }
+internal fn Timing.may_cut(self) -> Bool { @may_have_doubts() or @skips_stray_zero }
 
 // What a silence does to the stretch before it.
 internal type Gap = continues | breaks | ends
