@@ -4,7 +4,7 @@
 import ./checksum { intact_sizes, is_intact }
 import ./framing {
   are_in_place, as_stretch, frames_of_stream, frames_of_stretch, frames_without_skipping, has_stray,
-  is_stretch_of, size_of, with_no_first_cut_it_is_whole, without_doubts_nothing_is_cut,
+  is_stretch_of, size_of, with_no_first_cut_it_is_whole,
 }
 import ./search { has_a_way, longest_piece, only_way_left }
 import ./splitter { Span, TimedByte, run_end }
@@ -99,10 +99,7 @@ fn is_plainly_whole(timing: Timing, timed: [TimedByte], stretch: Span) -> Bool {
   proved require is_stretch_of(timing, timed, stretch)
   claim if result { frames_without_skipping(timing, timed, stretch) == [stretch] }
 
-  if not timing.may_have_doubts() {
-    proof without_doubts_nothing_is_cut(timing, timed, stretch)
-    return true
-  }
+  if not timing.may_have_doubts() { return true }
 
   first_sizes = intact_sizes(stretch.bytes[..min(timed.size - 1, longest_piece)])
   proof if first_sizes.is_empty() { with_no_first_cut_it_is_whole(timing, timed, stretch) }

@@ -49,6 +49,7 @@ internal fn only_way_left(timing: Timing, timed: [TimedByte]) -> List<Span>? {
 
   var frames = List<Span>(), end = timed.size
   while end > 0 {
+    // One way is left to each cut of the one way, so the walk back never has to give up.
     invariant has_finest_way(timing, timed, end)
     invariant shortest_pieces(timing, timed, timed.size)
       == shortest_pieces(timing, timed, end) + frames.reversed()
@@ -82,20 +83,15 @@ fn Search.new(timing: Timing, timed: [TimedByte]) -> Search {
 
   search.ways[0] = :one(0)
   for start in 0..timed.size {
-    invariant search.timing == timing and search.timed == timed
     invariant every end in 0..search.ways.size { search.is_right_at(end, min(start, end)) }
 
     if search.ways[start] is :no_way { continue }
 
     sizes = piece_sizes(timing, timed, bytes, start)
     for i, size in sizes {
-      invariant search.timing == timing and search.timed == timed
-      invariant search.ways[start] is not :no_way
       invariant every end in 0..search.ways.size {
-        search.is_right_at(
-          end,
-          if sizes[..i].has(end - start) { start + 1 } else { min(start, end) },
-        )
+        is_added = sizes[..i].has(end - start)
+        search.is_right_at(end, if is_added { start + 1 } else { min(start, end) })
       }
 
       search.add_piece(start, start + size)
@@ -148,7 +144,6 @@ fn Search.cuts_at(self, end: Size, at: Int) -> Bool {
 
   var cut: Int = end
   while cut > at {
-    invariant cut <= end and has_finest_way(@timing, @timed, cut)
     invariant divides(@timing, @timed, at, cut) == divides(@timing, @timed, at, end)
 
     proof if divides(@timing, @timed, at, cut) { a_finest_way_goes_back(@timing, @timed, cut, at) }

@@ -54,7 +54,6 @@ proof fn a_piece_carries_the_ways_on(
   ways_are_settled(to_start, timing, timed, start)
   prove is_last_piece(timing, timed, start, end) and is_cut(timing, timed, end, start)
   prove if earlier >= 0 { is_cut(timing, timed, end, earlier) }
-  if has_finest_way(timing, timed, end) { a_finest_way_goes_back(timing, timed, end, start) }
   prove every at in 0..start {
     if divides(timing, timed, at, earlier) and divides(timing, timed, earlier, start) {
       divides(timing, timed, at, start)

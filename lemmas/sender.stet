@@ -18,7 +18,6 @@ internal proof fn stretches_end_between_frames(
   }
 
   stretches = past.ended + as_list(open)
-  prove every ended in past.caller_ends { is_between_frames(timing, wire, ended) }
   prove every count in 0..past.ended.size + 1 {
     is_between_frames(timing, wire, size_of(past.ended[..count]))
   } by {

@@ -30,11 +30,9 @@ pub proof fn a_frame_after_a_stray_zero_is_delivered(bus: Framer, start: Int, en
 
   found = as_stretch(timing, sent)
   without_doubts_nothing_is_cut(timing, sent, found)
-  prove is_good(found) and frames_of_stretch(timing, timed, stretches[at]).has(found)
   a_stretchs_frame_is_counted(
     timing, past.stream, past.caller_ends, stretches, past.ended.size, at, found,
   )
-  prove bus.frames().has(found)
 }
 
 // Skipping changes nothing unless the setting is on, the stretch begins with 00, and it would have
