@@ -1,21 +1,44 @@
 # framer
-A Stet package for serial lines whose frames have no length field and no delimiter, as in Modbus RTU. You pass in bytes with their arrival times. It ends a frame wherever the line was silent for more than 3.5 character times, checks the frame's last two bytes (Modbus's CRC-16), and hands each good frame to your subscribers. A frame with a pause of more than 1.5 character times in it is discarded, and counted as broken. If your device holds bytes back, give the line a latency, which widens both limits and lets the package cut apart frames that came together. If a transmitter puts a stray `00` in front of its frames, the line can [skip it](#a-stray-00-in-front-of-a-frame).
+This Stet package finds the frames on a serial line whose messages have no length field and no delimiter, as in Modbus RTU. You pass in bytes with their arrival times. It ends a frame wherever the line goes quiet, checks the frame's checksum, and hands each good frame to your subscribers.
 
-## Using it
-Add it with `stet add DIR field/framer`, and write `may use tasks` under its entry in your package.stet. It needs that to contain a subscriber's panic.
+Stet programs can import it, and so can a library that's built for JavaScript. A library that's built for Python, C or Rust can't.
+
+## A first program
+With this package in a folder named framer, make a program beside it:
+
+```sh
+stet new meter tool empty
+cd meter
+stet add ../framer field/framer
+echo "  may use tasks" >> package.stet
+```
+The last line lets the package contain a subscriber's panic, and belongs under the package's entry. Put this in src/main.stet:
 
 ```stet
 import field/framer { Line, TimedByte }
 
 fn main() {
-  framer.run(Line { baud: 9600, parity: :even }, (edit bus) => {
-    bus.subscribe("log", frame => Console.print("instrument {frame.payload()[0]} spoke"))
+  line = Line { baud: 9600, parity: :even }
+  request = framer.with_checksum([17, 3, 0, 0, 0, 1])
+  reply = framer.with_checksum([17, 3, 2, 0, 215])
+  damaged = reply[..6] + [0]
 
-    for i, value in framer.with_checksum([17, 3, 0, 0, 0, 1]) {
-      bus.push([TimedByte { value, at: i * 1146us }])
+  framer.run(line, (edit bus) => {
+    bus.subscribe("log", frame => {
+      Console.print("{frame.bytes.size} bytes for instrument {frame.payload()[0]}")
+    })
+
+    var at = 0s
+    for bytes in [request, reply, damaged] {
+      for value in bytes {
+        at += line.timing().character
+        bus.push([TimedByte { value, at }])
+      }
+
+      at += 10ms  // The line is silent, which ends the frame.
     }
 
-    bus.quiet_until(20ms)  // Nothing else has arrived, so the frame has ended.
+    bus.finish()
     Console.print("{bus.counts}")
     for report in bus.reports() {
       if report.last_failure is some(failure) { Log.line("{report.name} failed: {failure}") }
@@ -23,109 +46,56 @@ fn main() {
   })
 }
 ```
-A byte's time is when its last bit arrived, as a Duration since any one moment, such as `Clock.monotonic() - start`. Bytes with no silence between them arrive one character time apart, so a silence is the time between two arrivals less one character time. The frames are only as good as these times: a USB adapter that holds bytes back for some milliseconds can hide real silences and invent others. For such a device, see [below](#a-device-that-holds-bytes-back).
+Then `stet run` prints this:
 
-A *stretch* is the bytes between two silences over the frame gap. With no latency, that's one frame, apart from a stray `00` that's skipped.
+```text
+8 bytes for instrument 17
+7 bytes for instrument 17
+Counts { delivered: 2, broken: 0, bad_checksum: 1 }
+```
+For a longer example, run `stet run demo/main.stet` in the package's folder.
+
+## How frames are found
+A byte's time is when its last bit arrived, as a Duration since any one moment, such as `Clock.monotonic() - start`. So the silence between two bytes is the time between them, less one character time.
+
+A silence of over 3.5 character times (the *frame gap*) ends a frame. The frame is then counted in one of three ways:
+
+- It's **broken** if it has a silence of over 1.5 character times (the *pause limit*) inside it.
+- Otherwise it has a **bad checksum** if it has under three bytes, if its last two aren't Modbus's CRC-16, or if it's idle noise, which is `ff ff` followed by nothing but `00`s.
+- Otherwise it's *good*, and is **delivered**.
+
+The bytes between two such gaps are called a *stretch*, and the last one is *open* until it ends. A stretch is one frame unless you turn on one of two settings, which are described further down. Use a [latency](#a-device-that-holds-bytes-back) if your device hands bytes over late, as a USB adapter does, since that hides real silences and invents others. [Skip a stray `00`](#a-stray-00-in-front-of-a-frame) if a transmitter puts one in front of its frames.
 
 | Call | What it does |
 |-|-|
-| `framer.run(line, body)` | Lends `body` a framer, and calls `finish()` when `body` returns or fails. To see the last frames in `counts` and `reports()`, call `finish()` yourself first. A `Line` has `baud`, `data_bits`, `parity` and `stop_bits`, and is 8N1 by default. Its `latency` is from `0s`, the default, to `1s`, and `skips_stray_zero` is off by default. The checksum needs all 8 data bits. |
-| `subscribe(name, action)` | Runs `action` on each good frame. It may use ports, wait, fail or panic. A frame has `payload()`, `bytes`, `first_at` and `last_at`. |
-| `push(batch)` | Takes any number of timed bytes. The last stretch stays open, since more of it may come. |
+| `framer.run(line, body)` | Lends `body` a framer, and calls `finish()` when `body` returns or fails. To see the last frames in `counts` and `reports()`, call `finish()` yourself first. |
+| `Line { baud, data_bits, parity, stop_bits }` | Describes the line, which is 8N1 by default. The checksum needs all 8 data bits. `line.timing()` gives the character time and the two limits. |
+| `subscribe(name, action)` | Runs `action` on each good frame. A frame has `payload()`, `bytes`, `first_at` and `last_at`. |
+| `push(batch)` | Takes any number of timed bytes. |
 | `push_read(bytes, at)` | Takes one read, and gives each byte the time at which that was handed over. |
 | `quiet_until(now)` | Says that every byte that arrived before `now` has been pushed, which may end the open stretch. `deadline()` says when to call it. |
 | `finish()` | Ends the open stretch, as at the end of a capture. |
-| `listen()`, `poll()` | Make those calls for you, from a `Source`. `listen` goes on until it closes or fails, and `poll` reads it once. |
-| `counts`, `open_size()` | How many frames were `delivered`, were `broken` or had a `bad_checksum`, and how many bytes are in the open stretch. |
-| `reports()` | How many frames each subscriber handled and failed on, and its last failure. That's the only place where a failure shows, so look at it. |
-| `line.timing()` | The character time and the two limits, in whole microseconds. Both limits include the latency. |
-| `framer.with_checksum(payload)` | A frame as a sender would put it on the wire. A few payloads can't be sent, as below. |
+| `listen()`, `poll()` | Make those calls for you, from a `Source`. `poll` reads it once, and `listen` goes on until it fails or closes. Its closing ends the open stretch. |
+| `counts`, `open_size()` | Say how many frames came to each end, and how many bytes are in the open stretch. |
+| `reports()` | Says how many frames each subscriber handled and failed on, and gives its last failure. |
+| `framer.with_checksum(payload)` | Returns a frame as a sender would put it on the wire. |
 
-Noise on an idle line looks like `ff ff` followed by nothing but `00`s. That's never a good frame, and counts as failing its checksum unless it's broken. So **the payloads that give those bytes can't be sent properly:** an empty one, `ff`, and `ff ff` with any number of `00`s.
+### What to watch for
+- **A good frame may not be the one that was sent, so check that a payload has the size and form that you expect.** A `00` just after a frame always passes as part of it, and a frame that has lost a last `00` passes too. Each of the two settings adds rarer cases.
+- **A few payloads can't be sent,** because their frames look like idle noise. They are an empty one, `ff`, and `ff ff` with any number of `00`s.
+- **A stretch has no size limit.** With no latency, you can call `finish()` when `open_size()` is larger than any frame of yours. With a latency, [don't](#a-line-that-never-goes-quiet).
 
-Actions count as tasks, so they can't edit your local variables. Keep their state in std's `shared_state`. A panic in a `shared type`'s `edit self` method ends the whole program, even if a subscriber called it.
+### Subscribers
+An action may use ports, wait, fail or panic. **Its failures only show in `reports()`,** so look there.
 
-Subscribers take turns, so put a time limit on any wait that could last, with `tasks.limit_waits`. After your task is canceled they share five more seconds, and then their waits and file writes fail. If one has to save every frame, do its work inside `tasks.uncanceled`.
+Actions count as tasks, so they can't edit your local variables. Keep their state in std's `shared_state`. **A panic in a `shared type`'s `edit self` method ends the whole program,** even if a subscriber called it.
 
-A stretch has no size limit. With no latency, one that's longer than any frame of yours is no use, so you can call `finish()` when `open_size()` gets too large. **With a latency, that loses good frames,** so see [below](#a-line-that-never-goes-quiet).
+Subscribers take turns, so **one that's stuck holds up the others and the reading of the line.** Limit any wait that could last with `tasks.limit_waits`. After your task is canceled they share five more seconds, and then their waits and file writes fail. If one has to save every frame, do its work inside `tasks.uncanceled`.
 
-demo/main.stet replays a noisy capture. Run it with `stet run demo/main.stet`.
+### A live line, and your tests
+The package opens no device, so provide its `Source` port for yours. `read(deadline)` returns `:bytes(batch)`, `:quiet(now)` if the deadline passes first, `:closed` or `:failed(reason)`. Nothing calls `read` while a subscriber runs, so **take each byte's time as it arrives,** and not as it's read. To look at `reports()` or `open_size()` on a line that stays open, write `while bus.poll() { … }` in place of `listen`.
 
-## A device that holds bytes back
-A real adapter hands over several bytes at once, late, with one time. Pass in each read as it comes, and set the line's `latency` to the longest that your device holds any byte.
-
-```stet
-import field/framer { Line }
-
-fn main() {
-  framer.run(Line { baud: 9600, parity: :even, latency: 20ms }, (edit bus) => {
-    bus.subscribe("log", frame => Console.print("{frame.bytes.size} bytes by {frame.last_at}"))
-    bytes = framer.with_checksum([17, 3, 0, 0, 0, 1]) + framer.with_checksum([17, 3, 2, 0, 215])
-    bus.push_read(bytes[..10], at: 16ms)
-    bus.push_read(bytes[10..], at: 32ms)
-  })
-}
-```
-The pause limit, the frame gap and the `deadline()` each grow by the latency, and nothing in a stretch is delivered or counted until it ends. A silence in it is *doubtful* if it plus the latency is over 3.5 character times, so that it may really have ended a frame. A frame is *good* if it has at least three bytes, a right checksum and no silence over the wider pause limit, and isn't idle noise. A *way* divides all of a stretch, at doubtful silences, into one or more good frames of at most 256 bytes. When a stretch ends:
-
-1. Each way that only joins frames of another way is set aside.
-2. If exactly one way is left, its frames are delivered in order, even if the stretch is good as a whole.
-3. Otherwise the stretch is one frame, however long, unless a stray `00` is skipped. That's delivered if it's good. If not, it's broken if it has a silence over the wider pause limit, and else it has failed on its checksum.
-
-### Choosing a latency
-Count from a byte's last bit to the moment that you take its read's time. That includes the driver, and any wait for your program to run.
-
-- **A USB adapter** sends what it has when its latency timer runs out. Take the timer, and add 1 ms for USB's polling and a few for your system. For the 16 ms that FTDI's chips start with, try `20ms`. If you can turn the timer down to 1 ms, do, and try `5ms`.
-- **A UART with a receive buffer** hands its bytes over when they reach a trigger level, or when none has come for a timeout, which is 4 character times on a 16550. So its first byte can wait for all the others. If your senders never pause inside a frame, take the trigger level plus the timeout, in character times. For a level of 8 at 9,600 baud 8E1, that's (8 + 4) × 1,146 µs, or about `14ms`. If they may pause, count 2.5 character times for each byte of the level, which gives about `28ms`. Add your system's delay to either.
-
-With too small a latency, frames are still broken or cut in two, and lost. Choose the smallest that your device keeps to, since all of these costs grow with it.
-
-### What it costs
-- **A short pause can go unseen.** A frame in which the sender stalled is delivered if its checksum is right, unless the silence is over the wider pause limit.
-- **A damaged frame takes the rest of its stretch with it,** and they all count as one discarded frame. So does a frame of over 256 bytes that shares its stretch, and a stretch with two ways left is lost too, unless it passes the checksum as a whole.
-- **A line that's never quiet for long enough delivers nothing until it is.** It takes a silence of over 3.5 character times plus the latency, between reads, so every frame comes later too.
-- **A frame whose own bytes are several good frames, end to end, may be cut into them,** since it can't be told from them. That takes a right checksum in the data at each cut, so it's very unlikely by chance, but a payload that carries other frames can do it.
-- **Frames can still be delivered joined,** if they pass the checksum together and there isn't exactly one way left. That takes a way that cuts inside a frame, or a fault such as noise, a frame of over 256 bytes or too small a latency. **A stray `00` after a good frame always passes,** and is delivered as part of it. So check that a payload has the size that you expect.
-- A stretch takes about 25 bytes of memory for each of its own while it's cut up, and each byte is looked at up to about 256 times.
-
-### A line that never goes quiet
-If the latency hides every silence on a busy line, the open stretch grows and nothing is delivered. Don't cure that with `finish()`, since you can't tell whether you're between frames. **With a latency, finishing or starting to listen inside a frame loses that whole stretch,** and however many good frames it held, it counts as one discarded frame. After such a `finish()`, the next stretch begins inside a frame, and is lost too. So keep that for when you'd rather lose the frames than run out of memory.
-
-A silence on the wire is sure to end a stretch if it's over 3.5 character times plus twice the latency, since the bytes before it may be handed over late and those after it at once. So either of these works:
-
-- **A latency that's small enough for the line's own silences.** At 9,600 baud 8E1, frames that are 5 ms apart allow `494us`, and 20 ms apart, nearly `8ms`. Your device has to keep within it.
-- **A master that now and then leaves such a silence,** as after each round of polls. On that line, with a latency of `20ms`, it takes 44,011 µs or more. A stretch then holds at most one round.
-
-## A stray 00 in front of a frame
-On an RS-485 line with weak biasing, a transmitter that switches on can put a `00` on the wire just before its frame, and the two are discarded together. Turn on `skips_stray_zero` if an instrument's frames keep failing their checksums or breaking, and a capture shows one `00` in front of them. Otherwise leave it off. Proper biasing is the real cure.
-
-```stet
-import field/framer { Line }
-
-fn main() {
-  framer.run(Line { baud: 9600, parity: :even, skips_stray_zero: true }, (edit bus) => {
-    bus.push_read(concat([[0], framer.with_checksum([17, 3, 2, 0, 215])]), at: 0s)
-    bus.finish()
-    Console.print("{bus.counts}")  // One frame is delivered, and the 00 fails on its checksum.
-  })
-}
-```
-A stray `00` at the start of a stretch is then a frame of its own. It counts in `bad_checksum`, so you still see the noise. The rest is judged as if it had come alone, with or without a latency, and the silence after the `00` breaks nothing. Stretches end where they did, and `open_size()` includes the `00` until then.
-
-A good frame can begin with `00` too, as a Modbus broadcast does. So a `00` is only *stray* if its stretch is no good as a whole, and there's no way at all to cut that into good frames with the `00` left in. A broadcast is still delivered, with or without a stray `00` in front, but a damaged one counts as two frames.
-
-With the setting on, the framer keeps each open byte's time, as it does with a latency. That takes about 12 bytes of memory for each byte of a stretch. With a latency too, a stretch that begins with `00` may be searched for cuts twice.
-
-### What it doesn't cure
-- **Any other noise in front of a frame,** such as `ff`, or a second `00`. The frame is lost.
-- **Noise inside a frame or after it.** A `00` just after a good frame is still delivered as part of it.
-- **A `00` that doesn't start a stretch.** With no latency, one that comes within the frame gap of the frame before joins the two, and both are lost. With a latency, a reply often shares a stretch with its request. Its `00` is then delivered on the end of the request, or the whole stretch is lost if the silence before the `00` is over the wider pause limit.
-- **A `00` that passes the checksum by chance,** along with frames that a latency has joined to it. That looks like a broadcast, and is delivered as one. It can't happen with one frame and no latency.
-
-## A live line, and your tests
-The package opens no device. Provide its `Source` port for yours: `read(deadline)` returns `:bytes(batch)`, `:quiet(now)` if the deadline passes first, `:closed` or `:failed(reason)`. Nothing calls `read` while a subscriber runs, so take each byte's time as it arrives, and not as it's read. If your device hands over several bytes at once, give each the time of that read, as in `bytes.map(value => TimedByte { value, at })`. To look at `reports()` or `open_size()` on a line that stays open, write `while bus.poll() { … }` in place of `listen`.
-
-In a .tests file, `FakeSource` does that with the silences that you choose, and `fail_read(reason)` makes a read fail. `FakeSource(line, period: 16ms)` plays an adapter: at each multiple of the period, one read returns the bytes that have arrived since the last, if there are any.
+In a .tests file, `FakeSource` sends bytes with the silences that you choose, and `fail_read(reason)` makes a read fail.
 
 ```stet
 import field/framer { Counts, FakeSource, Line, Source }
@@ -147,41 +117,76 @@ test "an instrument that stalls loses one frame" with Source = FakeSource(line) 
 }
 ```
 
-## What's proved
-These are about the `Framer` that you call, after any calls in any order, with any times. The claims are in framer.stet and proved/, and framing/ defines their terms.
+## A device that holds bytes back
+An adapter hands over several bytes at once, and late. Set the line's `latency` to the longest that it holds any byte, from `0s` (the default) to `1s`, as in `Line { baud: 9600, latency: 20ms }`. Then give each byte the time of its read, as `push_read` does. In a test, `FakeSource(line, period: 16ms)` plays such an adapter, with a read at each multiple of the period in which bytes have arrived.
 
-- **The limits.** A character has a start bit, its data bits, a bit for any kind of parity, and its stop bits. The two limits are 1.5 and 3.5 character times, each plus the latency, in whole microseconds. Rounding never takes a silence that's within a limit to be over it, and never overlooks one that's over by a microsecond or more.
-- **No byte is lost.** Each byte that you push is in exactly one counted frame or in the open stretch, in order, and `open_size()` is the number in that stretch. That includes a `finish` in the middle of a stream, and a byte whose time is before an earlier `quiet_until`. When `run` returns or fails, no byte is left in an open stretch. `push_read` pushes each of its bytes with the read's time.
-- **Where stretches end.** However the bytes are batched, a stretch ends at each silence over the frame gap, at each `finish`, at each `quiet_until` from the `deadline()` on, and nowhere else. If you only `finish` at the end, and each `quiet_until` is true, that's just at those silences. If your device keeps within its latency, a silence on the wire of over 3.5 character times plus twice the latency is always one of them.
-- **Where frames end.** A stretch is cut up if exactly one way is left once those that only join another's frames are set aside, as [described above](#a-device-that-holds-bytes-back). Each has the times of its own first and last bytes. Unless a stray `00` is skipped, any other stretch is one frame, which is broken exactly when it has a silence over the pause limit. With no latency, nothing but a stray `00` is ever cut off.
-- **A stray `00`** is skipped exactly when the setting is on, and it's the first of several bytes in a stretch that's no good as a whole and has no way to be cut up. So skipping never costs a frame that would have been delivered. The `00` fails on its checksum, and the rest is judged as a stretch of its own, with nothing more skipped. With the setting on and no latency, a good frame with one `00` in front is delivered with its own bytes and times, if the two are a stretch.
-- **On a line with no noise, a stretch's frames are delivered just as they were sent,** whatever their sizes, unless some way cuts inside one of them. Even then, **no frame is cut in two** unless its own bytes are several good frames. Both hold however the reads fall, and with `skips_stray_zero` on or off. A stray `00` counts as noise here. The proofs need all of these:
-  - Every byte belongs to a frame of at most 256 bytes with a right checksum, which isn't idle noise, and senders keep to the limits in whole microseconds.
+The pause limit, the frame gap and the `deadline()` each grow by the latency. A stretch can then hold several frames, which the package cuts apart by their checksums when it ends.
+
+A silence is *doubtful* if it plus the latency is over 3.5 character times, so that it may really have ended a frame. A *way* divides all of a stretch, at doubtful silences, into one or more good frames of at most 256 bytes. Each way that only joins frames of another is set aside. If exactly one way is left, its frames are delivered, even if the stretch is good as a whole. Otherwise the stretch is judged as one frame, however long it is.
+
+### Choosing a latency
+Count from a byte's last bit to the moment that you take its read's time, including the driver and any wait for your program to run. **With too small a latency, frames are still broken or cut in two, and lost.** But the costs below grow with it, so choose the smallest that your device keeps to. These figures weren't measured, since the package hasn't been tried on real hardware.
+
+- **For a USB adapter,** take its latency timer, and add 1 ms for USB's polling and a few for your system. For the 16 ms that FTDI's chips start with, try `20ms`. If you can turn the timer down to 1 ms, do, and try `5ms`.
+- **For a UART with a receive buffer,** add its trigger level to its timeout, both in character times, and then add your system's delay. A 16550's timeout is 4, so a level of 8 at 9,600 baud 8E1 needs about `14ms`. If senders may pause inside a frame, count 2.5 character times for each byte of the level, which gives about `28ms`.
+
+### What a latency costs
+- **Frames come later,** since nothing in a stretch is delivered or counted until it ends.
+- **A short pause can go unseen,** if it's within the wider pause limit.
+- **A damaged frame takes the rest of its stretch with it,** and they all count as one discarded frame. So does a frame of over 256 bytes that shares its stretch. A stretch with two ways left is lost too, even with no noise, unless it's good as a whole.
+- **A frame whose own bytes are several good frames may be cut into them.** That's very unlikely by chance, but a payload that carries other frames can do it. Noise can also, rarely, get a frame cut into parts that pass.
+- **Frames can be delivered joined,** if they pass the checksum together and there isn't exactly one way left. That takes a way that cuts inside a frame, or a fault such as noise, a frame of over 256 bytes or too small a latency.
+- **Cutting takes memory and time.** Each byte of a stretch takes about 25 bytes of memory with frames of about 8 bytes, and about 45 with frames of 3 bytes. Each is looked at up to about 256 times.
+
+### A line that never goes quiet
+If the latency hides every silence on a busy line, the open stretch grows and nothing is delivered. Don't cure that with `finish()`, unless you'd rather lose frames than run out of memory, since you can't tell whether you're between frames. **With a latency, finishing or starting to listen inside a frame loses that whole stretch,** which counts as one discarded frame. After such a `finish()`, the next stretch begins inside a frame, and is lost too.
+
+A silence on the wire is sure to end a stretch if it's over 3.5 character times plus twice the latency. So either of these works, with figures for 9,600 baud 8E1:
+
+- Use a latency that's small enough for the line's own silences, if your device keeps within it. Frames that are 5 ms apart allow `494us`, and frames that are 20 ms apart allow nearly `8ms`.
+- Have the master leave such a silence now and then, as after each round of polls. With a latency of `20ms`, that takes 44,011 µs or more.
+
+## A stray 00 in front of a frame
+On an RS-485 line with weak biasing, a transmitter that switches on can put a `00` just before its frame, and the two are discarded together. If a capture shows that, write `Line { baud: 9600, skips_stray_zero: true }`. Otherwise leave the setting off. Proper biasing is the real cure.
+
+A stray `00` at the start of a stretch then counts as a frame with a bad checksum, so you still see the noise. The rest is judged as if it had come alone, and the silence after the `00` breaks nothing. Stretches end where they did, and `open_size()` includes the `00` until then.
+
+A good frame can begin with `00` too, as a Modbus broadcast does. So a `00` is only *stray* if its stretch is no good as a whole, and has no way with the `00` left in. A broadcast is still delivered, with or without a stray `00` in front. **A damaged broadcast counts as two frames, and can, rarely, pass without its `00`.**
+
+The setting keeps each open byte's time, as a latency does, which takes about 12 bytes of memory for each. With a latency too, a stretch that begins with `00` may be searched twice.
+
+It doesn't cure these:
+- **Any other noise in front of a frame,** such as `ff` or a second `00`, still loses the frame. Noise inside a frame or after it isn't skipped either.
+- **A `00` that doesn't start a stretch** isn't skipped. With no latency, one that comes within the frame gap of the frame before joins the two, and both are lost. With a latency, a reply often shares a stretch with its request. Its `00` is then delivered on the end of the request, or the whole stretch is lost if the silence before the `00` is over the pause limit.
+- **A `00` that passes the checksum by chance,** along with frames that a latency has joined to it, is delivered as a broadcast. That can't happen with one frame and no latency.
+
+## What's proved
+These hold for the `Framer` that you call, after any calls in any order, with any times. The claims are in framer.stet, timing.stet, checksum.stet, tally.stet, splitter.stet and proved/, and framing/ defines their terms.
+
+- **No byte is lost.** Each byte that you push is in exactly one counted frame or in the open stretch, in order, and `open_size()` is the number in that stretch. None is left open when `run` returns or fails. `push_read` pushes each of its bytes with the read's time.
+- **The limits are right.** They are 1.5 and 3.5 character times, each plus the latency, and a character includes its start, parity and stop bits. Rounding never takes a silence that's within a limit to be over it, and never overlooks one that's over by a microsecond or more.
+- **Stretches end where they should,** however the bytes are batched. That's at each silence over the frame gap, each `finish` and each `quiet_until` from the `deadline()` on, and nowhere else. If you only `finish` at the end, and each `quiet_until` is true, that's just at those silences. Scanning a run of bytes at a time gives the same stretches as scanning them one by one.
+- **Each frame that has ended is counted once,** as described above, so idle noise is never delivered. A good frame between two frame gaps is delivered once it has ended, unless your own call ended a stretch inside it. With a latency, one whose own bytes are several good frames may be delivered as those.
+- **The checksum is the CRC-16 that checksum.stet defines a bit at a time.** Every payload that can be sent passes after `with_checksum`, and a good frame with any one byte damaged no longer passes as a whole.
+- **Each subscriber is offered exactly the good frames that ended after it subscribed,** each once and in order, however often it or any other has failed. Its report counts each offer as handled or failed, and has the last failure.
+- **`poll` and `listen` push every byte that they read,** in order. They only call `finish` when the source closes and `quiet_until` when it reports quiet, and only fail when a read does. `poll` reads once, with the current `deadline()`, and a failed read leaves the open stretch and the counts as they were.
+- **If exactly one way is left, the stretch is cut that way,** and each frame has the times of its own first and last bytes. Any other stretch is one frame, unless a stray `00` is skipped. With no latency, nothing but a stray `00` is ever cut off.
+- **A stray `00` is skipped exactly as described above,** so skipping never costs a frame that would have been delivered. With the setting on and no latency, a good frame with one `00` in front is delivered with its own bytes and times, if the two are a stretch.
+- **If your device keeps within its latency,** a silence on the wire of over 3.5 character times plus twice the latency ends a stretch.
+- **On a line with no noise, a stretch's frames are delivered just as they were sent,** however the reads fall, unless some way cuts inside one of them. Even then, no frame is cut in two unless its own bytes are several good frames. This needs all of these:
+  - Every byte belongs to a good frame of at most 256 bytes, so there's no stray `00`, and senders keep to the line's own limits in whole microseconds.
   - Your device keeps within its latency.
   - Each `quiet_until` is true, and you only `finish`, or leave `run`, between frames.
-- **The counts.** Each frame that has ended is counted once: as broken, or else as failing its checksum, or else as delivered. A good one between two silences over the frame gap is delivered once it has ended, unless your own call cut it up. With a latency, one whose own bytes are several good frames may be delivered as those.
-- **The checksum** is Modbus's CRC-16, as checksum.stet defines it a bit at a time. A payload passes after `with_checksum` unless it's empty, `ff`, or `ff ff` and any number of `00`s, and a good frame with any one byte damaged no longer passes as a whole.
-- **Idle noise,** `ff ff` followed by nothing but `00`s, is never handed to a subscriber as a frame.
-- **Delivery.** Each subscriber is offered exactly the good frames that ended after it subscribed, each once and in order, however often it or any other has failed. Its report counts each offer as handled or failed, and has the last failure.
-- **Reading a `Source`.** `poll` and `listen` push every byte that they read, in order. They only call `finish` when it closes and `quiet_until` when it reports quiet, and only fail when a read does. `poll` reads once, with the current `deadline()`, and a failed read leaves the open stretch and the counts as they were.
-- The scan that takes a gap-free run at a time gives the same stretches as a byte-by-byte framer.
 
-### Where the proofs stop
-- **They don't say that a delivered frame is one that was sent,** only that it's good. A `00` after a frame passes as part of it, and a frame that has lost a last `00` passes too. With a latency, frames can be delivered joined, and noise can, rarely, get one cut into parts that pass. With `skips_stray_zero`, a damaged broadcast can, rarely, pass without its `00`. So check that a payload has the size and form that you expect.
-- **They don't say how often a way cuts inside a frame.** That depends on the frames' data as well as their sizes, and the stretch can then be lost with no noise at all. That ordinary polls get through is only tested.
-- They're about calls that return or fail. They don't say that a call ends, so a subscriber that never returns holds up all the rest.
-- An offer is one isolated call of the stored action, which either gives the action's answer or is stopped and counts as a failure. That the call does start, even in a canceled task, is only tested.
-- They take std's claims as given, including those on its CRC tables. They're proved with this package's own subscribers and sources, so to rely on one in a proof of yours, put a claim on your function that makes the calls.
-- They take the bytes' times and your latency as true. The package hasn't been tried on real hardware, so the latencies that are suggested above weren't measured.
+The proofs take your times, your latency and std's claims as true. They don't say that a call ends, or that a good frame is one that was sent on a noisy line. They use this package's own subscribers and sources, so to rely on one in a proof of yours, put a claim on your function that makes the calls. The ranges of a `Line`'s numbers, and the counts' overflow, are checked as the program runs where the compiler can't prove them.
 
 ## What's only tested
-- That `run` makes its framer for your `Line`, and that `subscribe` stores your action and keeps its failure's message.
-- That a panic ends only one call of one action, unless it's in a `shared type`'s edit, and that frames are still offered after a cancel or a deadline.
-- That subscribers take their turns in the order that they subscribed, each frame before the next.
-- That checksum.stet's definition gives Modbus's published values.
-- Which `ReadError` a failed read gives, and the fake.
-- Speed: test/large_captures.stet runs a million frames, one of 64 MB, and long stretches, including some of 140,000 frames, through the built package, and the like with stray `00`s. That the time grows in step with the bytes isn't proved.
+- Ordinary polls get through with a latency. How often a way cuts inside a frame depends on the frames' data and sizes, and isn't proved.
+- `run` makes its framer for your `Line`, and `subscribe` stores your action and keeps its failure's message.
+- Each offer does start the action, even after a cancel or a deadline, and a panic ends only that one call, outside a `shared type`'s edit.
+- Subscribers take their turns in the order that they subscribed, each frame before the next.
+- The checksum's definition gives Modbus's published values.
+- A failed read gives the right `ReadError`, and the fake behaves as described.
+- The time taken grows in step with the bytes. test/large_captures.stet runs a million frames, one frame of 64 MB and stretches of 140,000 frames through the built package.
 
-tests/model.tests also compares a `Framer` with a slow model of SPEC.md and NOTES.md, over generated calls and several latencies, with `skips_stray_zero` on and off.
-
-The ranges of a `Line`'s numbers, and the counts' overflow, are checked as the program runs, where the compiler can't prove them.
+tests/model.tests also compares a `Framer` with a slow model of the rules, over generated calls, with several latencies and with `skips_stray_zero` on and off.
