@@ -165,7 +165,7 @@ type Input = bytes([TimedByte]) | quiet(Duration) | finish
 
 // Passes the input to the splitter. Each stretch that it ends is cut into frames, which are
 // counted, and the good ones are delivered.
-inline fn Framer.advance(edit self, input: Input) uses tasks {
+fn Framer.advance(edit self, input: Input) uses tasks {
   ended = match input {
     :bytes(batch) => {
       @cutter.hold(batch)
@@ -182,6 +182,10 @@ inline fn Framer.advance(edit self, input: Input) uses tasks {
     ended,
     @splitter.open,
   )
+
+  // When bytes come a few at a time, most calls end nothing, so this keeps them quick.
+  if ended.is_empty() { return }
+
   frames = @cutter.cut(ended)
   @subscribers.deliver(tally.keep_good(edit @counts, frames))
 }
