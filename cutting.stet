@@ -58,7 +58,9 @@ inline fn find_frames(timing: Timing, timed: [TimedByte], take stretch: Span) ->
   if not starts_with_stray(timing, timed, stretch) { return cut_stretch(timing, timed, stretch) }
 
   rest = timed[1..]
-  var frames: List<Span> = [alone(timing, timed[..1])]
+  var frames = List<Span>()
+  frames.reserve(2)  // The rest is usually one frame, and then the list never has to grow.
+  frames.push(alone(timing, timed[..1]))
   frames.append(cut_stretch(timing, rest, alone(timing, rest)))
   frames
 }
